@@ -1,0 +1,14 @@
+# Notes
+
+## Open questions about the spec
+- **What is the reset procedure?** SPEC.md only calls it explicit. Here an operator declares the section empty, and then a train has to sweep it: in by one head, and wholly out by another. At a junction one route is enough, so the other legs rest on the operator's word. Should every leg be swept?
+- **What does a section show at power-up?** Here it's disturbed, since a train may already stand in it.
+- **Is a head healthy just after a wheel has rolled on and back?** A whole train that passes a head with one dead sensor looks the same. So here the wheel counts nothing, but the sections beside the head stay occupied until its next self-test has passed.
+
+## Rules that must always hold
+1. A section is clear only when its counts balance exactly, and all its heads are healthy and uncovered.
+2. A wheel that passes a head counts once, in its direction, however it rocks on the way. One that rolls partway on and back counts nothing.
+3. A disturbed section stays disturbed until an explicit reset procedure finishes.
+4. A head that fails disturbs the sections on both sides of it.
+5. Neither drift nor a test pulse hides a wheel, and a test pulse is never counted as one.
+6. The work for a sample is constant, whatever the size of the layout.
