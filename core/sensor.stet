@@ -1,0 +1,53 @@
+// Decides whether a wheel covers one magnetic sensor, with thresholds that follow its drift.
+//
+// Levels are counts of a 12-bit converter. The sensor rests near 1000, a wheel adds about 1600, and
+// the test coil adds about 600.
+
+const full_scale = 4095
+const lowest_rest = 500
+const highest_rest = 1500
+
+// These are measured from the baseline. The gap between the first two keeps noise from making a
+// wheel at the sensor's edge come and go.
+const cover_threshold = 400
+const release_threshold = 250
+const loss_threshold = -400
+
+// A level this far above the baseline is the edge of a wheel and not drift, which is gradual. If
+// the baseline followed it, a wheel that was parked there would leave the sensor half blind.
+const drift_threshold = 150
+
+// The baseline moves by one of these fractions of a count in each sample.
+const fractions = 1024
+
+type Baseline = Int where lowest_rest * fractions <= it <= highest_rest * fractions
+
+pub type Problem =
+  | saturated          // The level is at the converter's limit, as in a short circuit.
+  | signal_lost        // The level fell far below the baseline, as with a broken wire.
+  | rest_out_of_range  // The sensor has drifted too far, or was started with a wheel over it.
+
+pub type Sensor { baseline: Baseline = 1000 * fractions, pub readonly is_covered: Bool = false }
+
+// Starts a sensor from a level that it gave with no wheel over it.
+pub fn Sensor.resting_at(level: u16) -> Sensor fails Problem {
+  claim succeeds == (500 <= level <= 1500)
+  claim if succeeds { not result.is_covered }
+
+  baseline = Baseline.of(Int(level) * fractions) else fail :rest_out_of_range
+  Sensor { baseline }
+}
+
+pub fn Sensor.read(edit self, level: u16) fails Problem {
+  // However far the thresholds have moved, they never hide a wheel.
+  claim if succeeds and level >= 1900 { @is_covered }
+
+  if level >= full_scale { fail :saturated }
+  signal = Int(level) - @baseline / fractions
+  if signal <= loss_threshold { fail :signal_lost }
+
+  @is_covered = signal >= if @is_covered { release_threshold } else { cover_threshold }
+  if signal < drift_threshold {
+    @baseline = Baseline.of(@baseline + signal.sign()) else fail :rest_out_of_range
+  }
+}

@@ -1,0 +1,57 @@
+fn Sensor.hold(edit self, level: u16, samples: Int) {
+  for _ in 0..samples { @read(level) }
+}
+
+fn Sensor.sees(edit self, level: u16) -> Bool {
+  @read(level)
+  @is_covered
+}
+
+// Changes the level by one count in every 1,100 samples, which is nearly as fast as drift may be.
+fn Sensor.drift(edit self, from: Int, to: Int) {
+  for step in 1..=(to - from).abs() {
+    @hold(u16(from + step * (to - from).sign()), 1100)
+    expect not @is_covered
+  }
+}
+
+test "a sensor is covered at one threshold and released at a lower one" {
+  rest: u16 = each(500, 1000, 1500)
+  var sensor = Sensor.resting_at(rest)
+  expect not sensor.sees(rest + 399)
+  expect sensor.sees(rest + 400)
+  expect sensor.sees(rest + 250)
+  expect not sensor.sees(rest + 249)
+}
+
+test "the thresholds follow drift in either direction" {
+  rest = each(520, 1480)
+  var sensor = Sensor.resting_at(1000)
+  sensor.drift(1000, rest)
+  expect not sensor.sees(u16(rest + 399))
+  expect sensor.sees(u16(rest + 400))
+}
+
+test "drift past the limit is a fault" {
+  (from, to) = each((1490, 1510), (510, 490))
+  var sensor = Sensor.resting_at(u16(from))
+  expect sensor.drift(from, to) fails :rest_out_of_range
+}
+
+test "a parked wheel isn't taken for drift, even at the sensor's edge" {
+  var sensor = Sensor.resting_at(1000)
+  sensor.hold(each(1150, 1399, 1400, 2600), 200_000)
+  expect sensor == Sensor { ..Sensor.resting_at(1000), is_covered: sensor.is_covered }
+}
+
+test "levels that no working sensor gives are faults" {
+  var sensor = Sensor.resting_at(1000)
+  expect sensor.read(each(0, 600)) fails :signal_lost
+  expect sensor.read(each(4095, 65_535)) fails :saturated
+  expect not sensor.sees(601)
+  expect sensor.sees(4094)
+}
+
+test "a sensor can't be started under a wheel or with a broken wire" {
+  expect Sensor.resting_at(each(0, 499, 1501, 2600)) fails :rest_out_of_range
+}
