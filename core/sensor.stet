@@ -27,7 +27,10 @@ pub type Problem =
   | signal_lost        // The level fell far below the baseline, as with a broken wire.
   | rest_out_of_range  // The sensor has drifted too far, or was started with a wheel over it.
 
-pub type Sensor { baseline: Baseline = 1000 * fractions, pub readonly is_covered: Bool = false }
+pub type Sensor { baseline: Baseline, pub readonly is_covered: Bool = false }
+
+// An ideal sensor, which stands in until the real one has been measured.
+pub fn Sensor.new() -> Sensor { Sensor { baseline: 1000 * fractions } }
 
 // Starts a sensor from a level that it gave with no wheel over it.
 pub fn Sensor.resting_at(level: u16) -> Sensor fails Problem {
