@@ -1,7 +1,15 @@
-// Turns the readings of one counting head into axles and faults.
+// Turns the readings of one counting head into axles and faults, and tests it between trains.
+//
+// After each quiet spell, a test pulses sensor a for one sample, and then sensor b for one.
 
 import ./passage { Passage, advance }
 import ./sensor { Problem, Sensor }
+
+// A train may arrive during one test by chance, but hardly during this many with no axle counted.
+const spoiled_test_limit = 3
+
+// The number of samples for which a head has to be uncovered before each test.
+pub type QuietSpell = Int where it >= 1
 
 // The levels of a head's two sensors at one moment. A wheel that goes forward reaches a first.
 pub data Reading { a: u16, b: u16 }
@@ -12,66 +20,127 @@ pub type Fault =
   | no_answer
   | sensor(Channel, Problem)
   | skipped_step  // Both sensors changed at once, so a wheel's direction is unknown.
+  | crosstalk     // Test after test looked like a wheel, as when the sensors are wired together.
 
-pub type Condition = ready | covered | starting | faulty(Fault)
+// A head is `untested` when it starts, and after a wheel has turned back on it, because a train
+// that passes a head with one dead sensor looks just like wheels that turn back.
+pub type Condition = ready | covered | untested | faulty(Fault)
 
 pub type Event = nothing | forward | backward | failed
 
-type Health = uncalibrated | sound | faulty(Fault)
+type Health = uncalibrated | untested | sound | faulty(Fault)
 
 pub type Head {
   a: Sensor = Sensor.new(),
   b: Sensor = Sensor.new(),
   passage: Passage = :idle,
   health: Health = :uncalibrated,
+  quiet_samples: Size = 0,
+  spoiled_tests: Size = 0,
+
+  // The sensor whose test coil has to be on for the next sample.
+  pub readonly pulse: Channel? = none,
 }
+  // No pulse is sent under a wheel.
+  claim if @pulse is not none { @passage is :idle }
 
 pub fn Head.new() -> Head { Head {} }
 
 pub fn Head.condition(self) -> Condition {
   match @health {
     :faulty(fault) => :faulty(fault)
-    :uncalibrated => :starting
-    :sound => if @passage is :idle { :ready } else { :covered }
+    _ if @passage is not :idle => :covered
+    :uncalibrated | :untested => :untested
+    :sound => :ready
   }
 }
 
 // Takes the next sample, which is none if the head didn't answer. A fault is reported once, and the
 // head then ignores its samples, since it has lost track of the wheels.
-pub fn Head.step(edit self, reading: Reading?) -> Event {
+pub fn Head.step(edit self, reading: Reading?, quiet_spell: QuietSpell) -> Event {
+  // A head isn't ready if it didn't answer, or if either level is unmistakably a wheel.
+  claim if @condition() is :ready {
+    reading is some(levels)
+      and levels.a < 1900 + (if old @pulse == :a { 600 } else { 0 })
+      and levels.b < 1900 + (if old @pulse == :b { 600 } else { 0 })
+  }
+
+  // An axle is only counted as a wheel leaves the head, and so never in a test.
+  claim if result is :forward | :backward {
+    (old self).condition() is :covered and old @pulse is none
+  }
+
+  claim (@condition() is :faulty(_)) == ((old self).condition() is :faulty(_) or result is :failed)
+
   if @health is :faulty(_) { return :nothing }
 
-  @decode(reading) catch fault {
+  pulsed = @pulse.take()
+  @decode(reading, pulsed, quiet_spell) catch fault {
     @health = :faulty(fault)
     :failed
   }
 }
 
-fn Head.decode(edit self, reading: Reading?) -> Event fails Fault {
+fn Head.decode(edit self, reading: Reading?, pulsed: Channel?, quiet_spell: QuietSpell) -> Event
+    fails Fault {
+  require @pulse is none
+
   levels = reading else fail :no_answer
   if @health is :uncalibrated {
     @calibrate(levels)
     return :nothing
   }
 
-  read_channel(edit @a, :a, levels.a)
-  read_channel(edit @b, :b, levels.b)
+  read_channel(edit @a, :a, levels.a, pulsed)
+  read_channel(edit @b, :b, levels.b, pulsed)
   (next, outcome) = advance(@passage, @a.is_covered, @b.is_covered)
+  if outcome is :skipped { fail :skipped_step }
+
   @passage = next
-  match outcome {
-    :nothing | :turned_back => :nothing
-    :forward => :forward
-    :backward => :backward
-    :skipped => fail :skipped_step
-  }
+  if next is :idle { @continue_test(pulsed, quiet_spell) } else { @abandon_test(pulsed) }
+  if outcome is :turned_back { @health = :untested }
+  if outcome is not :forward | :backward { return :nothing }
+
+  @spoiled_tests = 0
+  if outcome is :forward { :forward } else { :backward }
 }
 
 fn Head.calibrate(edit self, levels: Reading) fails Fault {
   @a = Sensor.resting_at(levels.a) catch problem { fail :sensor(:a, problem) }
   @b = Sensor.resting_at(levels.b) catch problem { fail :sensor(:b, problem) }
-  @health = :sound
+  @health = :untested
 }
 
-fn read_channel(edit sensor: Sensor, channel: Channel, level: u16) fails Fault {
-  sensor.read(level) catch problem { fail :sensor(channel, problem) }
+fn read_channel(edit sensor: Sensor, channel: Channel, level: u16, pulsed: Channel?) fails Fault {
+  {
+    if pulsed == channel { sensor.read_pulsed(level) } else { sensor.read(level) }
+  } catch problem {
+    fail :sensor(channel, problem)
+  }
+}
+
+// Moves the test on after a sample that had no wheel. A sensor that was pulsed has responded.
+fn Head.continue_test(edit self, pulsed: Channel?, quiet_spell: QuietSpell) {
+  require @passage is :idle
+
+  match pulsed {
+    none => {
+      @quiet_samples += 1
+      if @quiet_samples >= quiet_spell { @pulse = :a }
+    }
+    some(:a) => @pulse = :b
+    some(:b) => {
+      @health = :sound
+      @quiet_samples = 0
+      @spoiled_tests = 0
+    }
+  }
+}
+
+fn Head.abandon_test(edit self, pulsed: Channel?) fails Fault {
+  @quiet_samples = 0
+  if pulsed is none { return }
+
+  @spoiled_tests += 1
+  if @spoiled_tests >= spoiled_test_limit { fail :crosstalk }
 }

@@ -1,22 +1,31 @@
-const rest = Reading { a: 1000, b: 1000 }
+const spell = 4
 
-fn ready_head() -> Head {
-  var head = Head.new()
-  _ = head.step(rest)
-  head
+// Steps the head with the levels that a working one gives for a pattern such as "ab" or "-".
+fn Head.sample(edit self, pattern: Str) -> Event {
+  a = 1000 + 1600 * Int(pattern.has('a')) + 600 * Int(@pulse == :a)
+  b = 1000 + 1600 * Int(pattern.has('b')) + 600 * Int(@pulse == :b)
+  @step(Reading { a: u16(a), b: u16(b) }, spell)
 }
 
 // Feeds the head patterns such as "a ab b -", and returns everything that happened.
 fn Head.feed(edit self, patterns: Str) -> List<Event> {
   var events = List<Event>()
   for pattern in patterns.words() {
-    a: u16 = if pattern.has('a') { 2600 } else { 1000 }
-    b: u16 = if pattern.has('b') { 2600 } else { 1000 }
-    event = @step(Reading { a, b })
+    event = @sample(pattern)
     if event is not :nothing { events.push(event) }
   }
 
   events
+}
+
+fn ready_head() -> Head {
+  var head = Head.new()
+  while head.condition() is :untested { _ = head.sample("-") }
+  head
+}
+
+fn Head.wait_for_pulse(edit self, channel: Channel) {
+  while @pulse != channel { expect @sample("-") == :nothing }
 }
 
 test "a head counts axles in both directions" {
@@ -33,9 +42,11 @@ test "a head isn't ready while a wheel is over either sensor" {
 
 test "each sensor is calibrated by its first level" {
   var head = Head.new()
-  expect head.condition() == :starting
-  for _ in 0..2 { expect head.step(Reading { a: 550, b: 1450 }) == :nothing }
-  expect head.condition() == :ready
+  for _ in 0..2 {
+    expect head.step(Reading { a: 550, b: 1450 }, spell) == :nothing
+  }
+
+  expect head.condition() == :untested
 }
 
 test "a head that starts under a wheel is faulty" {
@@ -54,8 +65,92 @@ test "a fault is named, reported once and kept" {
 
   for (reading, fault) in cases {
     var head = ready_head()
-    expect head.step(reading) == :failed
+    expect head.step(reading, spell) == :failed
     expect head.feed("- a ab b -") == []
     expect head.condition() == :faulty(fault)
+  }
+}
+
+test "a new head is ready after a quiet spell and a pulse on each sensor" {
+  var head = Head.new(), pulses = List<Channel?>()
+  while head.condition() is :untested {
+    pulses.push(head.pulse)
+    expect head.sample("-") == :nothing
+  }
+
+  expect pulses == [none, none, none, none, none, :a, :b]
+  expect head.condition() == :ready
+}
+
+test "a quiet head is tested again and again, and stays ready" {
+  var head = ready_head(), pulses = 0
+  for _ in 0..10 * (spell + 2) {
+    pulses += Int(head.pulse is not none)
+    expect head.sample("-") == :nothing
+    expect head.condition() == :ready
+  }
+
+  expect pulses == 20
+}
+
+test "a wheel starts the quiet spell again" {
+  var head = ready_head()
+  expect head.feed("- - - a ab b - - -") == [:forward]
+  expect head.pulse is none
+  expect head.feed("-") == []
+  expect head.pulse == :a
+}
+
+test "a sensor has to answer its pulse as it would a wheel" {
+  channel = each(Channel.all)
+  level: u16 = each(1000, 1399, 1400)
+  var head = ready_head()
+  head.wait_for_pulse(channel)
+  reading = if channel is :a {
+    Reading { a: level, b: 1000 }
+  } else {
+    Reading { a: 1000, b: level }
+  }
+
+  _ = head.step(reading, spell)
+  expect head.condition()
+    == if level < 1400 { :faulty(:sensor(channel, :no_response)) } else { :ready }
+}
+
+test "wheels that arrive during pulses are counted, however often it happens" {
+  channel = each(Channel.all)
+  (patterns, event) = each(("a ab b -", Event.forward), ("b ab a -", Event.backward))
+  var head = ready_head()
+  for _ in 0..5 {
+    head.wait_for_pulse(channel)
+    expect head.feed(patterns) == [event]
+  }
+}
+
+test "a wheel that turns back counts nothing, and leaves the head to be tested" {
+  var head = ready_head()
+  expect head.feed(each("a -", "b ab a ab b -")) == []
+  expect head.feed("- - - -") == []
+  expect head.condition() == :untested
+  expect head.feed("-") == []
+  expect head.condition() == :ready
+}
+
+test "a pulse that shows on both sensors is a fault the third time" {
+  var head = ready_head()
+  for event in [Event.nothing, Event.nothing, Event.failed] {
+    head.wait_for_pulse(:a)
+    expect head.step(Reading { a: 1600, b: 1600 }, spell) == event
+  }
+
+  expect head.condition() == :faulty(:crosstalk)
+}
+
+test "tests that are spoiled now and then aren't a fault" {
+  var head = ready_head()
+  for _ in 0..5 {
+    head.wait_for_pulse(:a)
+    expect head.feed("b - - - - - -") == []
+    expect head.condition() == :ready
   }
 }

@@ -6,6 +6,7 @@
 const full_scale = 4095
 const lowest_rest = 500
 const highest_rest = 1500
+const pulse_height = 600
 
 // These are measured from the baseline. The gap between the first two keeps noise from making a
 // wheel at the sensor's edge come and go.
@@ -26,6 +27,7 @@ pub type Problem =
   | saturated          // The level is at the converter's limit, as in a short circuit.
   | signal_lost        // The level fell far below the baseline, as with a broken wire.
   | rest_out_of_range  // The sensor has drifted too far, or was started with a wheel over it.
+  | no_response        // A test pulse didn't reach the threshold for a wheel.
 
 pub type Sensor { baseline: Baseline, pub readonly is_covered: Bool = false }
 
@@ -41,16 +43,36 @@ pub fn Sensor.resting_at(level: u16) -> Sensor fails Problem {
   Sensor { baseline }
 }
 
+// Takes a level that was read with the test coil off.
 pub fn Sensor.read(edit self, level: u16) fails Problem {
   // However far the thresholds have moved, they never hide a wheel.
   claim if succeeds and level >= 1900 { @is_covered }
 
-  if level >= full_scale { fail :saturated }
-  signal = Int(level) - @baseline / fractions
+  signal = @signal(level)
   if signal <= loss_threshold { fail :signal_lost }
 
-  @is_covered = signal >= if @is_covered { release_threshold } else { cover_threshold }
+  @detect(signal)
   if signal < drift_threshold {
     @baseline = Baseline.of(@baseline + signal.sign()) else fail :rest_out_of_range
   }
+}
+
+// Takes a level that was read with the test coil on. The pulse is subtracted, and not blanked out,
+// so a wheel that arrives during a test is still seen.
+pub fn Sensor.read_pulsed(edit self, level: u16) fails Problem {
+  claim if succeeds and level >= 1900 + 600 { @is_covered }
+
+  signal = @signal(level)
+  if signal < cover_threshold { fail :no_response }
+
+  @detect(signal - pulse_height)
+}
+
+fn Sensor.signal(self, level: u16) -> Int fails Problem {
+  if level >= full_scale { fail :saturated }
+  Int(level) - @baseline / fractions
+}
+
+fn Sensor.detect(edit self, signal: Int) {
+  @is_covered = signal >= if @is_covered { release_threshold } else { cover_threshold }
 }
