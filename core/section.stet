@@ -11,8 +11,28 @@ pub type Cause =
   | head_failed(Size)
   | head_restarted(Size)
   | negative_count(Size)  // More axles left than had come in.
+  | second_train(Size)    // It came in by another head before the sweep had crossed the section.
 
-pub type Mode = counting | disturbed(Cause)
+// The last three are the stages of a reset, and the section's status is disturbed in all of them.
+pub type Mode =
+  | counting
+  | disturbed(Cause)
+  | awaiting_sweep
+  | sweeping(Size)  // A train has come in by this head, and has yet to reach another.
+  | swept
+
+pub type ResetRefusal = not_begun | not_swept | axles_remain | head_not_ready
+
+ResetRefusal is Shown {
+  fn text(self) -> Text {
+    match self {
+      :not_begun => "no reset is under way"
+      :not_swept => "no train has swept the section yet"
+      :axles_remain => "there are still axles in the section"
+      :head_not_ready => "one of the section's heads is faulty, covered or untested"
+    }
+  }
+}
 
 // What happened at one of the section's heads.
 pub type Change = nothing | axle_in | axle_out | failed | restarted
@@ -21,9 +41,12 @@ pub type Section {
   pub readonly mode: Mode = :disturbed(:power_up),
   pub readonly axles: Int = 0,
   pub readonly unready_heads: Int,
+  is_dead_end: Bool,
 }
 
-pub fn Section.new(head_count: Size) -> Section { Section { unready_heads: head_count } }
+pub fn Section.new(head_count: Size) -> Section {
+  Section { unready_heads: head_count, is_dead_end: head_count == 1 }
+}
 
 pub fn Section.status(self) -> Status {
   if @mode is not :counting { return :disturbed }
@@ -44,11 +67,51 @@ pub fn Section.update(edit self, head: Size, change: Change, was_ready: Bool, is
   }
 }
 
-fn Section.count_in(edit self, _head: Size) { @axles += 1 }
+pub fn Section.begin_reset(edit self) fails ResetRefusal {
+  claim succeeds == (old @unready_heads == 0)
+  claim if succeeds { @mode is :awaiting_sweep and @axles == 0 } else { self == old self }
+
+  if @unready_heads != 0 { fail :head_not_ready }
+  @mode = :awaiting_sweep
+  @axles = 0
+}
+
+// A balance alone mustn't finish a reset. If the sweep pushes out a forgotten wagon, the count
+// passes through zero while the sweep's last axles are still inside.
+pub fn Section.finish_reset(edit self) fails ResetRefusal {
+  claim succeeds == (old @mode is :swept and old @axles == 0 and old @unready_heads == 0)
+  claim if succeeds { @status() is :clear } else { self == old self }
+
+  match @mode {
+    :counting | :disturbed(_) => fail :not_begun
+    :awaiting_sweep | :sweeping(_) => fail :not_swept
+    :swept => {}
+  }
+
+  if @axles != 0 { fail :axles_remain }
+  if @unready_heads != 0 { fail :head_not_ready }
+  @mode = :counting
+}
+
+fn Section.count_in(edit self, head: Size) {
+  @axles += 1
+  match @mode {
+    :awaiting_sweep => @mode = :sweeping(head)
+    :sweeping(entry) if head != entry => @disturb(:second_train(head))
+    :sweeping(_) | :swept | :counting | :disturbed(_) => {}
+  }
+}
 
 fn Section.count_out(edit self, head: Size) {
   @axles -= 1
   if @axles < 0 { @disturb(:negative_count(head)) }
+
+  :sweeping(entry) = @mode else return
+  if head != entry or @is_dead_end {
+    @mode = :swept
+  } else if @axles == 0 {
+    @mode = :awaiting_sweep  // The train has backed out.
+  }
 }
 
 // The first cause is kept, since later ones often follow from it.

@@ -51,3 +51,61 @@ test "a section keeps the first cause of its disturbance" {
   section.update(2, :restarted, false, false)
   expect section.mode == :disturbed(:head_failed(2))
 }
+
+fn resetting_section(head_count: Size) -> Section {
+  var section = Section { ..Section.new(head_count), unready_heads: 0, axles: 7 }
+  section.begin_reset()
+  section
+}
+
+test "a reset is begun, swept and finished, and the section is disturbed until then" {
+  var section = resetting_section(3)
+  expect section.finish_reset() fails :not_swept
+  section.pass(0, :axle_in, 2)
+  expect section.finish_reset() fails :not_swept
+  section.pass(2, :axle_out, 1)
+  expect section.finish_reset() fails :axles_remain
+  section.pass(2, :axle_out, 1)
+  section.update(1, :nothing, true, false)
+  expect section.finish_reset() fails :head_not_ready
+  section.update(1, :nothing, false, true)
+  expect section.status() == :disturbed
+  section.finish_reset()
+  expect section.status() == :clear
+  expect section.finish_reset() fails :not_begun
+}
+
+test "a reset can't begin until the heads are ready" {
+  var section = Section.new(2)
+  expect section.begin_reset() fails :head_not_ready
+  expect section.finish_reset() fails :not_begun
+}
+
+test "a train that backs out has only swept a dead end" {
+  head_count = each(1, 2)
+  var section = resetting_section(head_count)
+  section.pass(0, :axle_in, 2)
+  section.pass(0, :axle_out, 2)
+  expect section.mode == if head_count == 1 { :swept } else { :awaiting_sweep }
+}
+
+test "a sweep that pushes out a forgotten wagon never clears the section" {
+  var section = resetting_section(2)
+  section.pass(0, :axle_in, 4)
+  section.pass(1, :axle_out, 6)
+  expect section.mode == :disturbed(:negative_count(1))
+}
+
+test "a second train, a fault or a restart ends a reset" {
+  (change, cause) = each(
+    (Change.axle_in, Cause.second_train(1)),
+    (Change.failed, Cause.head_failed(1)),
+    (Change.restarted, Cause.head_restarted(1)),
+  )
+
+  var section = resetting_section(2)
+  section.pass(0, :axle_in, 2)
+  section.pass(1, change, 1)
+  expect section.mode == :disturbed(cause)
+  expect section.finish_reset() fails :not_begun
+}
