@@ -55,6 +55,8 @@ pub fn Head.condition(self) -> Condition {
   }
 }
 
+pub fn Head.is_ready(self) -> Bool { @health is :sound and @passage is :idle }
+
 // Takes the next sample, which is none if the head didn't answer. A fault is reported once, and the
 // head then ignores its samples, since it has lost track of the wheels.
 pub fn Head.step(edit self, reading: Reading?, quiet_spell: QuietSpell) -> Event {

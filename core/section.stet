@@ -40,12 +40,16 @@ pub type Change = nothing | axle_in | axle_out | failed | restarted
 pub type Section {
   pub readonly mode: Mode = :disturbed(:power_up),
   pub readonly axles: Int = 0,
-  pub readonly unready_heads: Int,
-  is_dead_end: Bool,
+  pub readonly unready_heads: Int = 0,
+  head_count: Size = 0,
 }
 
-pub fn Section.new(head_count: Size) -> Section {
-  Section { unready_heads: head_count, is_dead_end: head_count == 1 }
+pub fn Section.new() -> Section { Section {} }
+
+// Adds a head, which has yet to be tested.
+pub fn Section.add_head(edit self) {
+  @head_count += 1
+  @unready_heads += 1
 }
 
 pub fn Section.status(self) -> Status {
@@ -107,7 +111,8 @@ fn Section.count_out(edit self, head: Size) {
   if @axles < 0 { @disturb(:negative_count(head)) }
 
   :sweeping(entry) = @mode else return
-  if head != entry or @is_dead_end {
+  is_dead_end = @head_count == 1
+  if head != entry or is_dead_end {
     @mode = :swept
   } else if @axles == 0 {
     @mode = :awaiting_sweep  // The train has backed out.

@@ -1,6 +1,4 @@
-fn clear_section() -> Section {
-  Section { ..Section.new(3), mode: :counting, unready_heads: 0 }
-}
+fn clear_section() -> Section { Section { head_count: 3, mode: :counting } }
 
 // Has some wheels cover a head and leave it, one after another.
 fn Section.pass(edit self, head: Size, change: Change, wheels: Int) {
@@ -12,7 +10,8 @@ fn Section.pass(edit self, head: Size, change: Change, wheels: Int) {
 }
 
 test "a section starts disturbed, and stays so when its heads are ready" {
-  var section = Section.new(2)
+  var section = Section.new()
+  for _ in 0..2 { section.add_head() }
   for head in 0..2 { section.update(head, :nothing, false, true) }
   expect section.status() == :disturbed
   expect section.mode == :disturbed(:power_up)
@@ -53,7 +52,7 @@ test "a section keeps the first cause of its disturbance" {
 }
 
 fn resetting_section(head_count: Size) -> Section {
-  var section = Section { ..Section.new(head_count), unready_heads: 0, axles: 7 }
+  var section = Section { head_count, axles: 7 }
   section.begin_reset()
   section
 }
@@ -76,7 +75,8 @@ test "a reset is begun, swept and finished, and the section is disturbed until t
 }
 
 test "a reset can't begin until the heads are ready" {
-  var section = Section.new(2)
+  var section = Section.new()
+  for _ in 0..2 { section.add_head() }
   expect section.begin_reset() fails :head_not_ready
   expect section.finish_reset() fails :not_begun
 }
