@@ -1,0 +1,80 @@
+import ./axles { Totals, Wiring }
+
+const spell = 20
+
+// One head, at 0, which has passed its first test.
+fn one_head() -> (Rig, Driver) {
+  var rig = Rig.new(1), driver = Driver.new([Wiring {}], quiet_spell: spell)
+  rig.wait(edit driver, spell + 3)
+  expect driver.condition(0) == :ready
+  (rig, driver)
+}
+
+fn wagon(is_reversed: Bool = false) -> Train {
+  Train { route: [Mount { head: 0, at: 0, is_reversed }], axles: [0, 1800], front: -500 }
+}
+
+test "a wagon is counted at any speed up to 70 mm a poll, either way round" {
+  is_reversed = each(false, true)
+  var (rig, driver) = one_head()
+  train = rig.add_train(wagon(is_reversed))
+  rig.roll(edit driver, train, 3000, speed: each(1..=70))
+  expect driver.totals(0)
+    == if is_reversed { Totals { backward: 2 } } else { Totals { forward: 2 } }
+  expect driver.condition(0) == :ready
+}
+
+test "a wheel that jumps onto both sensors is a fault" {
+  var (rig, driver) = one_head()
+  train = rig.add_train(wagon())
+  rig.roll(edit driver, train, 3000, speed: 250)
+  expect driver.condition(0) == :faulty(:skipped_step)
+}
+
+test "a wheel may stand anywhere on a head through many tests, and then go either way" {
+  stop = each(0..=60) * 5 - 150
+  goes_on = each(false, true)
+  var (rig, driver) = one_head()
+  train = rig.add_train(wagon())
+  rig.roll(edit driver, train, 500 + stop)
+  rig.wait(edit driver, 50 * spell)
+
+  // From 135 on, the wheel has left the far sensor, so it counts each way if it comes back.
+  is_past = stop >= 135
+  expect driver.totals(0) == Totals { forward: Int(is_past) }
+  rig.roll(edit driver, train, if goes_on { 500 } else { -500 })
+  rig.wait(edit driver, spell + 2)
+  expect driver.totals(0)
+    == Totals { forward: Int(goes_on or is_past), backward: Int(is_past and not goes_on) }
+  expect driver.condition(0) == :ready
+}
+
+test "a head still counts after its noisy sensors have drifted apart by more than a threshold" {
+  var (rig, driver) = one_head()
+  for _ in 0..450 {
+    rig.head(0).a.rest += 1
+    rig.head(0).b.rest -= 1
+    rig.wait(edit driver, 2000)
+    expect driver.condition(0) == :ready
+  }
+
+  train = rig.add_train(wagon())
+  rig.roll(edit driver, train, 3000)
+  expect driver.totals(0) == Totals { forward: 2 }
+}
+
+test "a broken head is found with no train, within three tests" {
+  var (rig, driver) = one_head()
+  (broken, fault) = each(
+    (Head { is_connected: false }, axles.Fault.no_answer),
+    (Head { is_shorted: true }, axles.Fault.crosstalk),
+    (Head { a: Sensor { gain_percent: 0 } }, axles.Fault.sensor(:a, :no_response)),
+    (Head { b: Sensor { gain_percent: 50 } }, axles.Fault.sensor(:b, :no_response)),
+    (Head { a: Sensor { rest: 0 } }, axles.Fault.sensor(:a, :signal_lost)),
+    (Head { b: Sensor { rest: 5000 } }, axles.Fault.sensor(:b, :saturated)),
+  )
+
+  rig.head(0) = broken
+  rig.wait(edit driver, 3 * (spell + 2))
+  expect driver.condition(0) == :faulty(fault)
+}
