@@ -1,0 +1,263 @@
+// Compares the driver with a plain version, which keeps every count in a log and looks at all of a
+// section's heads whenever it's asked.
+
+import axles { Channel, Driver, Heads, Reading, Status, Wiring }
+
+const spell = 3
+
+// Section 0 leads to a junction, section 1, and that to a dead end, section 2.
+const layout: List<Wiring> = [
+  Wiring { ahead: 0 },
+  Wiring { behind: 0, ahead: 1 },
+  Wiring { ahead: 1 },
+  Wiring { behind: 1, ahead: 2 },
+]
+
+type HeadNumber = Int where 0 <= it < 4
+type SectionNumber = Int where 0 <= it < 3
+
+// An ideal head. `quarter` counts quarters of a wheel's passage, and is a multiple of 4 between
+// wheels.
+data PlainHead {
+  quarter: Int = 0,
+  last_uncovered: Int = 0,
+  is_calibrated: Bool = false,
+  is_tested: Bool = false,
+  is_faulty: Bool = false,
+  quiet: Int = 0,
+  spoiled: Int = 0,
+}
+
+data Count { head: Int, inward: Int }
+
+// `log` has the counts since the last reset began.
+data PlainSection { log: List<Count> = [], is_disturbed: Bool = true, is_resetting: Bool = false }
+
+data World {
+  driver: Driver = Driver.new(layout, quiet_spell: spell) catch _ { panic("the layout is valid") },
+  heads: List<PlainHead> = List.filled(4, PlainHead {}),
+  sections: List<PlainSection> = List.filled(3, PlainSection {}),
+}
+
+data Levels { quarters: List<Int>, silent: Int? }
+
+Levels is Heads {
+  fn sample(self, number: Size, pulse: Channel?) -> Reading? {
+    if @silent == number { return none }
+    quarter = @quarters[number].floor_mod(4)
+    a = 1000 + 1600 * Int(quarter is 1 | 2) + 600 * Int(pulse == :a)
+    b = 1000 + 1600 * Int(quarter is 2 | 3) + 600 * Int(pulse == :b)
+    Reading { a: u16(a), b: u16(b) }
+  }
+}
+
+fn inward(head: Int, section: Int) -> Int {
+  Int(layout[head].ahead == section) - Int(layout[head].behind == section)
+}
+
+fn heads_of(section: Int) -> List<Int> { [0, 1, 2, 3].filter(head => inward(head, section) != 0) }
+
+fn PlainHead.is_ready(self) -> Bool { @is_tested and not @is_faulty and @quarter.floor_mod(4) == 0 }
+
+fn PlainSection.axles(self) -> Int { @log.sum(count => count.inward) }
+
+// The counts since the section was last empty, up to the first that was at another head than the
+// earliest of them. That one decides a sweep: it's either a crossing or a second train.
+fn PlainSection.deciding_count(self) -> Count? {
+  var start = 0
+  for at, count in @log {
+    if @log[..at].sum(earlier => earlier.inward) == 0 { start = at }
+    if count.head != @log[start].head { return count }
+  }
+
+  none
+}
+
+fn World.is_balanced(self, section: Int) -> Bool { @sections[section].axles() == 0 }
+
+fn World.are_heads_ready(self, section: Int) -> Bool {
+  heads_of(section).all(head => @heads[head].is_ready())
+}
+
+fn World.status(self, section: Int) -> Status {
+  if @sections[section].is_disturbed { return :disturbed }
+  if @is_balanced(section) and @are_heads_ready(section) { :clear } else { :occupied }
+}
+
+fn World.disturb_beside(edit self, head: Int) {
+  for number, edit section in @sections {
+    if inward(head, number) != 0 { (section.is_disturbed, section.is_resetting) = (true, false) }
+  }
+}
+
+fn World.count(edit self, head: Int, direction: Int) {
+  for number, edit section in @sections {
+    if inward(head, number) == 0 { continue }
+    section.log.push(Count { head, inward: direction * inward(head, number) })
+    has_second_train = section.is_resetting and section.deciding_count()?.inward == 1
+    if section.axles() < 0 or has_second_train {
+      (section.is_disturbed, section.is_resetting) = (true, false)
+    }
+  }
+}
+
+// Returns the direction of the axle that the head counts, or none if it fails.
+fn PlainHead.sample(edit self, moved: Int) -> Int? {
+  is_uncovered = @quarter.floor_mod(4) == 0
+  if not @is_calibrated {
+    (@is_calibrated, @last_uncovered) = (true, @quarter)
+    return if is_uncovered { 0 } else { none }
+  }
+
+  if moved.abs() == 2 { return none }
+  if not is_uncovered {
+    if @quiet >= spell { @spoiled += 1 }
+    @quiet = 0
+    return if @spoiled == 3 { none } else { 0 }
+  }
+
+  direction = (@quarter - @last_uncovered) / 4
+  @last_uncovered = @quarter
+  @quiet += 1
+  if @quiet == spell + 2 { (@is_tested, @quiet, @spoiled) = (true, 0, 0) }
+  if direction != 0 { @spoiled = 0 } else if moved != 0 { @is_tested = false }
+  direction
+}
+
+// Moves the wheels at one head by some quarters, and takes a sample in both versions.
+fn World.poll(edit self, head: Int = 0, moved: Int = 0, silent: Int? = none) {
+  @heads[head].quarter += moved
+  with Heads = Levels { quarters: @heads.map(plain => plain.quarter), silent } { @driver.poll() }
+
+  for number in 0..layout.size {
+    if @heads[number].is_faulty { continue }
+    direction = @heads[number].sample(if number == head { moved } else { 0 })
+    if direction is some(counted) and silent != number {
+      if counted != 0 { @count(number, counted) }
+    } else {
+      @heads[number].is_faulty = true
+      @disturb_beside(number)
+    }
+  }
+
+  @compare()
+}
+
+fn World.compare(self) {
+  for number, section in @sections {
+    expect @driver.status(number) == @status(number)
+    expect @driver.axles(number) == section.axles()
+  }
+
+  for number, head in @heads {
+    expect (@driver.condition(number) is :ready) == head.is_ready()
+    expect (@driver.condition(number) is :faulty(_)) == head.is_faulty
+  }
+}
+
+fn World.begin_reset(edit self, section: Int) {
+  is_accepted = {
+    @driver.begin_reset(section)
+    true
+  } catch _ {
+    false
+  }
+
+  expect is_accepted == @are_heads_ready(section)
+  if is_accepted { @sections[section] = PlainSection { is_resetting: true } }
+}
+
+fn World.finish_reset(edit self, number: Int) {
+  is_accepted = {
+    @driver.finish_reset(number)
+    true
+  } catch _ {
+    false
+  }
+
+  section = @sections[number]
+  is_swept = if heads_of(number).size == 1 {
+    not section.log.is_empty()
+  } else {
+    section.deciding_count() is not none
+  }
+
+  expect is_accepted
+    == (section.is_resetting and is_swept and @is_balanced(number) and @are_heads_ready(number))
+  if is_accepted {
+    @sections[number] = PlainSection { ..section, is_disturbed: false, is_resetting: false }
+  }
+}
+
+type Step =
+  | pass(HeadNumber, is_forward: Bool)
+  | nudge(HeadNumber, is_forward: Bool)
+  | jump(HeadNumber)
+  | silence(HeadNumber)
+  | restart(HeadNumber)
+  | tick
+  | settle
+  | begin_reset(SectionNumber)
+  | finish_reset(SectionNumber)
+
+fn World.run(edit self, steps: [Step]) {
+  for step in steps {
+    match step {
+      :pass(head, is_forward) => for _ in 0..4 {
+        @poll(head, if is_forward { 1 } else { -1 })
+      }
+      :nudge(head, is_forward) => @poll(head, if is_forward { 1 } else { -1 })
+      :jump(head) => @poll(head, 2)
+      :silence(head) => @poll(silent: head)
+      :restart(head) => {
+        @driver.restart_head(head)
+        @heads[head] = PlainHead { quarter: @heads[head].quarter }
+        @disturb_beside(head)
+      }
+      :tick => @poll()
+      :settle => for _ in 0..spell + 3 { @poll() }
+      :begin_reset(section) => @begin_reset(section)
+      :finish_reset(section) => @finish_reset(section)
+    }
+
+    @compare()
+  }
+}
+
+// Random steps seldom get through a reset, so each run starts with some of these.
+const commissioning: List<Step> = [
+  :settle,
+  :begin_reset(0),
+  :begin_reset(1),
+  :begin_reset(2),
+  :pass(0, true),
+  :pass(1, true),
+  :pass(3, true),
+  :pass(3, false),
+  :pass(2, false),
+  :finish_reset(0),
+  :finish_reset(1),
+  :finish_reset(2),
+]
+
+type Progress = Int where 0 <= it <= 12
+
+test "the commissioning steps clear every section" {
+  var world = World {}
+  world.run(commissioning)
+  for section in 0..3 { expect world.driver.status(section) == :clear }
+}
+
+test "the driver agrees with the plain version" (progress: Progress, steps: List<Step>) {
+  var world = World {}
+  world.run(commissioning[..progress])
+  world.run(steps)
+}
+
+test "they agree on every run of five axles through a junction that's being reset" {
+  var world = World {}
+  world.run([:settle, :begin_reset(1)])
+  for _ in 0..5 {
+    world.run([:pass(each(1..=3), each(true, false)), :finish_reset(1)])
+  }
+}
