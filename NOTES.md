@@ -3,7 +3,7 @@
 ## Open questions about the spec
 - **What is the reset procedure?** SPEC.md only calls it explicit. Here an operator declares the section empty, and then a train has to sweep it: in by one head, and wholly out by another. At a junction one route is enough, so the other legs rest on the operator's word. Should every leg be swept?
 - **What does a section show at power-up?** Here it's disturbed, since a train may already stand in it.
-- **Is a head healthy just after a wheel has rolled on and back?** A whole train that passes a head with one dead sensor looks the same. So here the wheel counts nothing, but the sections beside the head stay occupied until its next self-test has passed.
+- **Is a head healthy just after a wheel has left it?** A train that passes a dead sensor looks like wheels that roll on and back, and a sensor that dies under a wheel can count it falsely. So here the sections beside a head stay occupied after every wheel, even one that counted nothing, until the head's next self-test has passed. That delays each clear by one quiet spell.
 
 ## Rules that must always hold
 1. A section is clear only when its counts balance exactly, and all its heads are healthy and uncovered.

@@ -38,7 +38,7 @@ fn clear_junction() -> Driver {
   var driver = Driver.new(junction, quiet_spell: 4)
   driver.feed(0, quiet)
   for number in 0..2 { driver.begin_reset(number) }
-  for number in 0..3 { driver.feed(number, forward) }
+  for number in 0..3 { driver.feed(number, "{forward} {quiet}") }
   for number in 0..2 { driver.finish_reset(number) }
   driver
 }
@@ -54,11 +54,13 @@ test "an axle is handed from section to section, and may leave by either leg" {
   expect driver.statuses() == [:occupied, :clear]
   driver.feed(1, "a ab")
   expect driver.statuses() == [:occupied, :occupied]
-  driver.feed(1, "b -")
+  driver.feed(1, "b - {quiet}")
   expect driver.statuses() == [:clear, :occupied]
   expect (driver.axles(0), driver.axles(1)) == (0, 1)
   (leg, patterns) = each((2, forward), (3, backward))
   driver.feed(leg, patterns)
+  expect driver.statuses() == [:clear, :occupied]
+  driver.feed(leg, quiet)
   expect driver.statuses() == [:clear, :clear]
   expect driver.totals(leg) == if leg == 2 { Totals { forward: 2 } } else { Totals { backward: 1 } }
 }
@@ -80,7 +82,7 @@ test "a faulty head disturbs both sides, and each needs its own reset" {
   driver.restart_head(1)
   driver.feed(1, quiet)
   driver.begin_reset(0)
-  for number in 0..3 { driver.feed(number, forward) }
+  for number in 0..3 { driver.feed(number, "{forward} {quiet}") }
   expect driver.statuses() == [:disturbed, :disturbed]
   driver.finish_reset(0)
   expect driver.finish_reset(1) fails :not_begun

@@ -19,6 +19,7 @@ test "a wagon is counted at any speed up to 70 mm a poll, either way round" {
   var (rig, driver) = one_head()
   train = rig.add_train(wagon(is_reversed))
   rig.roll(edit driver, train, 3000, speed: each(1..=70))
+  rig.wait(edit driver, spell + 2)
   expect driver.totals(0)
     == if is_reversed { Totals { backward: 2 } } else { Totals { forward: 2 } }
   expect driver.condition(0) == :ready

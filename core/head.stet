@@ -22,8 +22,9 @@ pub type Fault =
   | skipped_step  // Both sensors changed at once, so a wheel's direction is unknown.
   | crosstalk     // Test after test looked like a wheel, as when the sensors are wired together.
 
-// A head is `untested` when it starts, and after a wheel has turned back on it, because a train
-// that passes a head with one dead sensor looks just like wheels that turn back.
+// A head is `untested` when it starts and after every wheel, since a dead sensor can mislead it in
+// ways that only a test shows. A train that passes one looks like wheels that turn back, and if it
+// dies under a wheel that then turns back, the wheel seems to have passed.
 pub type Condition = ready | covered | untested | faulty(Fault)
 
 pub type Event = nothing | forward | backward | failed
@@ -41,8 +42,8 @@ pub type Head {
   // The sensor whose test coil has to be on for the next sample.
   pub readonly pulse: Channel? = none,
 }
-  // No pulse is sent under a wheel.
-  claim if @pulse is not none { @passage is :idle }
+  // While a wheel is over the head, it sends no pulse and isn't ready.
+  claim if @passage is not :idle { @pulse is none and @health is not :sound }
 
 pub fn Head.new() -> Head { Head {} }
 
@@ -55,7 +56,7 @@ pub fn Head.condition(self) -> Condition {
   }
 }
 
-pub fn Head.is_ready(self) -> Bool { @health is :sound and @passage is :idle }
+pub fn Head.is_ready(self) -> Bool { @health is :sound }
 
 // Takes the next sample, which is none if the head didn't answer. A fault is reported once, and the
 // head then ignores its samples, since it has lost track of the wheels.
@@ -98,9 +99,9 @@ fn Head.decode(edit self, reading: Reading?, pulsed: Channel?, quiet_spell: Quie
   (next, outcome) = advance(@passage, @a.is_covered, @b.is_covered)
   if outcome is :skipped { fail :skipped_step }
 
+  if next is not :idle { @health = :untested }
   @passage = next
   if next is :idle { @continue_test(pulsed, quiet_spell) } else { @abandon_test(pulsed) }
-  if outcome is :turned_back { @health = :untested }
   if outcome is not :forward | :backward { return :nothing }
 
   @spoiled_tests = 0

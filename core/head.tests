@@ -31,7 +31,6 @@ fn Head.wait_for_pulse(edit self, channel: Channel) {
 test "a head counts axles in both directions" {
   var head = ready_head()
   expect head.feed("a ab b - b ab a - a ab a ab b -") == [:forward, :backward, :forward]
-  expect head.condition() == :ready
 }
 
 test "a head isn't ready while a wheel is over either sensor" {
@@ -127,9 +126,10 @@ test "wheels that arrive during pulses are counted, however often it happens" {
   }
 }
 
-test "a wheel that turns back counts nothing, and leaves the head to be tested" {
+test "any wheel leaves the head to be tested, and one that turns back counts nothing" {
   var head = ready_head()
-  expect head.feed(each("a -", "b ab a ab b -")) == []
+  patterns = each("a -", "b ab a ab b -", "a ab b -")
+  expect head.feed(patterns) == if patterns == "a ab b -" { [:forward] } else { [] }
   expect head.feed("- - - -") == []
   expect head.condition() == :untested
   expect head.feed("-") == []

@@ -112,7 +112,7 @@ fn PlainHead.sample(edit self, moved: Int) -> Int? {
   if moved.abs() == 2 { return none }
   if not is_uncovered {
     if @quiet >= spell { @spoiled += 1 }
-    @quiet = 0
+    (@is_tested, @quiet) = (false, 0)
     return if @spoiled == 3 { none } else { 0 }
   }
 
@@ -120,7 +120,7 @@ fn PlainHead.sample(edit self, moved: Int) -> Int? {
   @last_uncovered = @quarter
   @quiet += 1
   if @quiet == spell + 2 { (@is_tested, @quiet, @spoiled) = (true, 0, 0) }
-  if direction != 0 { @spoiled = 0 } else if moved != 0 { @is_tested = false }
+  if direction != 0 { @spoiled = 0 }
   direction
 }
 
@@ -235,12 +235,13 @@ const commissioning: List<Step> = [
   :pass(3, true),
   :pass(3, false),
   :pass(2, false),
+  :settle,
   :finish_reset(0),
   :finish_reset(1),
   :finish_reset(2),
 ]
 
-type Progress = Int where 0 <= it <= 12
+type Progress = Int where 0 <= it <= 13
 
 test "the commissioning steps clear every section" {
   var world = World {}
@@ -258,6 +259,6 @@ test "they agree on every run of five axles through a junction that's being rese
   var world = World {}
   world.run([:settle, :begin_reset(1)])
   for _ in 0..5 {
-    world.run([:pass(each(1..=3), each(true, false)), :finish_reset(1)])
+    world.run([:pass(each(1..=3), each(true, false)), :settle, :finish_reset(1)])
   }
 }

@@ -1,0 +1,114 @@
+// Checks the driver's reports against where a simulated train really is.
+
+import axles { Channel, Driver, Wiring }
+import ../rig { Mount, Rig, Train }
+
+const spell = 30
+const axle_places: List<Int> = [0, 400, 1500]
+
+// Section 0 runs from 0 to 1000, and section 1 from there to 2000. Both are shorter than the train.
+const layout: List<Wiring> = [
+  Wiring { ahead: 0 },
+  Wiring { behind: 0, ahead: 1 },
+  Wiring { ahead: 1 },
+]
+
+const route: List<Mount> = [
+  Mount { head: 0, at: 0 },
+  Mount { head: 1, at: 1000 },
+  Mount { head: 2, at: 2000, is_reversed: true },
+]
+
+data Line { rig: Rig, driver: Driver, front: Int }
+
+// Both sections are clear, and the train stands short of them.
+fn clear_line(seed: Int = 0) -> Line {
+  var rig = Rig.new(3, seed), driver = Driver.new(layout, quiet_spell: spell)
+  train = rig.add_train(Train { route, axles: axle_places, front: 3700 })
+  rig.wait(edit driver, spell + 3)
+  for section in 0..2 { driver.begin_reset(section) }
+  rig.roll(edit driver, train, -3900, speed: 50)
+  rig.wait(edit driver, spell + 2)
+  for section in 0..2 { driver.finish_reset(section) }
+  Line { rig, driver, front: -200 }
+}
+
+fn Line.axles_between(self, from: Int, to: Int) -> Int {
+  axle_places.count(place => from <= @front - place <= to)
+}
+
+fn Line.poll(edit self, distance: Int) {
+  @front += distance
+  @rig.move(0, distance)
+  @rig.wait(edit @driver, 1)
+  for section in 0..2 {
+    if @axles_between(1000 * section, 1000 * section + 1000) > 0 {
+      expect @driver.status(section) != :clear
+    }
+  }
+}
+
+fn Line.roll_to(edit self, front: Int, speed: Int) {
+  while @front != front { @poll((front - @front).clamp(-speed, speed)) }
+}
+
+fn Line.wait(edit self, polls: Int) {
+  for _ in 0..polls { @poll(0) }
+}
+
+fn Line.weaken(edit self, head: Int, channel: Channel, gain_percent: u8) {
+  if channel is :a {
+    @rig.head(head).a.gain_percent = gain_percent
+  } else {
+    @rig.head(head).b.gain_percent = gain_percent
+  }
+}
+
+type Place = Int where 0 <= it <= 3900
+type Speed = Int where 1 <= it <= 70
+type Pause = Int where 0 <= it <= 100
+type HeadNumber = Int where 0 <= it < 3
+type Gain = u8 where it <= 100
+
+data Move { to: Place, speed: Speed, pause: Pause }
+
+fn Line.shunt(edit self, moves: [Move]) {
+  for move in moves {
+    @roll_to(move.to - 200, move.speed)
+    @wait(move.pause)
+  }
+}
+
+test "however a train shunts, it's never lost, and its sections clear behind it" (
+  seed: Int,
+  moves: [Move; 6],
+  leaves_forward: Bool,
+) {
+  var line = clear_line(seed)
+  line.shunt(moves)
+  line.roll_to(if leaves_forward { 3700 } else { -200 }, 70)
+  line.wait(spell + 2)
+  for section in 0..2 { expect line.driver.status(section) == :clear }
+}
+
+test "a sensor that weakens or dies never lets a section with an axle in it be clear" (
+  before: [Move; 2],
+  head: HeadNumber,
+  channel: Channel,
+  gain_percent: Gain,
+  after: [Move; 3],
+) {
+  var line = clear_line()
+  line.shunt(before)
+  line.weaken(head, channel, gain_percent)
+  line.shunt(after)
+}
+
+test "nor does one that dies under the train's last wheel, whichever way that then rolls" {
+  var line = clear_line()
+  line.roll_to(2500 + 10 * each(-15..=15), 20)
+  line.weaken(1, each(Channel.all), 0)
+  line.roll_to(each(2200, 2800), 20)
+  line.wait(spell + 2)
+  for section in 0..2 { expect line.driver.status(section) == :disturbed }
+}
