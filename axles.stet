@@ -7,6 +7,7 @@ pub module
 
 must only panic explicitly
 
+import cost
 import ./core/head { Event, Head }
 import ./core/section { Change, Section }
 import ./core/sensor
@@ -52,6 +53,23 @@ type Post { wiring: Wiring, head: Head = Head.new(), totals: Totals = Totals {} 
 pub type Driver { posts: List<Post>, sections: List<Section>, quiet_spell: QuietSpell }
   claim every post in @posts { post.wiring.fits(@sections.size) }
 
+  // Each section's tally of its heads is never stale.
+  claim every number, section in @sections {
+    section.unready_heads == @posts.count(post => post.borders(number) and not post.head.is_ready())
+  }
+
+  // While a head is faulty, the sections beside it are disturbed, with no reset under way.
+  claim every post in @posts {
+    every number, section in @sections {
+      if post.borders(number) and post.head.condition() is :faulty(_) {
+        section.mode is :disturbed(_)
+      }
+    }
+  }
+
+  // Only finishing a reset ends a disturbance.
+  claim every pub method except [finish_reset] { @keeps_disturbances_of(old self) }
+
 fn Wiring.fits(self, section_count: Int) -> Bool {
   if @behind is some(behind) and (behind >= section_count or @ahead == behind) { return false }
   if @ahead is some(ahead) { ahead < section_count } else { true }
@@ -60,6 +78,10 @@ fn Wiring.fits(self, section_count: Int) -> Bool {
 // Makes a driver with one head for each item of the layout. A junction is a section that three or
 // more heads name. The default quiet spell is half a second at 10,000 polls a second.
 pub fn Driver.new(layout: [Wiring], quiet_spell: QuietSpell = 5000) -> Driver fails LayoutError {
+  claim if succeeds {
+    every section in result.sections { section.mode == :disturbed(:power_up) }
+  }
+
   var named = Set<Size>()
   for wiring in layout {
     if wiring.behind is some(behind) { named.add(behind) }
@@ -94,15 +116,34 @@ fn Driver.attach(edit self, wiring: Wiring) {
 
 // Samples every head once. Call it at a steady rate, since the driver has no other clock.
 pub fn Driver.poll(edit self) uses Heads {
-  for number, edit post in @posts {
-    was_ready = post.head.is_ready()
-    event = post.head.step(Heads.sample(number, post.head.pulse), @quiet_spell)
-    if event is :nothing and post.head.is_ready() == was_ready { continue }
+  claim @keeps_balances_of(old self)
+  claim Heads.sample.calls.map(call => Int(call.args.number)) == range_list(0, @posts.size)
 
-    if event is :forward { post.totals.forward += 1 }
-    if event is :backward { post.totals.backward += 1 }
-    post.report(edit @sections, number, changes(event), was_ready)
+  for number in 0..@posts.size {
+    invariant @posts.size == old @posts.size
+    invariant @keeps_disturbances_of(old self) and @keeps_balances_of(old self)
+
+    @record(number, Heads.sample(number, @posts[number].head.pulse))
   }
+}
+
+fn Driver.record(edit self, number: Size, reading: Reading?) {
+  require number < @posts.size
+
+  claim @posts.size == old @posts.size
+  claim @keeps_disturbances_of(old self)
+  claim @keeps_balances_of(old self)
+  claim cost.steps() == 0
+  claim never allocates
+
+  edit post = @posts[number]
+  was_ready = post.head.is_ready()
+  event = post.head.step(reading, @quiet_spell)
+  if event is :nothing and post.head.is_ready() == was_ready { return }
+
+  if event is :forward { post.totals.forward += 1 }
+  if event is :backward { post.totals.backward += 1 }
+  post.report(edit @sections, number, changes(event), was_ready)
 }
 
 // What an event means for the section behind its head, and for the one ahead.
@@ -135,6 +176,8 @@ fn Post.report(
 pub fn Driver.restart_head(edit self, number: Size) {
   require number < @head_count()
 
+  claim @keeps_balances_of(old self)
+
   edit post = @posts[number]
   was_ready = post.head.is_ready()
   post.head = Head.new()
@@ -146,12 +189,25 @@ pub fn Driver.restart_head(edit self, number: Size) {
 pub fn Driver.begin_reset(edit self, number: Size) fails ResetRefusal {
   require number < @section_count()
 
+  claim if succeeds { @mode(number) is :awaiting_sweep and @axles(number) == 0 }
+  claim every other, section in @sections {
+    if other != number or fails { section == old @sections[other] }
+  }
+
   @sections[number].begin_reset()
 }
 
 // Confirms that the whole of the sweep train has left a section, which makes it clear.
 pub fn Driver.finish_reset(edit self, number: Size) fails ResetRefusal {
   require number < @section_count()
+
+  claim if succeeds {
+    (old self).mode(number) is :swept and @status(number) is :clear
+  }
+
+  claim every other, section in @sections {
+    if other != number or fails { section == old @sections[other] }
+  }
 
   @sections[number].finish_reset()
 }
@@ -160,6 +216,12 @@ pub fn Driver.section_count(self) -> Size { @sections.size }
 
 pub fn Driver.status(self, number: Size) -> Status {
   require number < @section_count()
+
+  claim (result is :disturbed) == (@mode(number) is not :counting)
+  claim (result is :clear)
+    == (@mode(number) is :counting and @axles(number) == 0 and every post in @posts {
+      if post.borders(number) { post.head.condition() is :ready }
+    })
 
   @sections[number].status()
 }
@@ -190,4 +252,28 @@ pub fn Driver.totals(self, number: Size) -> Totals {
   require number < @head_count()
 
   @posts[number].totals
+}
+
+spec fn Post.borders(self, section: Int) -> Bool {
+  @wiring.behind == section or @wiring.ahead == section
+}
+
+// The axles that a head has counted into a section, less those that it has counted out.
+spec fn Post.inflow(self, section: Int) -> Int {
+  net = @totals.forward - @totals.backward
+  if @wiring.ahead == section { net } else if @wiring.behind == section { -net } else { 0 }
+}
+
+spec fn Driver.keeps_disturbances_of(self, before: Driver) -> Bool {
+  @sections.size == before.sections.size and every number, section in @sections {
+    if before.sections[number].status() is :disturbed { section.status() is :disturbed }
+  }
+}
+
+// Each section's count has changed by exactly what its heads have counted in and out.
+spec fn Driver.keeps_balances_of(self, before: Driver) -> Bool {
+  @sections.size == before.sections.size and every number, section in @sections {
+    section.axles - before.sections[number].axles
+      == @posts.sum(post => post.inflow(number)) - before.posts.sum(post => post.inflow(number))
+  }
 }
