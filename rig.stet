@@ -68,7 +68,7 @@ pub fn Rig.head(self, number: Size) -> edit Head {
 
 // Puts a train on the track, and returns its number.
 pub fn Rig.add_train(edit self, take train: Train) -> Size {
-  require every mount in train.route { mount.head < @heads.size }
+  if train.route.any(mount => mount.head >= @heads.size) { panic("a route has an unknown head") }
 
   @trains.push(train)
   @update_fields()
