@@ -12,3 +12,13 @@
 4. A head that fails disturbs the sections on both sides of it.
 5. Neither drift nor a test pulse hides a wheel, and a test pulse is never counted as one.
 6. The work for a sample is constant, whatever the size of the layout.
+
+## Other rules
+- A section is disturbed if more axles leave it than came in. It keeps the first cause of a disturbance, and goes on counting.
+- A head is faulty if it misses one answer, if both sensors change in the same sample, or if a level is 4095 or more, or 400 or more below the baseline. So is one whose baseline would leave 500 to 1500, as when it starts under a wheel.
+- A head is faulty if three of its tests are interrupted by what looks like a wheel, with no test passed and no axle counted between them.
+- A faulty head counts nothing until it's restarted. Restarting any head disturbs the sections on both sides, and keeps its totals.
+- If a sensor drifts up by 250 or more while a wheel stands on it, it stays covered until its head is restarted.
+- A reset may be begun on any section whose heads are ready, even one that's occupied, since that's how a miscount is mended.
+- A fault, a restart or a negative count ends a reset. So does a second train that comes in by another head before the sweep has crossed. A sweep that backs out can try again.
+- A layout's section numbers have no gaps, and no head has the same section on both sides.
