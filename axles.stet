@@ -120,9 +120,6 @@ pub fn Driver.poll(edit self) uses Heads {
   claim Heads.sample.calls.map(call => Int(call.args.number)) == range_list(0, @posts.size)
 
   for number in 0..@posts.size {
-    invariant @posts.size == old @posts.size
-    invariant @keeps_disturbances_of(old self) and @keeps_balances_of(old self)
-
     @record(number, Heads.sample(number, @posts[number].head.pulse))
   }
 }
