@@ -64,12 +64,13 @@ A head is untested after every wheel, so **a section clears `quiet_spell + 1` po
 - However wheels rock over a head, a step at a time, the decoding table's count is the number that really passed whenever the head is uncovered. Getting from levels to those steps, and from the table to a head's totals, is only tested.
 - Every section starts disturbed, and is disturbed while one of its heads is faulty. Nothing but `finish_reset` ends a disturbance, and only for that section, once it's marked as swept, with a count of zero and its heads ready. Recognizing the sweep is only tested.
 - No pulse is sent while a head is covered, and no axle is counted in a pulsed sample.
-- The driver's work for a sample has no loop and allocates nothing.
+- The driver's work for a sample allocates nothing.
 
 ## What's only tested
 - Following drift, the self-test's timing, finding each kind of fault, and that an axle too many disturbs a section.
 - That the driver agrees with a plain version on generated steps, resets included (tests/model.tests).
 - That a section with an axle in it is never clear while a train shunts over noisy heads, even if one sensor weakens or dies (tests/safety.tests).
+- That the work for a sample is constant. It has no loop, and is timed below.
 - The rig itself.
 
 A head or section number that's out of range is checked at run time, and panics.

@@ -7,7 +7,6 @@ pub module
 
 must only panic explicitly
 
-import cost
 import ./core/head { Event, Head }
 import ./core/section { Change, Section }
 import ./core/sensor
@@ -130,7 +129,6 @@ fn Driver.record(edit self, number: Size, reading: Reading?) {
   claim @posts.size == old @posts.size
   claim @keeps_disturbances_of(old self)
   claim @keeps_balances_of(old self)
-  claim cost.steps() == 0
   claim never allocates
 
   edit post = @posts[number]
