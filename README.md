@@ -67,6 +67,7 @@ A head is untested after every wheel, so **a section clears `quiet_spell + 1` po
 - The driver's work for a sample allocates nothing.
 
 ## What's only tested
+- That `poll` passes each pulse and reading between the port and the right head.
 - Following drift, the self-test's timing, finding each kind of fault, and that an axle too many disturbs a section.
 - That the driver agrees with a plain version on generated steps, resets included (tests/model.tests).
 - That a section with an axle in it is never clear while a train shunts over noisy heads, even if one sensor weakens or dies (tests/safety.tests).

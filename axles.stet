@@ -77,6 +77,7 @@ fn Wiring.fits(self, section_count: Int) -> Bool {
 // Makes a driver with one head for each item of the layout. A junction is a section that three or
 // more heads name. The default quiet spell is half a second at 10,000 polls a second.
 pub fn Driver.new(layout: [Wiring], quiet_spell: QuietSpell = 5000) -> Driver fails LayoutError {
+  claim if succeeds { result.posts.map(post => post.wiring) == layout }
   claim if succeeds {
     every section in result.sections { section.mode == :disturbed(:power_up) }
   }
