@@ -20,5 +20,6 @@
 - A faulty head counts nothing until it's restarted. Restarting any head disturbs the sections on both sides, and keeps its totals.
 - If a sensor drifts up by 250 or more while a wheel stands on it, it stays covered until its head is restarted.
 - A reset may be begun on any section whose heads are ready, even one that's occupied, since that's how a miscount is mended.
-- A fault, a restart or a negative count ends a reset. So does a second train that comes in by another head before the sweep has crossed. A sweep that backs out can try again.
+- A fault, a restart or a negative count ends a reset. So does a second train that comes in by another head before the sweep has wholly crossed, and so does a sweep whose axles leave by two different heads. A sweep that wholly backs out can try again, even if part of it had passed the far head.
+- A sweep is over when the count is back at zero, so where a section fits between two of a train's axles, the ones ahead of that gap are the sweep. The section then stays swept while other trains pass.
 - A layout's section numbers have no gaps, and no head has the same section on both sides.

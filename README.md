@@ -43,7 +43,7 @@ For a longer story, with a junction, a rocking wheel and a dead sensor, run `ste
 ### The reset procedure
 1. Mend each faulty head, and call `restart_head` with no wheel over it. Poll until the section's heads are ready.
 2. Make sure that the section is empty, and call `begin_reset`.
-3. Run a train in by one head and out by another, or back out if the section has only one head.
+3. Run a train in by one head and wholly out by another, or back out if the section has only one head. If its axles leave by two different heads, begin again.
 4. When the whole train has left and the heads are ready again, call `finish_reset`.
 
 ### The heads

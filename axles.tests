@@ -90,6 +90,19 @@ test "a faulty head disturbs both sides, and each needs its own reset" {
   expect driver.mode(1) == :disturbed(:head_failed(1))
 }
 
+test "a sweep that only noses past the far head and backs out can't finish a reset" {
+  var driver = clear_junction()
+  driver.begin_reset(0)
+  driver.feed(0, "{forward} {forward}")
+  driver.feed(1, "{forward} {backward}")
+  driver.feed(0, "{backward} {backward} {quiet}")
+  expect driver.finish_reset(0) fails :not_swept
+
+  for number in 0..2 { driver.feed(number, "{forward} {quiet}") }
+  driver.finish_reset(0)
+  expect driver.status(0) == :clear
+}
+
 test "restarting a head disturbs only the sections beside it" {
   var driver = clear_junction()
   driver.restart_head(3)

@@ -12,13 +12,14 @@ pub type Cause =
   | head_restarted(Size)
   | negative_count(Size)  // More axles left than had come in.
   | second_train(Size)    // It came in by another head before the sweep had crossed the section.
+  | split_sweep(Size)     // The sweep's axles left by two different heads.
 
 // The last three are the stages of a reset, and the section's status is disturbed in all of them.
 pub type Mode =
   | counting
   | disturbed(Cause)
   | awaiting_sweep
-  | sweeping(Size)  // A train has come in by this head, and has yet to reach another.
+  | sweeping(Size)  // A train has come in by this head, and has yet to leave wholly by another.
   | swept
 
 pub type ResetRefusal = not_begun | not_swept | axles_remain | head_not_ready
@@ -37,11 +38,16 @@ ResetRefusal is Shown {
 // What happened at one of the section's heads.
 pub type Change = nothing | axle_in | axle_out | failed | restarted
 
+// The axles of a sweep that have left the section, and haven't come back in: `backed_out` by the
+// head that it entered by, and `crossed` by `exit`.
+data Sweep { backed_out: Size = 0, crossed: Size = 0, exit: Size = 0 }
+
 pub type Section {
   pub readonly mode: Mode = :disturbed(:power_up),
   pub readonly axles: Int = 0,
   pub readonly unready_heads: Int = 0,
   head_count: Size = 0,
+  sweep: Sweep = Sweep {},
 }
 
 pub fn Section.new() -> Section { Section {} }
@@ -88,6 +94,7 @@ pub fn Section.finish_reset(edit self) fails ResetRefusal {
 
   match @mode {
     :counting | :disturbed(_) => fail :not_begun
+    :sweeping(_) if @sweep.crossed > 0 => fail :axles_remain
     :awaiting_sweep | :sweeping(_) => fail :not_swept
     :swept => {}
   }
@@ -98,25 +105,37 @@ pub fn Section.finish_reset(edit self) fails ResetRefusal {
 }
 
 fn Section.count_in(edit self, head: Size) {
-  @axles += 1
   match @mode {
-    :awaiting_sweep => @mode = :sweeping(head)
-    :sweeping(entry) if head != entry => @disturb(:second_train(head))
-    :sweeping(_) | :swept | :counting | :disturbed(_) => {}
+    :awaiting_sweep => (@mode, @sweep) = (:sweeping(head), Sweep {})
+    :sweeping(entry) if head == entry => if @sweep.backed_out > 0 { @sweep.backed_out -= 1 }
+    :sweeping(_) if head == @sweep.exit and @sweep.crossed > 0 => @sweep.crossed -= 1
+    :sweeping(_) => @disturb(:second_train(head))
+    :swept | :counting | :disturbed(_) => {}
   }
+
+  @axles += 1
 }
 
 fn Section.count_out(edit self, head: Size) {
-  @axles -= 1
-  if @axles < 0 { @disturb(:negative_count(head)) }
-
-  :sweeping(entry) = @mode else return
-  is_dead_end = @head_count == 1
-  if head != entry or is_dead_end {
-    @mode = :swept
-  } else if @axles == 0 {
-    @mode = :awaiting_sweep  // The train has backed out.
+  if @axles <= 0 { @disturb(:negative_count(head)) }
+  match @mode {
+    :sweeping(entry) if head == entry => @sweep.backed_out += 1
+    :sweeping(_) if head == @sweep.exit or @sweep.crossed == 0 => {
+      @sweep.exit = head
+      @sweep.crossed += 1
+    }
+    :sweeping(_) => @disturb(:split_sweep(head))
+    :awaiting_sweep | :swept | :counting | :disturbed(_) => {}
   }
+
+  @axles -= 1
+  if @mode is :sweeping(_) and @axles == 0 { @mode = @sweep.outcome(head, @head_count) }
+}
+
+// Judges a sweep whose last axle has just left by `head`. At a dead end it can only back out.
+fn Sweep.outcome(self, head: Size, head_count: Size) -> Mode {
+  if @backed_out == 0 or head_count == 1 { return :swept }
+  if @crossed == 0 { :awaiting_sweep } else { :disturbed(:split_sweep(head)) }
 }
 
 // The first cause is kept, since later ones often follow from it.

@@ -89,6 +89,51 @@ test "a train that backs out has only swept a dead end" {
   expect section.mode == if head_count == 1 { :swept } else { :awaiting_sweep }
 }
 
+// The mode after some counts, where "+0" is an axle in by head 0, and "-1" is one out by head 1.
+fn mode_after(head_count: Size, counts: Str) -> Mode {
+  var section = resetting_section(head_count)
+  for count in counts.words() {
+    section.pass(Int(count[1] - '0'), if count[0] == '+' { :axle_in } else { :axle_out }, 1)
+  }
+
+  section.mode
+}
+
+test "a sweep has to leave wholly by one other head, however it shunts on the way" {
+  expect mode_after(2, "+0 +0 -1") == :sweeping(0)
+  expect mode_after(2, "+0 +0 -1 -1") == :swept
+  expect mode_after(2, "+0 +0 -1 +0 -1 -1") == :swept
+  expect mode_after(2, "+0 +0 -1 +1 -0 +0 -1 -1") == :swept
+  expect mode_after(3, "+0 +0 -1 +1 -2 -2") == :swept
+  expect mode_after(1, "+0 +0 -0") == :sweeping(0)
+}
+
+test "a sweep that backs out may try again, from either end and with fewer axles" {
+  expect mode_after(2, "+0 +0 -1 +1 -0 -0") == :awaiting_sweep
+  expect mode_after(2, "+0 +0 -1 +1 -0 -0 +0 -1") == :swept
+  expect mode_after(2, "+0 +0 -1 +1 -0 -0 +1 -0") == :swept
+}
+
+test "a sweep that leaves by two heads ends the reset" {
+  expect mode_after(2, "+0 +0 -1 -0") == :disturbed(:split_sweep(0))
+  expect mode_after(2, "+0 +0 -0 -1") == :disturbed(:split_sweep(1))
+  expect mode_after(3, "+0 +0 +0 -1 -2") == :disturbed(:split_sweep(2))
+}
+
+test "only the axles that have crossed may come back in by another head" {
+  expect mode_after(2, "+0 +0 -1 +1 +1") == :disturbed(:second_train(1))
+  expect mode_after(3, "+0 +0 -1 +2") == :disturbed(:second_train(2))
+}
+
+test "a swept section stays swept while other trains pass, but has to be empty to finish" {
+  expect mode_after(3, "+0 -1 +1 +2 -0 -1") == :swept
+  var section = resetting_section(2)
+  section.pass(0, :axle_in, 1)
+  section.pass(1, :axle_out, 1)
+  section.pass(0, :axle_in, 1)
+  expect section.finish_reset() fails :axles_remain
+}
+
 test "a sweep that pushes out a forgotten wagon never clears the section" {
   var section = resetting_section(2)
   section.pass(0, :axle_in, 4)

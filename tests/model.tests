@@ -61,16 +61,29 @@ fn PlainHead.is_ready(self) -> Bool { @is_tested and not @is_faulty and @quarter
 
 fn PlainSection.axles(self) -> Int { @log.sum(count => count.inward) }
 
-// The counts since the section was last empty, up to the first that was at another head than the
-// earliest of them. That one decides a sweep: it's either a crossing or a second train.
-fn PlainSection.deciding_count(self) -> Count? {
-  var start = 0
-  for at, count in @log {
-    if @log[..at].sum(earlier => earlier.inward) == 0 { start = at }
-    if count.head != @log[start].head { return count }
+fn inflow(counts: [Count], head: Int) -> Int {
+  counts.sum(count => if count.head == head { count.inward } else { 0 })
+}
+
+type Verdict = waiting | swept | spoiled
+
+// Looks at each visit in turn, from when the section is entered until it's empty again.
+fn PlainSection.verdict(self, heads: [Int]) -> Verdict {
+  var visit = List<Count>(), length = 0
+  for count in @log {
+    visit.push(count)
+    flows = heads.map(head => inflow(visit, head))
+    if flows.count(flow => flow > 0) > 1 or flows.count(flow => flow < 0) > 1 { return :spoiled }
+
+    length = max(length, inflow(visit, visit[0].head))
+    if flows.sum() != 0 { continue }
+    if heads.size == 1 or flows.has(-length) { return :swept }
+    if flows.any(flow => flow != 0) { return :spoiled }
+    visit.clear()
+    length = 0
   }
 
-  none
+  :waiting
 }
 
 fn World.is_balanced(self, section: Int) -> Bool { @sections[section].axles() == 0 }
@@ -94,8 +107,8 @@ fn World.count(edit self, head: Int, direction: Int) {
   for number, edit section in @sections {
     if inward(head, number) == 0 { continue }
     section.log.push(Count { head, inward: direction * inward(head, number) })
-    has_second_train = section.is_resetting and section.deciding_count()?.inward == 1
-    if section.axles() < 0 or has_second_train {
+    is_spoiled = section.is_resetting and section.verdict(heads_of(number)) is :spoiled
+    if section.axles() < 0 or is_spoiled {
       (section.is_disturbed, section.is_resetting) = (true, false)
     }
   }
@@ -147,6 +160,10 @@ fn World.compare(self) {
   for number, section in @sections {
     expect @driver.status(number) == @status(number)
     expect @driver.axles(number) == section.axles()
+    expect (@driver.mode(number) is :disturbed(_))
+      == (section.is_disturbed and not section.is_resetting)
+    expect (@driver.mode(number) is :swept)
+      == (section.is_resetting and section.verdict(heads_of(number)) is :swept)
   }
 
   for number, head in @heads {
@@ -176,12 +193,7 @@ fn World.finish_reset(edit self, number: Int) {
   }
 
   section = @sections[number]
-  is_swept = if heads_of(number).size == 1 {
-    not section.log.is_empty()
-  } else {
-    section.deciding_count() is not none
-  }
-
+  is_swept = section.verdict(heads_of(number)) is :swept
   expect is_accepted
     == (section.is_resetting and is_swept and @is_balanced(number) and @are_heads_ready(number))
   if is_accepted {
@@ -260,5 +272,14 @@ test "they agree on every run of five axles through a junction that's being rese
   world.run([:settle, :begin_reset(1)])
   for _ in 0..5 {
     world.run([:pass(each(1..=3), each(true, false)), :settle, :finish_reset(1)])
+  }
+}
+
+// It takes six counts for a train to reach past the far head and then back out.
+test "they agree on every run of five axles after two have entered a section that's being reset" {
+  var world = World {}
+  world.run([:settle, :begin_reset(0), :pass(0, true), :pass(0, true)])
+  for _ in 0..5 {
+    world.run([:pass(each(0, 1), each(true, false)), :settle, :finish_reset(0)])
   }
 }

@@ -91,6 +91,26 @@ test "however a train shunts, it's never lost, and its sections clear behind it"
   for section in 0..2 { expect line.driver.status(section) == :clear }
 }
 
+test "however a sweep shunts, it counts once its leading wagon is wholly past a section" (
+  seed: Int,
+  moves: [Move; 4],
+) {
+  var line = clear_line(seed), farthest = 0
+  for section in 0..2 { line.driver.begin_reset(section) }
+  for move in moves {
+    line.shunt([move])
+    farthest = max(farthest, line.front)
+  }
+
+  // Both sections fit in the gap behind the second axle, which is counted 100 to 200 past a head.
+  line.roll_to(-200, 70)
+  for section in 0..2 {
+    past_far_head = farthest - axle_places[1] - 1000 * (section + 1)
+    if past_far_head <= 100 { expect line.driver.mode(section) == :awaiting_sweep }
+    if past_far_head >= 200 { expect line.driver.mode(section) == :swept }
+  }
+}
+
 test "a sensor that weakens or dies never lets a section with an axle in it be clear" (
   before: [Move; 2],
   head: HeadNumber,
