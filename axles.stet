@@ -57,6 +57,11 @@ pub type Driver { posts: List<Post>, sections: List<Section>, quiet_spell: Quiet
     section.unready_heads == @posts.count(post => post.borders(number) and not post.head.is_ready())
   }
 
+  // A sweep may only back out of a real dead end.
+  claim every number, section in @sections {
+    section.head_count == @posts.count(post => post.borders(number))
+  }
+
   // While a head is faulty, the sections beside it are disturbed, with no reset under way.
   claim every post in @posts {
     every number, section in @sections {
@@ -108,6 +113,7 @@ pub fn Driver.new(layout: [Wiring], quiet_spell: QuietSpell = 5000) -> Driver fa
 
 fn Driver.attach(edit self, wiring: Wiring) {
   proved require wiring.fits(@sections.size)
+  proved require every section in @sections { section.mode is :disturbed(_) }
 
   if wiring.behind is some(behind) { @sections[behind].add_head() }
   if wiring.ahead is some(ahead) { @sections[ahead].add_head() }
@@ -131,6 +137,12 @@ fn Driver.record(edit self, number: Size, reading: Reading?) {
   claim @keeps_disturbances_of(old self)
   claim @keeps_balances_of(old self)
   claim never allocates
+
+  // A sweep is judged on just what the head has counted.
+  claim every at, section in @sections {
+    inward = @posts[number].inflow(at) - (old @posts[number]).inflow(at)
+    section.attempt == (old @sections[at]).attempt_after(number, inward)
+  }
 
   edit post = @posts[number]
   was_ready = post.head.is_ready()

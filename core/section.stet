@@ -46,14 +46,25 @@ pub type Section {
   pub readonly mode: Mode = :disturbed(:power_up),
   pub readonly axles: Int = 0,
   pub readonly unready_heads: Int = 0,
-  head_count: Size = 0,
+  pub readonly head_count: Size = 0,
   sweep: Sweep = Sweep {},
+
+  // The counts of the latest attempt at a sweep, from its first axle in.
+  pub readonly attempt: ProofOnly<List<Count>> = proof_only([]),
 }
+  claim if @mode is :swept { is_sweep(@attempt, @head_count) }
+  claim if @mode is :awaiting_sweep { @axles == 0 }
+  claim if @mode is :sweeping(entry) { @sweep.sums_up(@attempt, entry, @axles) }
+
+  // A count below zero is never trusted.
+  claim if @axles < 0 { @mode is :disturbed(_) }
 
 pub fn Section.new() -> Section { Section {} }
 
 // Adds a head, which has yet to be tested.
 pub fn Section.add_head(edit self) {
+  proved require @mode is :disturbed(_)
+
   @head_count += 1
   @unready_heads += 1
 }
@@ -64,7 +75,26 @@ pub fn Section.status(self) -> Status {
 }
 
 pub fn Section.update(edit self, head: Size, change: Change, was_ready: Bool, is_ready: Bool) {
+  spec inward = Int(change is :axle_in) - Int(change is :axle_out)
+
   claim if (old self).status() is :disturbed { @status() is :disturbed }
+  claim @attempt == (old self).attempt_after(head, inward)
+
+  // A section becomes swept just when the last axle of a sweep leaves it.
+  claim (@mode is :swept and old @mode is not :swept)
+    == (old @mode is :sweeping(_) and change is :axle_out and is_sweep(@attempt, @head_count))
+
+  // No count begins a reset, or replaces the first cause of a disturbance.
+  claim if old @mode is :disturbed(_) { @mode == old @mode }
+
+  // A section that's counting or swept is disturbed for these reasons, and for no others.
+  claim if old @mode is :counting | :swept {
+    if change is :failed | :restarted or @axles < 0 {
+      @mode is :disturbed(_)
+    } else {
+      @mode == old @mode
+    }
+  }
 
   if was_ready and not is_ready { @unready_heads += 1 }
   if is_ready and not was_ready { @unready_heads -= 1 }
@@ -105,6 +135,7 @@ pub fn Section.finish_reset(edit self) fails ResetRefusal {
 }
 
 fn Section.count_in(edit self, head: Size) {
+  spec attempt = @attempt_after(head, 1)
   match @mode {
     :awaiting_sweep => (@mode, @sweep) = (:sweeping(head), Sweep {})
     :sweeping(entry) if head == entry => if @sweep.backed_out > 0 { @sweep.backed_out -= 1 }
@@ -114,9 +145,13 @@ fn Section.count_in(edit self, head: Size) {
   }
 
   @axles += 1
+  @attempt = proof_only(attempt)
 }
 
 fn Section.count_out(edit self, head: Size) {
+  claim if old @mode is :sweeping(_) and is_sweep(@attempt, @head_count) { @mode is :swept }
+
+  spec attempt = @attempt_after(head, -1)
   if @axles <= 0 { @disturb(:negative_count(head)) }
   match @mode {
     :sweeping(entry) if head == entry => @sweep.backed_out += 1
@@ -124,21 +159,77 @@ fn Section.count_out(edit self, head: Size) {
       @sweep.exit = head
       @sweep.crossed += 1
     }
-    :sweeping(_) => @disturb(:split_sweep(head))
+    :sweeping(_) => {
+      prove inflow(attempt, @sweep.exit) < 0
+      prove not is_sweep(attempt, @head_count)
+      @disturb(:split_sweep(head))
+    }
     :awaiting_sweep | :swept | :counting | :disturbed(_) => {}
   }
 
   @axles -= 1
+  @attempt = proof_only(attempt)
   if @mode is :sweeping(_) and @axles == 0 { @mode = @sweep.outcome(head, @head_count) }
 }
 
 // Judges a sweep whose last axle has just left by `head`. At a dead end it can only back out.
 fn Sweep.outcome(self, head: Size, head_count: Size) -> Mode {
-  if @backed_out == 0 or head_count == 1 { return :swept }
-  if @crossed == 0 { :awaiting_sweep } else { :disturbed(:split_sweep(head)) }
+  if @crossed == 0 {
+    return if head_count == 1 { :swept } else { :awaiting_sweep }
+  }
+
+  if @backed_out == 0 { :swept } else { :disturbed(:split_sweep(head)) }
 }
 
 // The first cause is kept, since later ones often follow from it.
 fn Section.disturb(edit self, cause: Cause) {
   if @mode is not :disturbed(_) { @mode = :disturbed(cause) }
+}
+
+// An axle that a head counted into the section, as 1, or out of it, as -1.
+pub spec data Count { head: Int, inward: Int }
+
+pub spec fn Section.attempt_after(self, head: Int, inward: Int) -> [Count] {
+  if @mode is :awaiting_sweep and inward == 1 { return [Count { head, inward }] }
+  if @mode is :sweeping(_) and inward != 0 { @attempt + [Count { head, inward }] } else { @attempt }
+}
+
+// A train came in by one head and left wholly by another, or at a dead end, by the same one.
+spec fn is_sweep(counts: [Count], head_count: Int) -> Bool {
+  first = counts.first() else return false
+  last = counts.last() else return false
+  length = peak_inflow(counts, first.head)
+  has_left = if last.head == first.head {
+    head_count == 1 and inflow(counts, first.head) == 0
+  } else {
+    inflow(counts, first.head) == length and inflow(counts, last.head) == -length
+  }
+
+  first.inward == 1 and length > 0 and has_left and every head: Int {
+    head == first.head or head == last.head or inflow(counts, head) == 0
+  }
+}
+
+// The axles that have come in by a head, less those that have left by it.
+spec fn inflow(counts: [Count], head: Int) -> Int {
+  counts.sum(count => if count.head == head { count.inward } else { 0 })
+}
+
+// The most that a head's inflow has been, which is as much of a train as has come in by it.
+spec fn peak_inflow(counts: [Count], head: Int) -> Int {
+  if counts.size == 0 { return 0 }
+  max(peak_inflow(counts[..counts.size - 1], head), inflow(counts, head))
+}
+
+// What a sweep that's under way keeps in place of its counts.
+spec fn Sweep.sums_up(self, counts: [Count], entry: Int, axles: Int) -> Bool {
+  counts.size > 0
+    and counts[0] == Count { head: entry, inward: 1 }
+    and axles > 0
+    and inflow(counts, entry) == axles + @crossed
+    and peak_inflow(counts, entry) == axles + @crossed + @backed_out
+    and (@crossed == 0 or @exit != entry)
+    and every head: Int {
+      head == entry or inflow(counts, head) == if head == @exit { -@crossed } else { 0 }
+    }
 }
