@@ -65,12 +65,13 @@ A head is untested after every wheel, so **a section clears `quiet_spell + 1` po
 - Every section starts disturbed, and is disturbed while one of its heads is faulty. Nothing but `finish_reset` ends a disturbance, and only for that section, once it's marked as swept, with a count of zero and its heads ready.
 - A section is marked as swept just when, in a reset, a train that came in by one head has wholly left by one other head, or has backed out of a section with one head. That's going by the heads' counts. That a sweep isn't ended early for no reason is only tested.
 - A section is disturbed if more axles leave it than came in.
+- A sensor is covered and released at just the levels given above, once any pulse is subtracted. A sample moves its baseline toward the level by 1/1,024 of a count, and not at all under a wheel or a pulse, or if the level is 150 or more above it.
 - No pulse is sent while a head is covered, and no axle is counted in a pulsed sample.
 - The driver's work for a sample allocates nothing.
 
 ## What's only tested
 - That `poll` passes each pulse and reading between the port and the right head.
-- Following drift, the self-test's timing, and finding each kind of fault.
+- That a head keeps counting through a long drift, the self-test's timing, and finding each kind of fault.
 - That the driver agrees with a plain version on generated steps, resets included (tests/model.tests).
 - That a section with an axle in it is never clear while a train shunts over noisy heads, even if one sensor weakens or dies (tests/safety.tests).
 - That the work for a sample is constant. It has no loop, and is timed below.

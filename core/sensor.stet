@@ -31,13 +31,29 @@ pub type Problem =
 
 pub type Sensor { baseline: Baseline, pub readonly is_covered: Bool = false }
 
+// The claims below spell out README.md's figures, so that a change to a constant breaks them.
+pub spec fn Sensor.rest(self) -> Int { @baseline / 1024 }
+
+// Whether a level, less any pulse, is a wheel's.
+pub spec fn Sensor.is_wheel(self, level: Int) -> Bool {
+  level >= @rest() + if @is_covered { 250 } else { 400 }
+}
+
+// The baseline moves toward a level by 1/1024 of a count, and holds still at the edge of a wheel.
+pub spec fn Sensor.baseline_after(self, level: Int) -> Int {
+  if level < @rest() { return @baseline - 1 }
+  if @rest() < level < @rest() + 150 { @baseline + 1 } else { @baseline }
+}
+
 // An ideal sensor, which stands in until the real one has been measured.
 pub fn Sensor.new() -> Sensor { Sensor { baseline: 1000 * fractions } }
 
 // Starts a sensor from a level that it gave with no wheel over it.
 pub fn Sensor.resting_at(level: u16) -> Sensor fails Problem {
   claim succeeds == (500 <= level <= 1500)
-  claim if succeeds { not result.is_covered }
+  claim if succeeds {
+    not result.is_covered and result.baseline == 1024 * Int(level)
+  }
 
   baseline = Baseline.of(Int(level) * fractions) else fail :rest_out_of_range
   Sensor { baseline }
@@ -47,6 +63,17 @@ pub fn Sensor.resting_at(level: u16) -> Sensor fails Problem {
 pub fn Sensor.read(edit self, level: u16) fails Problem {
   // However far the thresholds have moved, they never hide a wheel.
   claim if succeeds and level >= 1900 { @is_covered }
+
+  // Nor does a sample move them by more than a step, or at all if it has a wheel.
+  claim (@baseline - old @baseline).abs() <= if @is_covered { 0 } else { 1 }
+
+  claim if succeeds {
+    @is_covered == (old self).is_wheel(level) and @baseline == (old self).baseline_after(level)
+  }
+
+  claim succeeds
+    == ((old self).rest() - 400 < level < 4095
+      and 500 * 1024 <= (old self).baseline_after(level) <= 1500 * 1024)
 
   signal = @signal(level)
   if signal <= loss_threshold { fail :signal_lost }
@@ -61,6 +88,12 @@ pub fn Sensor.read(edit self, level: u16) fails Problem {
 // so a wheel that arrives during a test is still seen.
 pub fn Sensor.read_pulsed(edit self, level: u16) fails Problem {
   claim if succeeds and level >= 1900 + 600 { @is_covered }
+
+  // A pulse is neither a wheel nor drift.
+  claim if succeeds { @is_covered == (old self).is_wheel(level - 600) }
+  claim @baseline == old @baseline
+
+  claim succeeds == (@rest() + 400 <= level < 4095)
 
   signal = @signal(level)
   if signal < cover_threshold { fail :no_response }

@@ -32,6 +32,21 @@ test "the thresholds follow drift in either direction" {
   expect sensor.sees(u16(rest + 400))
 }
 
+test "the thresholds move by one count in 1,024 samples, however far off the level is" {
+  offset = each(-399, -20, 20, 149)
+  var sensor = Sensor.resting_at(1000)
+  sensor.hold(u16(1000 + offset), 10 * 1024)
+  threshold = 1400 + 10 * offset.sign()
+  expect not sensor.sees(u16(threshold - 1))
+  expect sensor.sees(u16(threshold))
+}
+
+test "a wheel that creeps on at one count in 100 samples isn't taken for drift" {
+  var sensor = Sensor.resting_at(1000)
+  for level in 1000..=1420 { sensor.hold(u16(level), 100) }
+  expect sensor.is_covered
+}
+
 test "drift past the limit is a fault" {
   (from, to) = each((1490, 1510), (510, 490))
   var sensor = Sensor.resting_at(u16(from))
