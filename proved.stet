@@ -1,52 +1,72 @@
-// Rules that are about a run of samples, and not one call.
+// Rules that are about a run of samples, and not one call. Each drives a real Head.
 
-import ./core/passage { Passage, advance }
+import ./core/head { Condition, Head, QuietSpell, Reading }
+
+// A working sensor, with room for far more noise and far weaker wheels than the rig has.
+pub type Rest = Int where 600 <= it <= 1400
+pub type Noise = Int where -100 <= it <= 100
+pub type WheelHeight = Int where 600 <= it <= 1900
+
+// What one sensor makes of one sample. It only adds `wheel` if a wheel is over it.
+pub data Response { noise: Noise, wheel: WheelHeight }
 
 pub type Move = back | stay | on
 
-pub data Walk { position: Int, counted: Int, is_lost: Bool }
+pub data Sample { move: Move, a: Response, b: Response }
 
-// Rolls an endless train to and fro over a head, and decodes what the sensors see. A position is a
-// quarter of a wheel's passage: 0 is short of the head, 1 is on a, 2 is on both, 3 is on b, and 4
-// is past it, which is also short of the head for the next wheel.
-pub fn walk(moves: [Move]) -> Walk {
-  claim not result.is_lost
+// `interruptions` counts the pulses that met a wheel.
+pub data Walk { position: Int, counted: Int, interruptions: Int, condition: Condition }
 
-  // Whenever the head is uncovered, the count is the number of wheels that are really past it.
-  claim if result.position.floor_mod(4) == 0 { result.position == 4 * result.counted }
+// Starts a head, and rolls an endless train to and fro over it. A position is a quarter of a
+// wheel's passage: 0 is short of the head, 1 is on a, 2 is on both, 3 is on b, and 4 is past it,
+// which is also short of the head for the next wheel.
+pub fn walk(rest_a: Rest, rest_b: Rest, quiet_spell: QuietSpell, samples: [Sample]) -> Walk {
+  spec is_between_wheels = result.position.floor_mod(4) == 0
 
-  var passage = Passage.idle, position = 0, counted = 0, is_lost = false
-  for move in moves {
-    invariant not is_lost and position == 4 * counted + quarters(passage)
+  // A working head is only given up on if wheels spoil three of its tests.
+  claim if result.condition is :faulty(fault) { fault is :crosstalk and result.interruptions >= 3 }
 
-    position += match move {
+  // Otherwise it's covered just when a wheel is over it, and between wheels, its count is the
+  // number that are really past it.
+  claim if result.condition is not :faulty(_) {
+    (result.condition is not :covered) == is_between_wheels
+      and if is_between_wheels { result.position == 4 * result.counted }
+  }
+
+  var unit = Head.new(), position = 0, counted = 0, interruptions = 0
+  _ = unit.step(Reading { a: u16(rest_a), b: u16(rest_b) }, quiet_spell)
+  for sample in samples {
+    invariant unit.is_calibrated() and unit.spoiled_tests <= interruptions
+    invariant (unit.a.rest() - rest_a).abs() <= 100 and (unit.b.rest() - rest_b).abs() <= 100
+    invariant if unit.condition() is :faulty(fault) {
+      fault is :crosstalk and interruptions >= 3
+    } else {
+      position == 4 * counted + unit.passage.quarters()
+    }
+
+    position += match sample.move {
       :back => -1
       :stay => 0
       :on => 1
     }
 
     quarter = position.floor_mod(4)
-    (next, outcome) = advance(passage, quarter is 1 | 2, quarter is 2 | 3)
-    passage = next
-    match outcome {
+    if quarter != 0 and unit.pulse is not none { interruptions += 1 }
+    reading = Reading {
+      a: level(rest_a, sample.a, quarter is 1 | 2, unit.pulse == :a),
+      b: level(rest_b, sample.b, quarter is 2 | 3, unit.pulse == :b),
+    }
+
+    match unit.step(reading, quiet_spell) {
       :forward => counted += 1
       :backward => counted -= 1
-      :skipped => is_lost = true
-      :nothing | :turned_back => {}
+      :nothing | :failed => {}
     }
   }
 
-  Walk { position, counted, is_lost }
+  Walk { position, counted, interruptions, condition: unit.condition() }
 }
 
-spec fn quarters(passage: Passage) -> Int {
-  match passage {
-    :idle => 0
-    :forward_on_a => 1
-    :forward_on_both => 2
-    :forward_on_b => 3
-    :backward_on_b => -1
-    :backward_on_both => -2
-    :backward_on_a => -3
-  }
+fn level(rest: Rest, response: Response, is_covered: Bool, is_pulsed: Bool) -> u16 {
+  u16(rest + response.noise + response.wheel * Int(is_covered) + 600 * Int(is_pulsed))
 }

@@ -32,12 +32,12 @@ pub type Event = nothing | forward | backward | failed
 type Health = uncalibrated | untested | sound | faulty(Fault)
 
 pub type Head {
-  a: Sensor = Sensor.new(),
-  b: Sensor = Sensor.new(),
-  passage: Passage = :idle,
+  pub readonly a: Sensor = Sensor.new(),
+  pub readonly b: Sensor = Sensor.new(),
+  pub readonly passage: Passage = :idle,
   health: Health = :uncalibrated,
   quiet_samples: Size = 0,
-  spoiled_tests: Size = 0,
+  pub readonly spoiled_tests: Size = 0,
 
   // The sensor whose test coil has to be on for the next sample.
   pub readonly pulse: Channel? = none,
@@ -74,6 +74,15 @@ pub fn Head.step(edit self, reading: Reading?, quiet_spell: QuietSpell) -> Event
   }
 
   claim (@condition() is :faulty(_)) == ((old self).condition() is :faulty(_) or result is :failed)
+
+  // Each sample moves the wheel by at most a quarter, to where the levels show it. It's counted
+  // just when that takes it a whole passage from the side that it came from.
+  claim if (old self).is_calibrated() and @condition() is not :faulty(_) {
+    position = 4 * result.axles() + @passage.quarters()
+    (old self).shows_wheel_at(reading, position)
+      and (position - (old @passage).quarters()).abs() <= 1
+      and (result is :nothing or @passage is :idle)
+  }
 
   if @health is :faulty(_) { return :nothing }
 
@@ -146,4 +155,17 @@ fn Head.abandon_test(edit self, pulsed: Channel?) fails Fault {
 
   @spoiled_tests += 1
   if @spoiled_tests >= spoiled_test_limit { fail :crosstalk }
+}
+
+pub spec fn Head.is_calibrated(self) -> Bool { @health is not :uncalibrated }
+
+pub spec fn Event.axles(self) -> Int { Int(self is :forward) - Int(self is :backward) }
+
+// Whether a reading, less the pulse that it was taken with, is of a wheel at a position in
+// quarters.
+spec fn Head.shows_wheel_at(self, reading: Reading?, position: Int) -> Bool {
+  levels = reading else return false
+  quarter = position.floor_mod(4)
+  @a.is_wheel(levels.a - 600 * Int(@pulse == :a)) == (quarter is 1 | 2)
+    and @b.is_wheel(levels.b - 600 * Int(@pulse == :b)) == (quarter is 2 | 3)
 }

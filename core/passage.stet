@@ -40,3 +40,16 @@ pub table advance(from: Passage, a: Bool, b: Bool) -> (Passage, Outcome) {
   :backward_on_a    | false | false => (:idle, :backward)
   _                 | _     | _     => (:idle, :skipped)
 }
+
+// How far the wheel has come, in quarters of a passage. It's negative if the wheel came from b.
+pub spec fn Passage.quarters(self) -> Int {
+  match self {
+    :idle => 0
+    :forward_on_a => 1
+    :forward_on_both => 2
+    :forward_on_b => 3
+    :backward_on_b => -1
+    :backward_on_both => -2
+    :backward_on_a => -3
+  }
+}
