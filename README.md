@@ -60,7 +60,8 @@ A head is untested after every wheel, so **a section clears `quiet_spell + 1` po
 
 ## What's proved
 - A section is clear exactly when it isn't disturbed, its count is zero and all of its heads are ready. A head isn't ready if it didn't answer, or if it read 1900 or more (2500 under a pulse), however far its thresholds have moved.
-- In each poll, every head is sampled once, and each section's count changes by exactly what its heads count in and out.
+- In each poll, every head is sampled once, with the pulse that it asked for, and takes one step on its own reading. An axle that it counts goes into its total for that direction, and each section's count changes by exactly what its heads count in and out.
+- Restarting a head keeps its totals, disturbs the sections beside it, and changes no other head or section. A reset changes no head.
 - However wheels rock over a working head, a step at a time, its count is the number that really passed whenever it's uncovered, and it's covered just when a wheel is over it. Here a working sensor rests at 600 to 1400 and stays within 100 of that, a wheel adds 600 to 1900, and a pulse adds 600. Such a head only becomes faulty if wheels interrupt three of its tests.
 - Whatever its levels, a head that isn't faulty follows a wheel a step at a time, by which sensors are covered. It counts an axle just when the wheel leaves by the side that it didn't come from, and in that direction.
 - Every section starts disturbed, and is disturbed while one of its heads is faulty. Nothing but `finish_reset` ends a disturbance, and only for that section, once it's marked as swept, with a count of zero and its heads ready.
@@ -71,7 +72,6 @@ A head is untested after every wheel, so **a section clears `quiet_spell + 1` po
 - The driver's work for a sample allocates nothing.
 
 ## What's only tested
-- That `poll` passes each pulse and reading between the port and the right head, and adds each axle to that head's totals.
 - That a head keeps counting through a long drift, the self-test's timing, and finding each kind of fault.
 - That the driver agrees with a plain version on generated steps, resets included (tests/model.tests).
 - That a section with an axle in it is never clear while a train shunts over noisy heads, even if one sensor weakens or dies (tests/safety.tests).

@@ -74,6 +74,9 @@ pub type Driver { posts: List<Post>, sections: List<Section>, quiet_spell: Quiet
   // Only finishing a reset ends a disturbance.
   claim every pub method except [finish_reset] { @keeps_disturbances_of(old self) }
 
+  // Only a poll or a restart changes a head.
+  claim every pub method except [poll, restart_head] { @posts == old @posts }
+
 fn Wiring.fits(self, section_count: Int) -> Bool {
   if @behind is some(behind) and (behind >= section_count or @ahead == behind) { return false }
   if @ahead is some(ahead) { ahead < section_count } else { true }
@@ -125,6 +128,14 @@ pub fn Driver.poll(edit self) uses Heads {
   claim @keeps_balances_of(old self)
   claim Heads.sample.calls.map(call => Int(call.args.number)) == range_list(0, @posts.size)
 
+  // Each head gets the pulse that it asked for, and takes one step on the reading that came back.
+  claim @posts.size == old @posts.size and every number, post in @posts {
+    call = Heads.sample.calls[number]
+    call.args.pulse == (old @posts[number]).head.pulse
+      and call.result is some(reading)
+      and post.follows(old @posts[number], reading, @quiet_spell)
+  }
+
   for number in 0..@posts.size {
     @record(number, Heads.sample(number, @posts[number].head.pulse))
   }
@@ -137,6 +148,8 @@ fn Driver.record(edit self, number: Size, reading: Reading?) {
   claim @keeps_disturbances_of(old self)
   claim @keeps_balances_of(old self)
   claim never allocates
+  claim @posts[number].follows(old @posts[number], reading, @quiet_spell)
+  claim every other, post in @posts { other == number or post == old @posts[other] }
 
   // A sweep is judged on just what the head has counted.
   claim every at, section in @sections {
@@ -185,6 +198,18 @@ pub fn Driver.restart_head(edit self, number: Size) {
   require number < @head_count()
 
   claim @keeps_balances_of(old self)
+  claim @posts.size == old @posts.size and every at, post in @posts {
+    before = old @posts[at]
+    post == if at == number { Post { ..before, head: Head.new() } } else { before }
+  }
+
+  claim every at, section in @sections {
+    if @posts[number].borders(at) {
+      section.mode is :disturbed(_)
+    } else {
+      section == old @sections[at]
+    }
+  }
 
   edit post = @posts[number]
   was_ready = post.head.is_ready()
@@ -264,6 +289,16 @@ pub fn Driver.totals(self, number: Size) -> Totals {
 
 spec fn Post.borders(self, section: Int) -> Bool {
   @wiring.behind == section or @wiring.ahead == section
+}
+
+// The head has taken one step, and any axle that it counted is in the total for that direction.
+spec fn Post.follows(self, before: Post, reading: Reading?, quiet_spell: QuietSpell) -> Bool {
+  var stepped = before.head
+  event = stepped.step(reading, quiet_spell)
+  @wiring == before.wiring
+    and @head == stepped
+    and @totals.forward == before.totals.forward + Int(event is :forward)
+    and @totals.backward == before.totals.backward + Int(event is :backward)
 }
 
 // The axles that a head has counted into a section, less those that it has counted out.
