@@ -68,11 +68,13 @@ A head is untested after every wheel, so **a section clears `quiet_spell + 1` po
 - A section is marked as swept just when, in a reset, a train that came in by one head has wholly left by one other head, or has backed out of a section with one head. That's going by the heads' counts. That a sweep isn't ended early for no reason is only tested.
 - A section is disturbed if more axles leave it than came in.
 - A sensor is covered and released at just the levels given above, once any pulse is subtracted. A sample moves its baseline toward the level by 1/1,024 of a count, and not at all under a wheel or a pulse, or if the level is 150 or more above it.
+- A head that doesn't fail is ready `quiet_spell + 1` polls after its last wheel has left, and no sooner, and is tested again every `quiet_spell + 2` polls. The quiet spell is the one that `Driver.new` was given, or 5,000.
+- If either sensor sticks at any level, its head isn't ready after `quiet_spell + 2` more polls, or at any time after that while it's stuck.
 - No pulse is sent while a head is covered, and no axle is counted in a pulsed sample.
 - The driver's work for a sample allocates nothing.
 
 ## What's only tested
-- That a head keeps counting through a long drift, the self-test's timing, and finding each kind of fault.
+- That a head keeps counting through a long drift, and that each kind of fault is found and given the right name.
 - That the driver agrees with a plain version on generated steps, resets included (tests/model.tests).
 - That a section with an axle in it is never clear while a train shunts over noisy heads, even if one sensor weakens or dies (tests/safety.tests).
 - That the work for a sample is constant. It has no loop, and is timed below.

@@ -74,6 +74,8 @@ pub type Driver { posts: List<Post>, sections: List<Section>, quiet_spell: Quiet
   // Only finishing a reset ends a disturbance.
   claim every pub method except [finish_reset] { @keeps_disturbances_of(old self) }
 
+  claim every pub method { @quiet_spell == old @quiet_spell }
+
   // Only a poll or a restart changes a head.
   claim every pub method except [poll, restart_head] { @posts == old @posts }
 
@@ -86,6 +88,7 @@ fn Wiring.fits(self, section_count: Int) -> Bool {
 // more heads name. The default quiet spell is half a second at 10,000 polls a second.
 pub fn Driver.new(layout: [Wiring], quiet_spell: QuietSpell = 5000) -> Driver fails LayoutError {
   claim if succeeds { result.posts.map(post => post.wiring) == layout }
+  claim if succeeds { result.quiet_spell == quiet_spell }
   claim if succeeds {
     every section in result.sections { section.mode == :disturbed(:power_up) }
   }
@@ -114,6 +117,11 @@ pub fn Driver.new(layout: [Wiring], quiet_spell: QuietSpell = 5000) -> Driver fa
   driver
 }
 
+// The default is README.md's, since it sets how long a dead head can go unseen.
+pub proof fn default_quiet_spell(layout: [Wiring]) {
+  claim if Driver.new(layout) returns driver { driver.quiet_spell == 5000 }
+}
+
 fn Driver.attach(edit self, wiring: Wiring) {
   proved require wiring.fits(@sections.size)
   proved require every section in @sections { section.mode is :disturbed(_) }
@@ -137,6 +145,16 @@ pub fn Driver.poll(edit self) uses Heads {
   }
 
   for number in 0..@posts.size {
+    // The prover can work these out, but it takes a long search.
+    invariant Heads.sample.calls.size == number and @posts.size == old @posts.size
+    invariant every later in number..@posts.size { @posts[later] == old @posts[later] }
+    invariant every done in 0..number {
+      call = Heads.sample.calls[done]
+      call.args.pulse == (old @posts[done]).head.pulse
+        and call.result is some(reading)
+        and @posts[done].follows(old @posts[done], reading, @quiet_spell)
+    }
+
     @record(number, Heads.sample(number, @posts[number].head.pulse))
   }
 }
@@ -293,6 +311,8 @@ spec fn Post.borders(self, section: Int) -> Bool {
 
 // The head has taken one step, and any axle that it counted is in the total for that direction.
 spec fn Post.follows(self, before: Post, reading: Reading?, quiet_spell: QuietSpell) -> Bool {
+  opaque
+
   var stepped = before.head
   event = stepped.step(reading, quiet_spell)
   @wiring == before.wiring

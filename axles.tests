@@ -110,6 +110,19 @@ test "restarting a head disturbs only the sections beside it" {
   expect driver.mode(1) == :disturbed(:head_restarted(3))
 }
 
+test "by default a head is tested after 5,000 quiet polls, and at that rate from then on" {
+  var driver = Driver.new([Wiring {}])
+  for _ in 0..10_005 { driver.poll() }
+
+  // Poll 0 calibrates the head.
+  var pulses = List<(Int, Channel)>()
+  for poll, call in Heads.sample.calls {
+    if call.args.pulse is some(channel) { pulses.push((poll, channel)) }
+  }
+
+  expect pulses == [(5001, :a), (5002, :b), (10_003, :a), (10_004, :b)]
+}
+
 test "a layout that can't be counted is refused" {
   expect Driver.new([Wiring { behind: 0, ahead: 0 }]) fails :same_section_on_both_sides(0)
   expect Driver.new([Wiring { behind: 0, ahead: each(2, 1 << 50) }]) fails :no_head_for(1)

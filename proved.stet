@@ -1,6 +1,6 @@
 // Rules that are about a run of samples, and not one call. Each drives a real Head.
 
-import ./core/head { Condition, Head, QuietSpell, Reading }
+import ./core/head { Channel, Condition, Head, QuietSpell, Reading }
 
 // A working sensor, with room for far more noise and far weaker wheels than the rig has.
 pub type Rest = Int where 600 <= it <= 1400
@@ -69,4 +69,42 @@ pub fn walk(rest_a: Rest, rest_b: Rest, quiet_spell: QuietSpell, samples: [Sampl
 
 fn level(rest: Rest, response: Response, is_covered: Bool, is_pulsed: Bool) -> u16 {
   u16(rest + response.noise + response.wheel * Int(is_covered) + 600 * Int(is_pulsed))
+}
+
+// Has one sensor of a head stick at a level, at any point in the head's life, while the other gives
+// any levels at all. It's then blind to wheels and pulses alike.
+pub fn stick(
+  start: Head,
+  channel: Channel,
+  stuck: u16,
+  others: [u16],
+  quiet_spell: QuietSpell,
+) -> Condition {
+  // No section can be clear on such a head's word for longer than one round of tests.
+  claim if others.size >= quiet_spell + 2 { result is not :ready }
+
+  var unit = start
+  for done, other in others {
+    // A low level fails the sensor's next pulse, and a high one looks like a wheel without a pulse.
+    invariant if done > 0 and unit.condition() is not :faulty(_) {
+      sensor = if channel is :a { unit.a } else { unit.b }
+      to_pulse = unit.samples_to_test_end(quiet_spell) - Int(channel is :a)
+      unit.is_calibrated()
+        and if stuck < sensor.rest() + 400 {
+          to_pulse >= 1 and (not unit.is_ready() or done + to_pulse <= quiet_spell + 2)
+        } else {
+          unit.pulse != channel and (not unit.is_ready() or done == 1)
+        }
+    }
+
+    reading = if channel is :a {
+      Reading { a: stuck, b: other }
+    } else {
+      Reading { a: other, b: stuck }
+    }
+
+    _ = unit.step(reading, quiet_spell)
+  }
+
+  unit.condition()
 }

@@ -24,3 +24,15 @@ test "a wheel that touches a head in three of its tests is taken for crosstalk" 
   moves: List<Move> = [:stay, :on, :back, :on, :back, :on]
   expect walk(1000, 1000, 1, samples(moves)).condition == :faulty(:crosstalk)
 }
+
+test "a sensor that sticks just after its test is found by the next one, and no sooner" {
+  var unit = Head.new()
+  while not unit.is_ready() {
+    a = 1000 + 600 * Int(unit.pulse == :a)
+    b = 1000 + 600 * Int(unit.pulse == :b)
+    _ = unit.step(Reading { a: u16(a), b: u16(b) }, 2)
+  }
+
+  expect stick(unit, :b, 1000, [1000, 1000, 1600], 2) == :ready
+  expect stick(unit, :b, 1000, [1000, 1000, 1600, 1000], 2) == :faulty(:sensor(:b, :no_response))
+}

@@ -84,6 +84,25 @@ pub fn Head.step(edit self, reading: Reading?, quiet_spell: QuietSpell) -> Event
       and (result is :nothing or @passage is :idle)
   }
 
+  // Each sensor takes its own level once, and a level that no working sensor gives is a fault.
+  claim if (old self).is_calibrated() and @condition() is not :faulty(_) {
+    reading is some(levels)
+      and @a.follows(old @a, levels.a, old @pulse == :a)
+      and @b.follows(old @b, levels.b, old @pulse == :b)
+  }
+
+  // A wheel starts the wait for a test again, and every other sample brings the test's end nearer.
+  // Only that makes a head ready, and only a wheel or a fault undoes it.
+  claim if (old self).is_calibrated() and @condition() is not :faulty(_) {
+    left_before = (old self).samples_to_test_end(quiet_spell)
+    left = @samples_to_test_end(quiet_spell)
+    if @condition() is :covered or left_before == 1 {
+      left == quiet_spell + 2 and @condition() is :covered | :ready
+    } else {
+      left == left_before - 1 and @is_ready() == (old self).is_ready()
+    }
+  }
+
   if @health is :faulty(_) { return :nothing }
 
   pulsed = @pulse.take()
@@ -158,6 +177,15 @@ fn Head.abandon_test(edit self, pulsed: Channel?) fails Fault {
 }
 
 pub spec fn Head.is_calibrated(self) -> Bool { @health is not :uncalibrated }
+
+// The samples with no wheel that it takes to finish the next test. The last two are its pulses.
+pub spec fn Head.samples_to_test_end(self, quiet_spell: Int) -> Int {
+  match @pulse {
+    none => max(quiet_spell - @quiet_samples, 1) + 2
+    some(:a) => 2
+    some(:b) => 1
+  }
+}
 
 pub spec fn Event.axles(self) -> Int { Int(self is :forward) - Int(self is :backward) }
 

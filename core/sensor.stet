@@ -45,6 +45,16 @@ pub spec fn Sensor.baseline_after(self, level: Int) -> Int {
   if @rest() < level < @rest() + 150 { @baseline + 1 } else { @baseline }
 }
 
+// The sensor has accepted one level, and its baseline has taken at most the one step for that.
+pub spec fn Sensor.follows(self, before: Sensor, level: Int, is_pulsed: Bool) -> Bool {
+  level < 4095
+    and if is_pulsed {
+      level >= before.rest() + 400 and @baseline == before.baseline
+    } else {
+      level > before.rest() - 400 and @baseline == before.baseline_after(level)
+    }
+}
+
 // An ideal sensor, which stands in until the real one has been measured.
 pub fn Sensor.new() -> Sensor { Sensor { baseline: 1000 * fractions } }
 
