@@ -77,7 +77,7 @@ A head is untested after every wheel, so **a section clears `quiet_spell + 1` po
 - That a head keeps counting through a long drift, and that each kind of fault is found and given the right name.
 - That the driver agrees with a plain version on generated steps, resets included (tests/model.tests).
 - That a section with an axle in it is never clear while a train shunts over noisy heads, even if one sensor weakens or dies (tests/safety.tests).
-- That the work for a sample is constant. It has no loop, and is timed below.
+- That the work for a sample, a status or a reset is constant. test/constant_work.stet fails if any stage of a layout's life takes five times as long for each head with 2,000 heads as with 4. `stet test --scripts` runs it.
 - The rig itself.
 
 A head or section number that's out of range is checked at run time, and panics.

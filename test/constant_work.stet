@@ -1,0 +1,116 @@
+// Checks that a sample, a question and a reset take no longer on a large layout than on a small
+// one.
+//
+// It times the same number of heads, as one large layout and as many small ones. Work that grew
+// with the layout would take up to 500 times as long on the large one, so the limit can be loose.
+// Only the best of many short tries counts, which keeps a busy machine from failing it.
+
+import axles { Channel, Driver, Heads, Reading, Wiring }
+
+const small = 4
+const large = 2000
+const tries = 20
+const allowed_ratio = 5
+
+// The shortest stages only take a few of the clock's ticks.
+const allowance = 20us
+
+type Shape = line | junction
+
+// A layout's life, in order. Each stage is timed by itself, so that a rare path can't hide.
+type Stage =
+  | starting
+  | beginning_resets
+  | sweeping
+  | testing
+  | finishing_resets
+  | asking
+  | counting
+  | rocking
+  | backing_out
+  | failing
+  | faulty
+  | restarting
+
+// Ideal heads, which all have a wheel at the same quarter of its passage, or are all silent.
+data Wheels { quarter: Int? }
+
+Wheels is Heads {
+  fn sample(self, _number: Size, pulse: Channel?) -> Reading? {
+    quarter = try @quarter
+    a = 1000 + 1600 * Int(quarter is 1 | 2) + 600 * Int(pulse == :a)
+    b = 1000 + 1600 * Int(quarter is 2 | 3) + 600 * Int(pulse == :b)
+    Reading { a: u16(a), b: u16(b) }
+  }
+}
+
+// In both shapes, an axle that goes forward over every head leaves the sections empty.
+fn wiring(shape: Shape, number: Size, head_count: Size) -> Wiring {
+  match shape {
+    :line => Wiring {
+      behind: Size.of(number - 1),
+      ahead: if number < head_count - 1 { number } else { none },
+    }
+    :junction => if number % 2 == 0 { Wiring { ahead: 0 } } else { Wiring { behind: 0 } }
+  }
+}
+
+fn feed(edit driver: Driver, quarters: [Int?]) {
+  for quarter in quarters {
+    with Heads = Wheels { quarter } { driver.poll() }
+  }
+}
+
+// Every stage does the same for each head, whatever the number of sections.
+fn run(edit driver: Driver, stage: Stage) {
+  heads = driver.head_count()
+  sections = driver.section_count()
+  match stage {
+    :starting | :testing => feed(edit driver, [0, 0, 0, 0, 0])
+    :beginning_resets => for at in 0..heads { driver.begin_reset(at % sections) }
+    :sweeping | :counting => feed(edit driver, [1, 2, 3, 0])
+    :finishing_resets => for at in 0..heads {
+      driver.finish_reset(at % sections) catch :not_begun {}
+    }
+    :asking => for at in 0..heads {
+      if driver.status(at % sections) is not :clear { panic("the reset has cleared each section") }
+    }
+    :rocking => feed(edit driver, [1, 2, 1, 0])
+    :backing_out => feed(edit driver, [3, 2, 1, 0])
+    :failing | :faulty => feed(edit driver, [none])
+    :restarting => for at in 0..heads { driver.restart_head(at) }
+  }
+}
+
+// Takes `large` heads through each stage, in layouts of one size, and keeps each stage's best time.
+fn time(edit best: Map<Stage, Duration>, shape: Shape, head_count: Size) {
+  layout = List.filled_by(head_count, number => wiring(shape, number, head_count))
+  var drivers = List.filled(large / head_count, Driver.new(layout, quiet_spell: 2))
+  for stage in Stage.all {
+    start = Clock.monotonic()
+    for edit driver in drivers { run(edit driver, stage) }
+    taken = Clock.monotonic() - start
+    best[stage] = min(taken, best.get(stage) else taken)
+  }
+}
+
+fn main() -> u8 {
+  var has_grown = false
+  for shape in Shape.all {
+    var on_small = Map<Stage, Duration>(), on_large = Map<Stage, Duration>()
+    for _ in 0..tries {
+      time(edit on_small, shape, small)
+      time(edit on_large, shape, large)
+    }
+
+    for stage in Stage.all {
+      Console.print("{shape.name}, {stage.name}: {on_small[stage]} small, {on_large[stage]} large")
+      if on_large[stage] > on_small[stage] * allowed_ratio + allowance {
+        Log.line("{stage.name} takes longer on a large {shape.name}")
+        has_grown = true
+      }
+    }
+  }
+
+  u8(has_grown)
+}
