@@ -90,6 +90,12 @@ pub fn Driver.new(layout: [Wiring], quiet_spell: QuietSpell = 5000) -> Driver fa
   claim if succeeds { result.posts.map(post => post.wiring) == layout }
   claim if succeeds { result.quiet_spell == quiet_spell }
   claim if succeeds {
+    every post in result.posts {
+      post.head == Head.new() and post.totals == Totals { forward: 0, backward: 0 }
+    }
+  }
+
+  claim if succeeds {
     every section in result.sections { section.mode == :disturbed(:power_up) }
   }
 
@@ -142,6 +148,8 @@ pub fn Driver.poll(edit self) uses Heads {
     call.args.pulse == (old @posts[number]).head.pulse
       and call.result is some(reading)
       and post.follows(old @posts[number], reading, @quiet_spell)
+      and @totals(number) == post.totals
+      and @condition(number) == post.head.condition()
   }
 
   for number in 0..@posts.size {
@@ -270,8 +278,8 @@ pub fn Driver.status(self, number: Size) -> Status {
 
   claim (result is :disturbed) == (@mode(number) is not :counting)
   claim (result is :clear)
-    == (@mode(number) is :counting and @axles(number) == 0 and every post in @posts {
-      if post.borders(number) { post.head.condition() is :ready }
+    == (@mode(number) is :counting and @axles(number) == 0 and every at, post in @posts {
+      if post.borders(number) { @condition(at) is :ready }
     })
 
   @sections[number].status()
@@ -335,8 +343,8 @@ spec fn Driver.keeps_disturbances_of(self, before: Driver) -> Bool {
 
 // Each section's count has changed by exactly what its heads have counted in and out.
 spec fn Driver.keeps_balances_of(self, before: Driver) -> Bool {
-  @sections.size == before.sections.size and every number, section in @sections {
-    section.axles - before.sections[number].axles
+  @sections.size == before.sections.size and every number in 0..@sections.size {
+    @axles(number) - before.axles(number)
       == @posts.sum(post => post.inflow(number)) - before.posts.sum(post => post.inflow(number))
   }
 }
