@@ -59,25 +59,37 @@ Each has two overlapping sensors, a and b, that give 12-bit levels. A wheel that
 A head is untested after every wheel, so **a section clears `quiet_spell + 1` polls after its last wheel has left**. If both sensors of a quiet head stop responding, nothing shows until its next test. A sensor that fails and recovers between two tests, or a wheel that passes wholly between two polls, may not be noticed at all.
 
 ## What's proved
-- A section is clear exactly when it isn't disturbed, its count is zero and all of its heads are ready. A head isn't ready if it didn't answer, or if it read 1900 or more (2500 under a pulse), however far its thresholds have moved.
-- In each poll, every head is sampled once, with the pulse that it asked for, and takes one step on its own reading. An axle that it counts goes into its total for that direction, and each section's count changes by exactly what its heads count in and out.
-- Restarting a head keeps its totals, disturbs the sections beside it, and changes no other head or section. A reset changes no head.
-- However wheels rock over a working head, a step at a time, its count is the number that really passed whenever it's uncovered, and it's covered just when a wheel is over it. Here a working sensor rests at 600 to 1400 and stays within 100 of that, a wheel adds 600 to 1900, and a pulse adds 600. Such a head only becomes faulty if wheels interrupt three of its tests.
-- Whatever its levels, a head that isn't faulty follows a wheel a step at a time, by which sensors are covered. It counts an axle just when the wheel leaves by the side that it didn't come from, and in that direction.
+**Sections**
+- A section is clear exactly when it isn't disturbed, its count is zero and all of its heads are ready. It's disturbed if more axles leave it than came in.
 - Every section starts disturbed, and is disturbed while one of its heads is faulty. Nothing but `finish_reset` ends a disturbance, and only for that section, once it's marked as swept, with a count of zero and its heads ready.
-- A section is marked as swept just when, in a reset, a train that came in by one head has wholly left by one other head, or has backed out of a section with one head. That's going by the heads' counts. That a sweep isn't ended early for no reason is only tested.
-- A section is disturbed if more axles leave it than came in.
-- A sensor is covered and released at just the levels given above, once any pulse is subtracted. A sample moves its baseline toward the level by 1/1,024 of a count, and not at all under a wheel or a pulse, or if the level is 150 or more above it.
-- A head that doesn't fail is ready `quiet_spell + 1` polls after its last wheel has left, and no sooner, and is tested again every `quiet_spell + 2` polls. The quiet spell is the one that `Driver.new` was given, or 5,000.
-- If either sensor sticks at any level, its head isn't ready after `quiet_spell + 2` more polls, or at any time after that while it's stuck.
-- No pulse is sent while a head is covered, and no axle is counted in a pulsed sample.
+- A section is marked as swept just when, in a reset, a train that came in by one head has wholly left by one other head, or has backed out of a section with one head.
+
+**Counting**
+- In each poll, every head is sampled once, with the pulse that it asked for, and takes one step on its own reading. An axle that it counts goes into its total for that direction, and each section's count changes by exactly what its heads count in and out.
+- Whatever its levels, a head that's calibrated and isn't faulty follows a wheel a step at a time, by which sensors are covered. It counts an axle just when the wheel leaves by the side that it didn't come from, and in that direction.
+- However wheels rock over a working head, a step at a time, it's covered just when a wheel is over it, and between wheels its count is the number that really passed. It only becomes faulty if wheels interrupt three of its tests.
+- Restarting a head keeps its totals, disturbs the sections beside it, and changes no other head or section. A reset changes no head.
 - The driver's work for a sample allocates nothing.
 
+**Sensors and the self-test**
+- A head isn't ready if it didn't answer, or if it read 1900 or more (2500 under a pulse), however far its thresholds have moved.
+- A sensor is covered and released at just the levels given above, once 600 is subtracted for any pulse. A sample moves its baseline toward the level by 1/1,024 of a count, but not under its own pulse, or if the level is 150 or more above it, as under a wheel.
+- A head that doesn't fail is ready `quiet_spell + 1` polls after its last wheel has left, and no sooner. Until the next wheel, it's tested every `quiet_spell + 2` polls. The quiet spell is the one that `Driver.new` was given, or 5,000.
+- If either sensor sticks at any level, its head isn't ready `quiet_spell + 2` polls later, or at any time after that while it's stuck.
+- No pulse is sent while a head is covered, and no axle is counted in a pulsed sample.
+
+### Where the proofs stop
+- A *working head* has sensors that rest at 600 to 1400 and stay within 100 of that, to which a wheel adds 600 to 1900, and a pulse adds 600. A wheel's gradual edges, and drift that goes further, are only tested against where the wheel really is.
+- The rules for a working head and a stuck sensor are proved of one head's run of samples, in proved.stet. It's a separate claim that each poll takes every head through one such step.
+- A sweep is judged on counts. If it pushes out a forgotten wagon with as many axles as its own, the section shows as swept and empty while the sweep is still inside. Only the operator's `finish_reset` says that it has left.
+- Nothing is proved about your own `Heads`, or about what happens between polls.
+
 ## What's only tested
-- That a head keeps counting through a long drift, and that each kind of fault is found and given the right name.
+- That a head keeps counting through a long drift, that crosstalk is found, and that each fault and disturbance is given the right name.
+- That a reset isn't ended without a reason, and that a sweep that backs out can try again.
 - That the driver agrees with a plain version on generated steps, resets included (tests/model.tests).
 - That a section with an axle in it is never clear while a train shunts over noisy heads, even if one sensor weakens or dies (tests/safety.tests).
-- That the work for a sample, a status or a reset is constant. test/constant_work.stet fails if any stage of a layout's life takes five times as long for each head with 2,000 heads as with 4. `stet test --scripts` runs it.
+- That the work for a sample, a status or a reset is constant. test/constant_work.stet, which `stet test --scripts` runs, fails if any of those takes over five times as long with 2,000 heads as with 4.
 - The rig itself.
 
 A head or section number that's out of range is checked at run time, and panics.
