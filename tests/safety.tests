@@ -64,6 +64,16 @@ fn Line.weaken(edit self, head: Int, channel: Channel, gain_percent: u8) {
   }
 }
 
+// Moves the resting levels of a head's sensors by some counts, as fast as README.md allows.
+fn Line.drift(edit self, head: Int, a: Int, b: Int) {
+  for done in 0..max(a.abs(), b.abs()) {
+    if done < a.abs() { @rig.head(head).a.rest += i16(a.sign()) }
+    if done < b.abs() { @rig.head(head).b.rest += i16(b.sign()) }
+    @rig.wait(edit @driver, 1023)
+    @poll(0)
+  }
+}
+
 type Place = Int where 0 <= it <= 3900
 type Speed = Int where 1 <= it <= 70
 type Pause = Int where 0 <= it <= 100
@@ -131,4 +141,13 @@ test "nor does one that dies under the train's last wheel, whichever way that th
   line.roll_to(each(2200, 2800), 20)
   line.wait(spell + 2)
   for section in 0..2 { expect line.driver.status(section) == :disturbed }
+}
+
+test "a sensor that drifts up under a standing wheel, and later back, doesn't hide the train" {
+  var line = clear_line()
+  line.roll_to(-60, 2)
+  line.drift(0, 300, 0)
+  line.roll_to(700, 2)
+  line.drift(0, -300, 0)
+  expect line.driver.status(0) == :disturbed
 }
