@@ -10,7 +10,11 @@ pub type WheelHeight = Int where 600 <= it <= 1900
 // What one sensor makes of one sample. It only adds `wheel` if a wheel is over it.
 pub data Response { noise: Noise, wheel: WheelHeight }
 
-pub type Move = back | stay | on
+pub table Move | quarters: Int {
+  back         | -1
+  stay         | 0
+  on           | 1
+}
 
 pub data Sample { move: Move, a: Response, b: Response }
 
@@ -44,12 +48,7 @@ pub fn walk(rest_a: Rest, rest_b: Rest, quiet_spell: QuietSpell, samples: [Sampl
       position == 4 * counted + unit.passage.quarters()
     }
 
-    position += match sample.move {
-      :back => -1
-      :stay => 0
-      :on => 1
-    }
-
+    position += sample.move.quarters
     quarter = position.floor_mod(4)
     if quarter != 0 and unit.pulse is not none { interruptions += 1 }
     reading = Reading {
@@ -69,6 +68,62 @@ pub fn walk(rest_a: Rest, rest_b: Rest, quiet_spell: QuietSpell, samples: [Sampl
 
 fn level(rest: Rest, response: Response, is_covered: Bool, is_pulsed: Bool) -> u16 {
   u16(rest + response.noise + response.wheel * Int(is_covered) + 600 * Int(is_pulsed))
+}
+
+// A drifting sensor's resting level, and how far that moves in a sample, in 1,024ths of a count.
+pub type FineRest = Int where 500 * 1024 <= it <= 1500 * 1024
+pub type Drift = Int where -1 <= it <= 1
+
+// The whole range of drift would hide a weaker wheel.
+pub type FullWheelHeight = Int where 1500 <= it <= 1900
+
+pub data DriftingResponse { drift: Drift, noise: Noise, wheel: FullWheelHeight }
+pub data DriftingSample { move: Move, a: DriftingResponse, b: DriftingResponse }
+
+pub data DriftingWalk { position: Int, counted: Int, condition: Condition }
+
+// Does what `walk` does, while each sensor drifts anywhere in its range, with or without a wheel
+// over it. The first sample calibrates the head.
+pub fn walk_with_drift(
+  start_a: FineRest,
+  start_b: FineRest,
+  quiet_spell: QuietSpell,
+  samples: [DriftingSample],
+) -> DriftingWalk {
+  // A head that lets its sections clear has no wheel over it, and has missed and invented none.
+  claim if result.condition is :ready { result.position == 4 * result.counted }
+
+  var unit = Head.new(), position = 0, counted = 0, rest_a = start_a, rest_b = start_b
+  for done, sample in samples {
+    if done > 0 { position += sample.move.quarters }
+    rest_a = drifted(rest_a, sample.a.drift)
+    rest_b = drifted(rest_b, sample.b.drift)
+    quarter = position.floor_mod(4)
+    reading = Reading {
+      a: drifting_level(rest_a, sample.a, quarter is 1 | 2, unit.pulse == :a),
+      b: drifting_level(rest_b, sample.b, quarter is 2 | 3, unit.pulse == :b),
+    }
+
+    match unit.step(reading, quiet_spell) {
+      :forward => counted += 1
+      :backward => counted -= 1
+      :nothing | :failed => {}
+    }
+  }
+
+  DriftingWalk { position, counted, condition: unit.condition() }
+}
+
+// The drift stops at the ends of the range.
+fn drifted(rest: FineRest, drift: Drift) -> FineRest { FineRest.of(rest + drift) else rest }
+
+fn drifting_level(
+  rest: FineRest,
+  response: DriftingResponse,
+  is_covered: Bool,
+  is_pulsed: Bool,
+) -> u16 {
+  u16(rest / 1024 + response.noise + response.wheel * Int(is_covered) + 600 * Int(is_pulsed))
 }
 
 // Has one sensor of a head stick at a level, at any point in the head's life, while the other gives
