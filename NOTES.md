@@ -18,7 +18,8 @@
 - A head is faulty if it misses one answer, if both sensors change in the same sample, or if a level is 4095 or more, or 400 or more below the baseline. So is one whose baseline would leave 500 to 1500, as when it starts under a wheel.
 - A head is faulty if three of its tests are interrupted by what looks like a wheel, with no test passed and no axle counted between them.
 - A faulty head counts nothing until it's restarted. Restarting any head disturbs the sections on both sides, and keeps its totals.
-- If a sensor drifts up by 250 or more while a wheel stands on it, it stays covered until its head is restarted.
+- If a sensor drifts up by 250 or more while a wheel stands on it, it stays covered after the wheel has gone, until it drifts back or its head is restarted.
+- A head is faulty if drift could account for a covered sensor's level, and the other sensor changes or is in the same doubt, since wheels could then pass uncounted. Drift can't account for a level above 1600, or for a rise that's faster than one count in 1,024 polls.
 - A reset may be begun on any section whose heads are ready, even one that's occupied, since that's how a miscount is mended.
 - A fault, a restart or a negative count ends a reset. So does a second train that comes in by another head before the sweep has wholly crossed, and so does a sweep whose axles leave by two different heads. A sweep that wholly backs out can try again, even if part of it had passed the far head.
 - A sweep is over when the count is back at zero, so where a section fits between two of a train's axles, the ones ahead of that gap are the sweep. The section then stays swept while other trains pass.

@@ -67,7 +67,8 @@ A head is untested after every wheel, so **a section clears `quiet_spell + 1` po
 **Counting**
 - In each poll, every head is sampled once, with the pulse that it asked for, and takes one step on its own reading. An axle that it counts goes into its total for that direction, and each section's count changes by exactly what its heads count in and out.
 - Whatever its levels, a head that's calibrated and isn't faulty follows a wheel a step at a time, by which sensors are covered. It counts an axle just when the wheel leaves by the side that it didn't come from, and in that direction.
-- However wheels rock over a working head, a step at a time, it's covered just when a wheel is over it, and between wheels its count is the number that really passed. It only becomes faulty if wheels interrupt three of its tests.
+- However wheels rock over a working head, a step at a time, it's covered just when a wheel is over it, and between wheels its count is the number that really passed. It only becomes faulty if wheels interrupt three of its tests, or if one stays on it for 200,000 polls and a sensor reads 1600 or less under a wheel.
+- However its sensors drift, even under a standing wheel, a head that's ready has no wheel over it, and its count is the number that really passed. It may become faulty instead.
 - Restarting a head keeps its totals, disturbs the sections beside it, and changes no other head or section. A reset changes no head.
 - The driver's work for a sample allocates nothing.
 
@@ -79,8 +80,9 @@ A head is untested after every wheel, so **a section clears `quiet_spell + 1` po
 - No pulse is sent while a head is covered, and no axle is counted in a pulsed sample.
 
 ### Where the proofs stop
-- A *working head* has sensors that rest at 600 to 1400 and stay within 100 of that, to which a wheel adds 600 to 1900, and a pulse adds 600. A wheel's gradual edges, and drift that goes further, are only tested against where the wheel really is.
-- The rules for a working head and a stuck sensor are proved of one head's run of samples, in proved.stet. It's a separate claim that each poll takes every head through one such step.
+- A *working head* has sensors that rest at 600 to 1400 and stay within 100 of that, to which a wheel adds 600 to 1900, and a pulse adds 600. A wheel's gradual edges are only tested against where the wheel really is.
+- The rule on drift is for sensors that rest anywhere from 500 to 1500, move by up to one count in 1,024 polls and have noise of up to 100, and to which a wheel adds 1500 to 1900.
+- The rules for a working head, drift and a stuck sensor are proved of one head's run of samples, in proved.stet. It's a separate claim that each poll takes every head through one such step.
 - A sweep is judged on counts. If it pushes out a forgotten wagon with as many axles as its own, the section shows as swept and empty while the sweep is still inside. Only the operator's `finish_reset` says that it has left.
 - Nothing is proved about your own `Heads`, or about what happens between polls.
 
@@ -89,9 +91,10 @@ A head is untested after every wheel, so **a section clears `quiet_spell + 1` po
 - That a reset isn't ended without a reason, and that a sweep that backs out can try again.
 - That the driver agrees with a plain version on generated steps, resets included (tests/model.tests).
 - That a section with an axle in it is never clear while a train shunts over noisy heads, even if one sensor weakens or dies (tests/safety.tests).
+- That a head on the rig is right or faulty after drift under a standing wheel, and that a long stand alone, or with drift of 100, doesn't make it faulty (test/standing_wheel.stet).
 - That the work for a sample, a status or a reset is constant. test/constant_work.stet, which `stet test --scripts` runs, fails if any of those takes over five times as long with 2,000 heads as with 4.
 - The rig itself.
 
 A head or section number that's out of range is checked at run time, and panics.
 
-A sample takes about 10 ns, with 10 heads or 100,000. To measure that, run `stet build bench/main.stet -o tmp/bench && tmp/bench`.
+A sample takes about 15 ns, with 10 heads or 100,000. To measure that, run `stet build bench/main.stet -o tmp/bench && tmp/bench`.

@@ -1,6 +1,6 @@
 // Rules that are about a run of samples, and not one call. Each drives a real Head.
 
-import ./core/head { Channel, Condition, Head, QuietSpell, Reading }
+import ./core/head { Channel, Condition, Fault, Head, QuietSpell, Reading }
 
 // A working sensor, with room for far more noise and far weaker wheels than the rig has.
 pub type Rest = Int where 600 <= it <= 1400
@@ -18,8 +18,14 @@ pub table Move | quarters: Int {
 
 pub data Sample { move: Move, a: Response, b: Response }
 
-// `interruptions` counts the pulses that met a wheel.
-pub data Walk { position: Int, counted: Int, interruptions: Int, condition: Condition }
+// What the wheels did that could make a working head look faulty.
+pub data Strain {
+  interruptions: Int = 0,        // The pulses that met a wheel.
+  longest_stay: Int = 0,         // The most samples in a row that had one.
+  has_weak_wheel: Bool = false,  // A sensor read 1600 or less under one.
+}
+
+pub data Walk { position: Int, counted: Int, strain: Strain, condition: Condition }
 
 // Starts a head, and rolls an endless train to and fro over it. A position is a quarter of a
 // wheel's passage: 0 is short of the head, 1 is on a, 2 is on both, 3 is on b, and 4 is past it,
@@ -27,8 +33,7 @@ pub data Walk { position: Int, counted: Int, interruptions: Int, condition: Cond
 pub fn walk(rest_a: Rest, rest_b: Rest, quiet_spell: QuietSpell, samples: [Sample]) -> Walk {
   spec is_between_wheels = result.position.floor_mod(4) == 0
 
-  // A working head is only given up on if wheels spoil three of its tests.
-  claim if result.condition is :faulty(fault) { fault is :crosstalk and result.interruptions >= 3 }
+  claim if result.condition is :faulty(fault) { result.strain.excuses(fault) }
 
   // Otherwise it's covered just when a wheel is over it, and between wheels, its count is the
   // number that are really past it.
@@ -37,24 +42,32 @@ pub fn walk(rest_a: Rest, rest_b: Rest, quiet_spell: QuietSpell, samples: [Sampl
       and if is_between_wheels { result.position == 4 * result.counted }
   }
 
-  var unit = Head.new(), position = 0, counted = 0, interruptions = 0
+  var unit = Head.new(), position = 0, counted = 0, stay = 0, strain = Strain {}
   _ = unit.step(Reading { a: u16(rest_a), b: u16(rest_b) }, quiet_spell)
   for sample in samples {
-    invariant unit.is_calibrated() and unit.spoiled_tests <= interruptions
+    invariant unit.is_calibrated() and unit.spoiled_tests <= strain.interruptions
     invariant (unit.a.rest() - rest_a).abs() <= 100 and (unit.b.rest() - rest_b).abs() <= 100
+    invariant 0 <= stay <= strain.longest_stay and (stay == 0 or position.floor_mod(4) != 0)
     invariant if unit.condition() is :faulty(fault) {
-      fault is :crosstalk and interruptions >= 3
+      strain.excuses(fault)
     } else {
       position == 4 * counted + unit.passage.quarters()
+        and unit.a.ceiling <= (rest_a + 201) * 1024 + stay + Int(unit.pulse != :a)
+        and unit.b.ceiling <= (rest_b + 201) * 1024 + stay + Int(unit.pulse != :b)
     }
 
     position += sample.move.quarters
     quarter = position.floor_mod(4)
-    if quarter != 0 and unit.pulse is not none { interruptions += 1 }
     reading = Reading {
       a: level(rest_a, sample.a, quarter is 1 | 2, unit.pulse == :a),
       b: level(rest_b, sample.b, quarter is 2 | 3, unit.pulse == :b),
     }
+
+    stay = if quarter == 0 { 0 } else { stay + 1 }
+    strain.longest_stay = max(strain.longest_stay, stay)
+    if quarter != 0 and unit.pulse is not none { strain.interruptions += 1 }
+    if quarter is 1 | 2 and reading.a <= 1600 { strain.has_weak_wheel = true }
+    if quarter is 2 | 3 and reading.b <= 1600 { strain.has_weak_wheel = true }
 
     match unit.step(reading, quiet_spell) {
       :forward => counted += 1
@@ -63,7 +76,17 @@ pub fn walk(rest_a: Rest, rest_b: Rest, quiet_spell: QuietSpell, samples: [Sampl
     }
   }
 
-  Walk { position, counted, interruptions, condition: unit.condition() }
+  Walk { position, counted, strain, condition: unit.condition() }
+}
+
+// A working head is only given up on if wheels spoil three of its tests, or if one is weak enough
+// and stays long enough to be drift.
+spec fn Strain.excuses(self, fault: Fault) -> Bool {
+  match fault {
+    :crosstalk => @interruptions >= 3
+    :masked_by_drift => @has_weak_wheel and @longest_stay >= 200_000
+    :no_answer | :sensor(_, _) | :skipped_step => false
+  }
 }
 
 fn level(rest: Rest, response: Response, is_covered: Bool, is_pulsed: Bool) -> u16 {
@@ -95,6 +118,17 @@ pub fn walk_with_drift(
 
   var unit = Head.new(), position = 0, counted = 0, rest_a = start_a, rest_b = start_b
   for done, sample in samples {
+    // Drift may keep a sensor covered, which puts the head's idea of the wheel out by a quarter.
+    invariant if done == 0 { unit == Head.new() and position == 0 and counted == 0 }
+    invariant if done > 0 and unit.condition() is not :faulty(_) {
+      believed = 4 * counted + unit.passage.quarters()
+      unit.is_calibrated()
+        and rest_a <= unit.a.ceiling
+        and rest_b <= unit.b.ceiling
+        and (position == believed
+          or (position - believed).abs() == 1 and covered(position) < covered(believed))
+    }
+
     if done > 0 { position += sample.move.quarters }
     rest_a = drifted(rest_a, sample.a.drift)
     rest_b = drifted(rest_b, sample.b.drift)
@@ -113,6 +147,9 @@ pub fn walk_with_drift(
 
   DriftingWalk { position, counted, condition: unit.condition() }
 }
+
+// How many sensors a wheel covers at a position.
+spec fn covered(position: Int) -> Int { 2 - (position.floor_mod(4) - 2).abs() }
 
 // The drift stops at the ends of the range.
 fn drifted(rest: FineRest, drift: Drift) -> FineRest { FineRest.of(rest + drift) else rest }

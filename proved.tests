@@ -17,7 +17,13 @@ test "a walk counts a wheel that rocks on its way over, and not one that rolls b
     :on,
     :back,
     :back,
-  ])) == Walk { position: 4, counted: 1, interruptions: 2, condition: :untested }
+  ]))
+    == Walk {
+      position: 4,
+      counted: 1,
+      strain: Strain { interruptions: 2, longest_stay: 5, has_weak_wheel: true },
+      condition: :untested,
+    }
 }
 
 test "a wheel that touches a head in three of its tests is taken for crosstalk" {

@@ -2,7 +2,7 @@
 //
 // After each quiet spell, a test pulses sensor a for one sample, and then sensor b for one.
 
-import ./passage { Passage, advance }
+import ./passage { Passage, advance, is_real_step }
 import ./sensor { Problem, Sensor }
 
 // A train may arrive during one test by chance, but hardly during this many with no axle counted.
@@ -19,8 +19,9 @@ pub type Channel = a | b
 pub type Fault =
   | no_answer
   | sensor(Channel, Problem)
-  | skipped_step  // Both sensors changed at once, so a wheel's direction is unknown.
-  | crosstalk     // Test after test looked like a wheel, as when the sensors are wired together.
+  | skipped_step     // Both sensors changed at once, so a wheel's direction is unknown.
+  | crosstalk        // Test after test looked like a wheel, as when the sensors are wired together.
+  | masked_by_drift  // Drift may be keeping a sensor covered, so wheels could pass uncounted.
 
 // A head is `untested` when it starts and after every wheel, since a dead sensor can mislead it in
 // ways that only a test shows. A train that passes one looks like wheels that turn back, and if it
@@ -127,7 +128,12 @@ fn Head.decode(edit self, reading: Reading?, pulsed: Channel?, quiet_spell: Quie
   (next, outcome) = advance(@passage, @a.is_covered, @b.is_covered)
   if outcome is :skipped { fail :skipped_step }
 
-  if next is not :idle { @health = :untested }
+  if next is not :idle {
+    (surely_a, surely_b) = (@a.is_surely_covered(levels.a), @b.is_surely_covered(levels.b))
+    if not is_real_step(@passage, next, surely_a, surely_b) { fail :masked_by_drift }
+    @health = :untested
+  }
+
   @passage = next
   if next is :idle { @continue_test(pulsed, quiet_spell) } else { @abandon_test(pulsed) }
   if outcome is not :forward | :backward { return :nothing }

@@ -41,6 +41,26 @@ pub table advance(from: Passage, a: Bool, b: Bool) -> (Passage, Outcome) {
   _                 | _     | _     => (:idle, :skipped)
 }
 
+// A wheel at the inner edge of one sensor is squarely over the other. So a step that begins or ends
+// on both is only real if a sensor that stayed covered, `a` or `b`, surely has a wheel over it.
+pub fn is_real_step(from: Passage, to: Passage, a: Bool, b: Bool) -> Bool {
+  match (place(from), place(to)) {
+    (:on_a, :on_both) | (:on_both, :on_a) => a
+    (:on_b, :on_both) | (:on_both, :on_b) => b
+    (:on_both, :on_both) => a or b
+    else => true
+  }
+}
+
+type Place = off | on_a | on_both | on_b
+
+table place(passage: Passage) -> Place {
+  :idle                                 => :off
+  :forward_on_a or :backward_on_a       => :on_a
+  :forward_on_both or :backward_on_both => :on_both
+  :forward_on_b or :backward_on_b       => :on_b
+}
+
 // How far the wheel has come, in quarters of a passage. It's negative if the wheel came from b.
 pub spec fn Passage.quarters(self) -> Int {
   match self {

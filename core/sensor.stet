@@ -7,6 +7,7 @@ const full_scale = 4095
 const lowest_rest = 500
 const highest_rest = 1500
 const pulse_height = 600
+const most_noise = 100
 
 // These are measured from the baseline. The gap between the first two keeps noise from making a
 // wheel at the sensor's edge come and go.
@@ -22,6 +23,7 @@ const drift_threshold = 150
 const fractions = 1024
 
 type Baseline = Int where lowest_rest * fractions <= it <= highest_rest * fractions
+type Ceiling = Int where 0 <= it <= highest_rest * fractions
 
 pub type Problem =
   | saturated          // The level is at the converter's limit, as in a short circuit.
@@ -29,7 +31,14 @@ pub type Problem =
   | rest_out_of_range  // The sensor has drifted too far, or was started with a wheel over it.
   | no_response        // A test pulse didn't reach the threshold for a wheel.
 
-pub type Sensor { baseline: Baseline, pub readonly is_covered: Bool = false }
+pub type Sensor {
+  baseline: Baseline,
+
+  // The highest that the sensor can now be resting at, in the baseline's units. Drift goes on while
+  // the baseline holds still under a wheel, so this rises as fast as drift may.
+  pub readonly ceiling: Ceiling = highest_rest * fractions,
+  pub readonly is_covered: Bool = false,
+}
 
 // The claims below spell out README.md's figures, so that a change to a constant breaks them.
 pub spec fn Sensor.rest(self) -> Int { @baseline / 1024 }
@@ -66,7 +75,7 @@ pub fn Sensor.resting_at(level: u16) -> Sensor fails Problem {
   }
 
   baseline = Baseline.of(Int(level) * fractions) else fail :rest_out_of_range
-  Sensor { baseline }
+  Sensor { baseline, ceiling: highest_rest_for(level) }
 }
 
 // Takes a level that was read with the test coil off.
@@ -89,6 +98,7 @@ pub fn Sensor.read(edit self, level: u16) fails Problem {
   if signal <= loss_threshold { fail :signal_lost }
 
   @detect(signal)
+  @move_ceiling(level)
   if signal < drift_threshold {
     @baseline = Baseline.of(@baseline + signal.sign()) else fail :rest_out_of_range
   }
@@ -109,6 +119,21 @@ pub fn Sensor.read_pulsed(edit self, level: u16) fails Problem {
   if signal < cover_threshold { fail :no_response }
 
   @detect(signal - pulse_height)
+  @move_ceiling(level)
+}
+
+// Whether the level that was just read is a wheel's, and is more than drift could account for.
+pub fn Sensor.is_surely_covered(self, level: u16) -> Bool {
+  @is_covered and level > @ceiling / fractions + most_noise
+}
+
+fn Sensor.move_ceiling(edit self, level: u16) {
+  @ceiling = min(@ceiling + 1, highest_rest_for(level))
+}
+
+// A wheel or a pulse only adds to a level, so only noise can put one below the resting level.
+fn highest_rest_for(level: u16) -> Ceiling {
+  min(Int(level) + most_noise + 1, highest_rest) * fractions
 }
 
 fn Sensor.signal(self, level: u16) -> Int fails Problem {

@@ -150,4 +150,5 @@ test "a sensor that drifts up under a standing wheel, and later back, doesn't hi
   line.roll_to(700, 2)
   line.drift(0, -300, 0)
   expect line.driver.status(0) == :disturbed
+  expect line.driver.condition(0) == :faulty(:masked_by_drift)
 }
