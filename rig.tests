@@ -50,6 +50,22 @@ test "a wheel may stand anywhere on a head through many tests, and then go eithe
   expect driver.condition(0) == :ready
 }
 
+test "a head survives a wheel that rocks on and off it, whatever the rhythm" {
+  pause = each(0..=spell + 2)
+  var (rig, driver) = one_head()
+  train = rig.add_train(wagon())
+  rig.roll(edit driver, train, 340)
+  for _ in 0..6 {
+    rig.roll(edit driver, train, 100, speed: 10)
+    rig.roll(edit driver, train, -100, speed: 10)
+    rig.wait(edit driver, pause)
+  }
+
+  rig.wait(edit driver, spell + 2)
+  expect driver.condition(0) == :ready
+  expect driver.totals(0) == Totals {}
+}
+
 test "a head still counts after its noisy sensors have drifted apart by more than a threshold" {
   var (rig, driver) = one_head()
   for _ in 0..450 {
