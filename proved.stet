@@ -21,6 +21,7 @@ pub data Sample { move: Move, a: Response, b: Response }
 // What the wheels did that could make a working head look faulty.
 pub data Strain {
   interruptions: Int = 0,        // The pulses that met a wheel.
+  brief_touches: Int = 0,        // The times that one was gone again after a single sample.
   longest_stay: Int = 0,         // The most samples in a row that had one.
   has_weak_wheel: Bool = false,  // A sensor read 1600 or less under one.
 }
@@ -63,6 +64,7 @@ pub fn walk(rest_a: Rest, rest_b: Rest, quiet_spell: QuietSpell, samples: [Sampl
       b: level(rest_b, sample.b, quarter is 2 | 3, unit.pulse == :b),
     }
 
+    if quarter == 0 and stay == 1 { strain.brief_touches += 1 }
     stay = if quarter == 0 { 0 } else { stay + 1 }
     strain.longest_stay = max(strain.longest_stay, stay)
     if quarter != 0 and unit.pulse is not none { strain.interruptions += 1 }
@@ -79,11 +81,11 @@ pub fn walk(rest_a: Rest, rest_b: Rest, quiet_spell: QuietSpell, samples: [Sampl
   Walk { position, counted, strain, condition: unit.condition() }
 }
 
-// A working head is only given up on if wheels spoil three of its tests, or if one is weak enough
-// and stays long enough to be drift.
+// A working head is only given up on if wheels come and go with its pulses, as crosstalk does, or
+// if one is weak enough and stays long enough to be drift.
 spec fn Strain.excuses(self, fault: Fault) -> Bool {
   match fault {
-    :crosstalk => @interruptions >= 3
+    :crosstalk => @interruptions >= 3 and @brief_touches >= 2
     :masked_by_drift => @has_weak_wheel and @longest_stay >= 200_000
     :no_answer | :sensor(_, _) | :skipped_step => false
   }
