@@ -16,7 +16,7 @@
 ## Other rules
 - A section is disturbed if more axles leave it than came in. It keeps the first cause of a disturbance, and goes on counting.
 - A head is faulty if it misses one answer, if both sensors change in the same sample, or if a level is 4095 or more, or 400 or more below the baseline. So is one whose baseline would leave 500 to 1500, as when it starts under a wheel.
-- A head is faulty if three of its tests are interrupted by what looks like a wheel, with no test passed and no axle counted between them.
+- A head is faulty if three of its tests are interrupted by what looks like a wheel, with no test passed between them, and no wheel seen in a sample that had no pulse.
 - A faulty head counts nothing until it's restarted. Restarting any head disturbs the sections on both sides, and keeps its totals.
 - If a sensor drifts up by 250 or more while a wheel stands on it, it stays covered after the wheel has gone, until it drifts back or its head is restarted.
 - A head is faulty if drift could account for a covered sensor's level, and the other sensor changes or is in the same doubt, since wheels could then pass uncounted. Drift can't account for a level above 1600, or for a rise that's faster than one count in 1,024 polls.

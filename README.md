@@ -67,7 +67,7 @@ A head is untested after every wheel, so **a section clears `quiet_spell + 1` po
 **Counting**
 - In each poll, every head is sampled once, with the pulse that it asked for, and takes one step on its own reading. An axle that it counts goes into its total for that direction, and each section's count changes by exactly what its heads count in and out.
 - Whatever its levels, a head that's calibrated and isn't faulty follows a wheel a step at a time, by which sensors are covered. It counts an axle just when the wheel leaves by the side that it didn't come from, and in that direction.
-- However wheels rock over a working head, a step at a time, it's covered just when a wheel is over it, and between wheels its count is the number that really passed. It only becomes faulty if wheels interrupt three of its tests, or if one stays on it for 200,000 polls and a sensor reads 1600 or less under a wheel.
+- However wheels rock over a working head, a step at a time, it's covered just when a wheel is over it, and between wheels its count is the number that really passed. It only becomes faulty if wheels interrupt three of its tests and twice touch it for just one poll, or if one stays on it for 200,000 polls and a sensor reads 1600 or less under a wheel.
 - However its sensors drift, even under a standing wheel, a head that's ready has no wheel over it, and its count is the number that really passed. It may become faulty instead.
 - Restarting a head keeps its totals, disturbs the sections beside it, and changes no other head or section. A reset changes no head.
 - The driver's work for a sample allocates nothing.

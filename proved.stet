@@ -20,9 +20,9 @@ pub data Sample { move: Move, a: Response, b: Response }
 
 // What the wheels did that could make a working head look faulty.
 pub data Strain {
-  interruptions: Int = 0,        // The pulses that met a wheel.
-  brief_touches: Int = 0,        // The times that one was gone again after a single sample.
-  longest_stay: Int = 0,         // The most samples in a row that had one.
+  interruptions: Size = 0,       // The pulses that met a wheel.
+  brief_touches: Size = 0,       // The times that one was gone again after a single sample.
+  longest_stay: Size = 0,        // The most samples in a row that had one.
   has_weak_wheel: Bool = false,  // A sensor read 1600 or less under one.
 }
 
@@ -48,11 +48,12 @@ pub fn walk(rest_a: Rest, rest_b: Rest, quiet_spell: QuietSpell, samples: [Sampl
   for sample in samples {
     invariant unit.is_calibrated() and unit.spoiled_tests <= strain.interruptions
     invariant (unit.a.rest() - rest_a).abs() <= 100 and (unit.b.rest() - rest_b).abs() <= 100
-    invariant 0 <= stay <= strain.longest_stay and (stay == 0 or position.floor_mod(4) != 0)
+    invariant 0 <= stay <= strain.longest_stay and (stay == 0) == (position.floor_mod(4) == 0)
     invariant if unit.condition() is :faulty(fault) {
       strain.excuses(fault)
     } else {
       position == 4 * counted + unit.passage.quarters()
+        and unit.spoiled_tests <= strain.brief_touches + Int(stay == 1)
         and unit.a.ceiling <= (rest_a + 201) * 1024 + stay + Int(unit.pulse != :a)
         and unit.b.ceiling <= (rest_b + 201) * 1024 + stay + Int(unit.pulse != :b)
     }

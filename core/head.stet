@@ -5,7 +5,7 @@
 import ./passage { Passage, advance, is_real_step }
 import ./sensor { Problem, Sensor }
 
-// A train may arrive during one test by chance, but hardly during this many with no axle counted.
+// A wheel may come and go with one pulse by chance, but hardly with this many in a row.
 const spoiled_test_limit = 3
 
 // The number of samples for which a head has to be uncovered before each test.
@@ -136,10 +136,11 @@ fn Head.decode(edit self, reading: Reading?, pulsed: Channel?, quiet_spell: Quie
 
   @passage = next
   if next is :idle { @continue_test(pulsed, quiet_spell) } else { @abandon_test(pulsed) }
-  if outcome is not :forward | :backward { return :nothing }
-
-  @spoiled_tests = 0
-  if outcome is :forward { :forward } else { :backward }
+  match outcome {
+    :forward => :forward
+    :backward => :backward
+    :nothing | :turned_back | :skipped => :nothing
+  }
 }
 
 fn Head.calibrate(edit self, levels: Reading) fails Fault {
@@ -174,11 +175,10 @@ fn Head.continue_test(edit self, pulsed: Channel?, quiet_spell: QuietSpell) {
   }
 }
 
+// Crosstalk ends with its pulse, so a wheel that's there with no pulse is a real one.
 fn Head.abandon_test(edit self, pulsed: Channel?) fails Fault {
   @quiet_samples = 0
-  if pulsed is none { return }
-
-  @spoiled_tests += 1
+  if pulsed is none { @spoiled_tests = 0 } else { @spoiled_tests += 1 }
   if @spoiled_tests >= spoiled_test_limit { fail :crosstalk }
 }
 

@@ -124,7 +124,7 @@ fn PlainHead.sample(edit self, moved: Int) -> Int? {
 
   if moved.abs() == 2 { return none }
   if not is_uncovered {
-    if @quiet >= spell { @spoiled += 1 }
+    if @quiet >= spell { @spoiled += 1 } else { @spoiled = 0 }
     (@is_tested, @quiet) = (false, 0)
     return if @spoiled == 3 { none } else { 0 }
   }
@@ -133,7 +133,6 @@ fn PlainHead.sample(edit self, moved: Int) -> Int? {
   @last_uncovered = @quarter
   @quiet += 1
   if @quiet == spell + 2 { (@is_tested, @quiet, @spoiled) = (true, 0, 0) }
-  if direction != 0 { @spoiled = 0 }
   direction
 }
 
