@@ -61,7 +61,8 @@ A head is untested after every wheel, so **a section clears `quiet_spell + 1` po
 ## What's proved
 **Sections**
 - A section is clear exactly when it isn't disturbed, its count is zero and all of its heads are ready. It's disturbed if more axles leave it than came in.
-- Every section starts disturbed, and is disturbed while one of its heads is faulty. Nothing but `finish_reset` ends a disturbance, and only for that section, once it's marked as swept, with a count of zero and its heads ready.
+- Every section starts disturbed, and is disturbed while one of its heads is faulty. Nothing but `finish_reset` ends a disturbance, and only for that section, once it's marked as swept, with a count of zero and its heads ready. It's never refused then.
+- Nothing but `begin_reset` begins a reset, and it's refused just when one of the section's heads isn't ready.
 - A section is marked as swept just when, in a reset, a train that came in by one head has wholly left by one other head, or has backed out of a section with one head.
 
 **Counting**

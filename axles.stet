@@ -74,6 +74,9 @@ pub type Driver { posts: List<Post>, sections: List<Section>, quiet_spell: Quiet
   // Only finishing a reset ends a disturbance.
   claim every pub method except [finish_reset] { @keeps_disturbances_of(old self) }
 
+  // Only the operator begins a reset.
+  claim every pub method except [begin_reset] { @begins_no_reset_since(old self) }
+
   claim every pub method { @quiet_spell == old @quiet_spell }
 
   // Only a poll or a restart changes a head.
@@ -172,6 +175,7 @@ fn Driver.record(edit self, number: Size, reading: Reading?) {
 
   claim @posts.size == old @posts.size
   claim @keeps_disturbances_of(old self)
+  claim @begins_no_reset_since(old self)
   claim @keeps_balances_of(old self)
   claim never allocates
   claim @posts[number].follows(old @posts[number], reading, @quiet_spell)
@@ -248,6 +252,7 @@ pub fn Driver.restart_head(edit self, number: Size) {
 pub fn Driver.begin_reset(edit self, number: Size) fails ResetRefusal {
   require number < @section_count()
 
+  claim succeeds == (old self).are_heads_ready(number)
   claim if succeeds { @mode(number) is :awaiting_sweep and @axles(number) == 0 }
   claim every other, section in @sections {
     if other != number or fails { section == old @sections[other] }
@@ -260,10 +265,11 @@ pub fn Driver.begin_reset(edit self, number: Size) fails ResetRefusal {
 pub fn Driver.finish_reset(edit self, number: Size) fails ResetRefusal {
   require number < @section_count()
 
-  claim if succeeds {
-    (old self).mode(number) is :swept and @status(number) is :clear
-  }
-
+  claim succeeds
+    == ((old self).mode(number) is :swept
+      and (old self).axles(number) == 0
+      and (old self).are_heads_ready(number))
+  claim if succeeds { @status(number) is :clear }
   claim every other, section in @sections {
     if other != number or fails { section == old @sections[other] }
   }
@@ -278,9 +284,7 @@ pub fn Driver.status(self, number: Size) -> Status {
 
   claim (result is :disturbed) == (@mode(number) is not :counting)
   claim (result is :clear)
-    == (@mode(number) is :counting and @axles(number) == 0 and every at, post in @posts {
-      if post.borders(number) { @condition(at) is :ready }
-    })
+    == (@mode(number) is :counting and @axles(number) == 0 and @are_heads_ready(number))
 
   @sections[number].status()
 }
@@ -333,6 +337,20 @@ spec fn Post.follows(self, before: Post, reading: Reading?, quiet_spell: QuietSp
 spec fn Post.inflow(self, section: Int) -> Int {
   net = @totals.forward - @totals.backward
   if @wiring.ahead == section { net } else if @wiring.behind == section { -net } else { 0 }
+}
+
+spec fn Driver.are_heads_ready(self, section: Int) -> Bool {
+  every at, post in @posts {
+    if post.borders(section) { @condition(at) is :ready }
+  }
+}
+
+spec fn Driver.begins_no_reset_since(self, before: Driver) -> Bool {
+  @sections.size == before.sections.size and every number, section in @sections {
+    if section.mode is :awaiting_sweep | :sweeping(_) | :swept {
+      before.sections[number].mode is :awaiting_sweep | :sweeping(_) | :swept
+    }
+  }
 }
 
 spec fn Driver.keeps_disturbances_of(self, before: Driver) -> Bool {
