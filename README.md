@@ -60,6 +60,7 @@ A head is untested after every wheel, so **a section clears `quiet_spell + 1` po
 
 ## What's proved
 **Sections**
+- A layout is only refused if a head has the same section on both sides, or its section numbers have a gap.
 - A section is clear exactly when it isn't disturbed, its count is zero and all of its heads are ready. It's disturbed if more axles leave it than came in.
 - Every section starts disturbed, and is disturbed while one of its heads is faulty. Nothing but `finish_reset` ends a disturbance, and only for that section, once it's marked as swept, with a count of zero and its heads ready. It's never refused then.
 - Nothing but `begin_reset` begins a reset, and it's refused just when one of the section's heads isn't ready.

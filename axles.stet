@@ -90,6 +90,18 @@ fn Wiring.fits(self, section_count: Int) -> Bool {
 // Makes a driver with one head for each item of the layout. A junction is a section that three or
 // more heads name. The default quiet spell is half a second at 10,000 polls a second.
 pub fn Driver.new(layout: [Wiring], quiet_spell: QuietSpell = 5000) -> Driver fails LayoutError {
+  // A layout is only refused for what the error says.
+  claim if fails :same_section_on_both_sides(number) {
+    number < layout.size
+      and layout[number].behind is some(section)
+      and layout[number].ahead == section
+  }
+
+  claim if fails :no_head_for(section) {
+    not layout.any(wiring => wiring.names(section))
+      and layout.any(wiring => wiring.names_one_above(section))
+  }
+
   claim if succeeds { result.posts.map(post => post.wiring) == layout }
   claim if succeeds { result.quiet_spell == quiet_spell }
   claim if succeeds {
@@ -103,13 +115,25 @@ pub fn Driver.new(layout: [Wiring], quiet_spell: QuietSpell = 5000) -> Driver fa
   }
 
   var named = Set<Size>()
-  for wiring in layout {
+  for done, wiring in layout {
+    invariant every section: Size {
+      named.has(section) == layout[..done].any(seen => seen.names(section))
+    }
+
     if wiring.behind is some(behind) { named.add(behind) }
     if wiring.ahead is some(ahead) { named.add(ahead) }
   }
 
   for number in 0..named.size {
-    if not named.has(number) { fail :no_head_for(number) }
+    if not named.has(number) {
+      prove any section in named.keys() { section > number } by {
+        if named.keys().all(section => section < number) {
+          pigeonhole_in_range(named.keys(), section => section, 0, number)
+        }
+      }
+
+      fail :no_head_for(number)
+    }
   }
 
   var driver = Driver { posts: [], sections: List.filled(named.size, Section.new()), quiet_spell }
@@ -317,9 +341,13 @@ pub fn Driver.totals(self, number: Size) -> Totals {
   @posts[number].totals
 }
 
-spec fn Post.borders(self, section: Int) -> Bool {
-  @wiring.behind == section or @wiring.ahead == section
+spec fn Wiring.names(self, section: Int) -> Bool { @behind == section or @ahead == section }
+
+spec fn Wiring.names_one_above(self, section: Int) -> Bool {
+  (@behind else 0) > section or (@ahead else 0) > section
 }
+
+spec fn Post.borders(self, section: Int) -> Bool { @wiring.names(section) }
 
 // The head has taken one step, and any axle that it counted is in the total for that direction.
 spec fn Post.follows(self, before: Post, reading: Reading?, quiet_spell: QuietSpell) -> Bool {
