@@ -1,9 +1,12 @@
 # Notes
 
 ## Open questions about the spec
-- **What is the reset procedure?** SPEC.md only calls it explicit. Here an operator declares the section empty, and then a train has to sweep it: in by one head, and wholly out by another. At a junction one route is enough, so the other legs rest on the operator's word. Should every leg be swept?
+- **What is the reset procedure?** SPEC.md only calls it explicit. Here an operator declares the section empty, and then a train has to sweep it: in by one head, and wholly out by another. At a junction one route is enough, so the other legs rest on the operator's word. So does the far end of a dead end, and so does the sweep's having left, since pushing out a forgotten wagon brings the count to zero early. Should every leg be swept? Should `finish_reset` take the sweep's number of axles?
 - **What does a section show at power-up?** Here it's disturbed, since a train may already stand in it.
 - **Is a head healthy just after a wheel has left it?** A train that passes a dead sensor looks like wheels that roll on and back, and a sensor that dies under a wheel can count it falsely. So here the sections beside a head stay occupied after every wheel, even one that counted nothing, until the head's next self-test has passed. That delays each clear by one quiet spell.
+- **How weak may a sensor be?** The self-test passes one with two thirds of its gain. If a sensor under about 80% also drifts down by most of its range while a wheel stands on it, the wheel is lost. A section can then be clear with that wheel on its head, until the wheel moves and the head becomes faulty. That breaks rules 1 and 5, and was seen at 75% with a drift of 900. A stricter self-test or a narrower range of drift would prevent it, but would fail heads that pass today.
+- **Should a long stay on a head disturb its sections?** A sensor whose level jumps up looks like a standing wheel, and a train that passes it looks like that wheel rocking. If the sensor then recovers, the section clears with the train in it. A limit on how long a head may be covered would catch a long spell of that, but would also need a reset after each train that stops on a head.
+- **Is a safe failure enough at a sensor's edge?** Drift can't be told from a wheel that adds only a little. A wheel that creeps or rocks by a few millimeters there for a minute can pull the baseline up, so that the head fails its test once the wheel has gone. With a sensor that's weak or rests near 1500, standing there is enough to cause a fault. Letting the baseline settle before that test would avoid the fault, but would delay finding a weak sensor.
 
 ## Rules that must always hold
 1. A section is clear only when its counts balance exactly, and all its heads are healthy and uncovered.
@@ -18,6 +21,8 @@
 - A head is faulty if it misses one answer, if both sensors change in the same sample, or if a level is 4095 or more, or 400 or more below the baseline. So is one whose baseline would leave 500 to 1500, as when it starts under a wheel.
 - A head is faulty if three of its tests are interrupted by what looks like a wheel, with no test passed between them, and no wheel seen in a sample that had no pulse.
 - A faulty head counts nothing until it's restarted. Restarting any head disturbs the sections on both sides, and keeps its totals.
+- If a sensor drifts down by about 200 or more while a wheel stands on it, its head becomes faulty once the wheel has gone.
+- A level that's 150 or more above the baseline is never followed. So a sensor that drifts up by that much under a wheel still counts, but follows no more drift until it has come back or its head is restarted.
 - If a sensor drifts up by 250 or more while a wheel stands on it, it stays covered after the wheel has gone, until it drifts back or its head is restarted.
 - A head is faulty if drift could account for a covered sensor's level, and the other sensor changes or is in the same doubt, since wheels could then pass uncounted. Drift can't account for a level above 1600, or for a rise that's faster than one count in 1,024 polls.
 - A reset may be begun on any section whose heads are ready, even one that's occupied, since that's how a miscount is mended.

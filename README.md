@@ -51,12 +51,12 @@ Each has two overlapping sensors, a and b, that give 12-bit levels. A wheel that
 
 | | |
 |-|-|
-| Resting level | 500 to 1500. The baseline follows drift of up to one count in 1,024 polls, and holds still under a wheel. |
+| Resting level | 500 to 1500, noise included. The baseline follows drift of up to one count in 1,024 polls, or somewhat less with noise above 75, and holds still under a wheel. |
 | A wheel | Adds about 1600. A sensor is covered at 400 over its baseline, and released below 250. |
 | The self-test | After each `quiet_spell` polls with no wheel (5,000 by default), a and then b get a pulse of about 600 for one poll. Each has to reach the threshold for a wheel. |
 | Polling | Each of a wheel's three steps has to be sampled. On the rig that allows 70 mm a poll, and 360 km/h is 10 mm a poll at 10,000 polls a second. |
 
-A head is untested after every wheel, so **a section clears `quiet_spell + 1` polls after its last wheel has left**. If both sensors of a quiet head stop responding, nothing shows until its next test. A sensor that fails and recovers between two tests, or a wheel that passes wholly between two polls, may not be noticed at all.
+A head is untested after every wheel, so **a section clears `quiet_spell + 1` polls after its last wheel has left**. If both sensors of a quiet head stop responding, nothing shows until its next test. A head isn't tested while it's covered, so a sensor that sticks high can hide a train if it later recovers. Any other failure that mends itself between two tests, or a wheel that passes wholly between two polls, may not be noticed at all.
 
 ## What's proved
 **Sections**
@@ -83,9 +83,9 @@ A head is untested after every wheel, so **a section clears `quiet_spell + 1` po
 
 ### Where the proofs stop
 - A *working head* has sensors that rest at 600 to 1400 and stay within 100 of that, to which a wheel adds 600 to 1900, and a pulse adds 600. A wheel's gradual edges are only tested against where the wheel really is.
-- The rule on drift is for sensors that rest anywhere from 500 to 1500, move by up to one count in 1,024 polls and have noise of up to 100, and to which a wheel adds 1500 to 1900.
+- The rule on drift is for sensors that rest anywhere from 500 to 1500, move by up to one count in 1,024 polls and have noise of up to 100, and to which a wheel adds 1500 to 1900. Drift can hide a much weaker wheel (NOTES.md).
 - The rules for a working head, drift and a stuck sensor are proved of one head's run of samples, in proved.stet. It's a separate claim that each poll takes every head through one such step.
-- A sweep is judged on counts. If it pushes out a forgotten wagon with as many axles as its own, the section shows as swept and empty while the sweep is still inside. Only the operator's `finish_reset` says that it has left.
+- A sweep is judged on counts. If it pushes out a forgotten wagon, of any length, the section shows as swept and empty once as many axles have left as the sweep has, while some are still inside. Only the operator's `finish_reset` says that it has left.
 - Nothing is proved about your own `Heads`, or about what happens between polls.
 
 ## What's only tested

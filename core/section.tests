@@ -134,7 +134,7 @@ test "a swept section stays swept while other trains pass, but has to be empty t
   expect section.finish_reset() fails :axles_remain
 }
 
-test "a sweep that pushes out a forgotten wagon never clears the section" {
+test "a sweep that pushes out a forgotten wagon ends the reset by the time that both have left" {
   var section = resetting_section(2)
   section.pass(0, :axle_in, 4)
   section.pass(1, :axle_out, 6)
