@@ -152,3 +152,11 @@ test "a sensor that drifts up under a standing wheel, and later back, doesn't hi
   expect line.driver.status(0) == :disturbed
   expect line.driver.condition(0) == :faulty(:masked_by_drift)
 }
+
+test "a wheel can't pass the self-test for a sensor that's too weak to see it" {
+  var line = clear_line()
+  line.weaken(0, :b, u8(each(0..=100)))
+  line.roll_to(69, 41)
+  line.wait(each(1, 5 * spell))
+  line.roll_to(-200, 1)
+}
