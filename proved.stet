@@ -192,14 +192,37 @@ pub fn stick(
         }
     }
 
-    reading = if channel is :a {
-      Reading { a: stuck, b: other }
-    } else {
-      Reading { a: other, b: stuck }
-    }
-
-    _ = unit.step(reading, quiet_spell)
+    _ = unit.step(reading_with(channel, stuck, other), quiet_spell)
   }
 
   unit.condition()
+}
+
+// How far a nearly dead sensor's level can move. It takes 400 to see a wheel.
+pub type Swing = u16 where it < 400
+pub type Floor = u16 where it <= 4095
+
+pub data FeebleSample { swing: Swing, other: u16 }
+
+// Does what `stick` does, to a sensor that still responds a little to wheels, pulses and noise.
+pub fn enfeeble(
+  start: Head,
+  channel: Channel,
+  floor: Floor,
+  samples: [FeebleSample],
+  quiet_spell: QuietSpell,
+) -> Condition {
+  // Such a sensor never passes for a working one, however much a standing wheel adds to its floor.
+  claim if samples.size >= quiet_spell + 3 { result is not :ready }
+
+  var unit = start
+  for sample in samples {
+    _ = unit.step(reading_with(channel, floor + sample.swing, sample.other), quiet_spell)
+  }
+
+  unit.condition()
+}
+
+fn reading_with(channel: Channel, broken: u16, other: u16) -> Reading {
+  if channel is :a { Reading { a: broken, b: other } } else { Reading { a: other, b: broken } }
 }
