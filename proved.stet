@@ -216,7 +216,17 @@ pub fn enfeeble(
   claim if samples.size >= quiet_spell + 3 { result is not :ready }
 
   var unit = start
-  for sample in samples {
+  for done, sample in samples {
+    // Only a pulse in the very first sample can pass, by rising from a level before the failure.
+    invariant if done > 0 and unit.condition() is not :faulty(_) {
+      sensor = if channel is :a { unit.a } else { unit.b }
+      to_pulse = unit.samples_to_test_end(quiet_spell) - Int(channel is :a)
+      unit.is_calibrated()
+        and sensor.last_level >= floor
+        and (to_pulse >= 1 or done == 1)
+        and (not unit.is_ready() or done + to_pulse <= quiet_spell + 3)
+    }
+
     _ = unit.step(reading_with(channel, floor + sample.swing, sample.other), quiet_spell)
   }
 

@@ -93,11 +93,13 @@ pub fn Head.step(edit self, reading: Reading?, quiet_spell: QuietSpell) -> Event
   }
 
   // A wheel starts the wait for a test again, and every other sample brings the test's end nearer.
-  // Only that makes a head ready, and only a wheel or a fault undoes it.
+  // Only that makes a head ready, and only a wheel, a feeble pulse or a fault undoes it.
   claim if (old self).is_calibrated() and @condition() is not :faulty(_) {
     left_before = (old self).samples_to_test_end(quiet_spell)
     left = @samples_to_test_end(quiet_spell)
-    if @condition() is :covered or left_before == 1 {
+    if (old self).shows_feeble_pulse(reading) {
+      left == quiet_spell + 2 and not @is_ready()
+    } else if @condition() is :covered or left_before == 1 {
       left == quiet_spell + 2 and @condition() is :covered | :ready
     } else {
       left == left_before - 1 and @is_ready() == (old self).is_ready()
@@ -123,19 +125,33 @@ fn Head.decode(edit self, reading: Reading?, pulsed: Channel?, quiet_spell: Quie
     return :nothing
   }
 
+  is_inconclusive = match pulsed {
+    none => false
+    some(:a) => not @a.is_proved_by(levels.a)
+    some(:b) => not @b.is_proved_by(levels.b)
+  }
+
   read_channel(edit @a, :a, levels.a, pulsed)
   read_channel(edit @b, :b, levels.b, pulsed)
   (next, outcome) = advance(@passage, @a.is_covered, @b.is_covered)
   if outcome is :skipped { fail :skipped_step }
 
   if next is not :idle {
-    (surely_a, surely_b) = (@a.is_surely_covered(levels.a), @b.is_surely_covered(levels.b))
+    (surely_a, surely_b) = (@a.is_surely_covered(), @b.is_surely_covered())
     if not is_real_step(@passage, next, surely_a, surely_b) { fail :masked_by_drift }
     @health = :untested
   }
 
   @passage = next
-  if next is :idle { @continue_test(pulsed, quiet_spell) } else { @abandon_test(pulsed) }
+  if next is not :idle {
+    @abandon_test(pulsed)
+  } else if is_inconclusive {
+    // It's no fault, since a wheel may have left a working sensor's edge just as it was pulsed.
+    (@health, @quiet_samples) = (:untested, 0)
+  } else {
+    @continue_test(pulsed, quiet_spell)
+  }
+
   match outcome {
     :forward => :forward
     :backward => :backward
@@ -194,6 +210,13 @@ pub spec fn Head.samples_to_test_end(self, quiet_spell: Int) -> Int {
 }
 
 pub spec fn Event.axles(self) -> Int { Int(self is :forward) - Int(self is :backward) }
+
+// Whether a reading was taken with a pulse that raised its sensor's level by less than 400.
+spec fn Head.shows_feeble_pulse(self, reading: Reading?) -> Bool {
+  levels = reading else return false
+  (@pulse == :a and levels.a < @a.last_level + 400)
+    or (@pulse == :b and levels.b < @b.last_level + 400)
+}
 
 // Whether a reading, less the pulse that it was taken with, is of a wheel at a position in
 // quarters.

@@ -116,6 +116,22 @@ test "a sensor has to answer its pulse as it would a wheel" {
     == if level < 1400 { :faulty(:sensor(channel, :no_response)) } else { :ready }
 }
 
+test "a test is repeated, with no fault, if a wheel's edge helped a pulse to the threshold" {
+  channel = each(Channel.all)
+  rise: u16 = each(399, 400)
+  var head = ready_head()
+  for _ in 0..spell + 2 {
+    height = if head.pulse == channel { rise } else { 600 }
+    a = 1300 + height * u16(head.pulse == :a)
+    b = 1300 + height * u16(head.pulse == :b)
+    expect head.step(Reading { a, b }, spell) == :nothing
+  }
+
+  expect head.condition() == if rise == 400 { :ready } else { :untested }
+  expect head.feed("- - - - - -") == []
+  expect head.condition() == :ready
+}
+
 test "wheels that arrive during pulses are counted, however often it happens" {
   channel = each(Channel.all)
   (patterns, event) = each(("a ab b -", Event.forward), ("b ab a -", Event.backward))

@@ -37,6 +37,7 @@ pub type Sensor {
   // The highest that the sensor can now be resting at, in the baseline's units. Drift goes on while
   // the baseline holds still under a wheel, so this rises as fast as drift may.
   pub readonly ceiling: Ceiling = highest_rest * fractions,
+  pub readonly last_level: u16 = 1000,
   pub readonly is_covered: Bool = false,
 }
 
@@ -57,6 +58,7 @@ pub spec fn Sensor.baseline_after(self, level: Int) -> Int {
 // The sensor has accepted one level, and its baseline has taken at most the one step for that.
 pub spec fn Sensor.follows(self, before: Sensor, level: Int, is_pulsed: Bool) -> Bool {
   level < 4095
+    and @last_level == level
     and if is_pulsed {
       level >= before.rest() + 400 and @baseline == before.baseline
     } else {
@@ -75,7 +77,7 @@ pub fn Sensor.resting_at(level: u16) -> Sensor fails Problem {
   }
 
   baseline = Baseline.of(Int(level) * fractions) else fail :rest_out_of_range
-  Sensor { baseline, ceiling: highest_rest_for(level) }
+  Sensor { baseline, ceiling: highest_rest_for(level), last_level: level }
 }
 
 // Takes a level that was read with the test coil off.
@@ -98,7 +100,7 @@ pub fn Sensor.read(edit self, level: u16) fails Problem {
   if signal <= loss_threshold { fail :signal_lost }
 
   @detect(signal)
-  @move_ceiling(level)
+  @remember(level)
   if signal < drift_threshold {
     @baseline = Baseline.of(@baseline + signal.sign()) else fail :rest_out_of_range
   }
@@ -119,15 +121,20 @@ pub fn Sensor.read_pulsed(edit self, level: u16) fails Problem {
   if signal < cover_threshold { fail :no_response }
 
   @detect(signal - pulse_height)
-  @move_ceiling(level)
+  @remember(level)
 }
 
-// Whether the level that was just read is a wheel's, and is more than drift could account for.
-pub fn Sensor.is_surely_covered(self, level: u16) -> Bool {
-  @is_covered and level > @ceiling / fractions + most_noise
+// Whether the last level is a wheel's, and is more than drift could account for.
+pub fn Sensor.is_surely_covered(self) -> Bool {
+  @is_covered and @last_level > @ceiling / fractions + most_noise
 }
 
-fn Sensor.move_ceiling(edit self, level: u16) {
+// Whether a pulsed level shows the sensor to work. A wheel that it doesn't see may be lifting it
+// toward the threshold, so the pulse has to add that much by itself.
+pub fn Sensor.is_proved_by(self, level: u16) -> Bool { Int(level) - @last_level >= cover_threshold }
+
+fn Sensor.remember(edit self, level: u16) {
+  @last_level = level
   @ceiling = min(@ceiling + 1, highest_rest_for(level))
 }
 

@@ -62,16 +62,16 @@ test "a parked wheel isn't taken for drift, even at the sensor's edge" {
 test "a wheel is only doubted once it has stood for long enough to be drift" {
   var sensor = Sensor.resting_at(1000)
   sensor.hold(1400, 199 * 1024 - 1)
-  expect sensor.is_surely_covered(1400)
+  expect sensor.is_surely_covered()
   sensor.hold(1400, 1)
-  expect sensor.is_covered and not sensor.is_surely_covered(1400)
+  expect sensor.is_covered and not sensor.is_surely_covered()
 }
 
 test "a level that's above the whole range of drift and noise is never doubted" {
   level: u16 = each(1600, 1601)
   var sensor = Sensor.resting_at(1200)
   sensor.hold(level, 300_000)
-  expect sensor.is_surely_covered(level) == (level == 1601)
+  expect sensor.is_surely_covered() == (level == 1601)
 }
 
 test "levels that no working sensor gives are faults" {
