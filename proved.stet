@@ -96,6 +96,46 @@ fn level(rest: Rest, response: Response, is_covered: Bool, is_pulsed: Bool) -> u
   u16(rest + response.noise + response.wheel * Int(is_covered) + 600 * Int(is_pulsed))
 }
 
+// What a pulse adds to a sensor of any gain, from dead to full.
+pub type PulseHeight = Int where 0 <= it <= 600
+
+pub data IdleResponse { noise: Noise, pulse: PulseHeight }
+pub data IdleSample { a: IdleResponse, b: IdleResponse }
+
+pub data Idling { has_been_ready: Bool, condition: Condition }
+
+// Starts a head that no wheel comes near, and whose sensors may weaken or recover at any time.
+pub fn idle(rest_a: Rest, rest_b: Rest, quiet_spell: QuietSpell, samples: [IdleSample]) -> Idling {
+  // Neither noise nor a weak pulse turns a clear section into an occupied one.
+  claim if result.has_been_ready { result.condition is :ready | :faulty(_) }
+
+  var unit = Head.new(), has_been_ready = false
+  for done, sample in samples {
+    invariant if done == 0 { unit == Head.new() }
+    invariant if has_been_ready { unit.condition() is :ready | :faulty(_) }
+    invariant if done > 0 and unit.condition() is not :faulty(_) {
+      unit.is_calibrated()
+        and unit.passage is :idle
+        and (unit.a.rest() - rest_a).abs() <= 100
+        and (unit.b.rest() - rest_b).abs() <= 100
+    }
+
+    reading = Reading {
+      a: idle_level(rest_a, sample.a, unit.pulse == :a),
+      b: idle_level(rest_b, sample.b, unit.pulse == :b),
+    }
+
+    _ = unit.step(reading, quiet_spell)
+    if unit.is_ready() { has_been_ready = true }
+  }
+
+  Idling { has_been_ready, condition: unit.condition() }
+}
+
+fn idle_level(rest: Rest, response: IdleResponse, is_pulsed: Bool) -> u16 {
+  u16(rest + response.noise + response.pulse * Int(is_pulsed))
+}
+
 // A drifting sensor's resting level, and how far that moves in a sample, in 1,024ths of a count.
 pub type FineRest = Int where 500 * 1024 <= it <= 1500 * 1024
 pub type Drift = Int where -1 <= it <= 1
