@@ -109,6 +109,9 @@ pub fn idle(rest_a: Rest, rest_b: Rest, quiet_spell: QuietSpell, samples: [IdleS
   // Neither noise nor a weak pulse turns a clear section into an occupied one.
   claim if result.has_been_ready { result.condition is :ready | :faulty(_) }
 
+  // Every test ends in a verdict, so no section is left occupied without a reason.
+  claim if samples.size >= quiet_spell + 22 { result.condition is :ready | :faulty(_) }
+
   var unit = Head.new(), has_been_ready = false
   for done, sample in samples {
     invariant if done == 0 { unit == Head.new() }
@@ -118,6 +121,7 @@ pub fn idle(rest_a: Rest, rest_b: Rest, quiet_spell: QuietSpell, samples: [IdleS
         and unit.passage is :idle
         and (unit.a.rest() - rest_a).abs() <= 100
         and (unit.b.rest() - rest_b).abs() <= 100
+        and (unit.is_ready() or done + unit.samples_to_test_end(quiet_spell) <= quiet_spell + 22)
     }
 
     reading = Reading {
