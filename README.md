@@ -53,10 +53,10 @@ Each has two overlapping sensors, a and b, that give 12-bit levels. A wheel that
 |-|-|
 | Resting level | 500 to 1500, noise included. The baseline follows drift of up to one count in 1,024 polls, or somewhat less with noise above 75, and holds still under a wheel. |
 | A wheel | Adds about 1600. A sensor is covered at 400 over its baseline, and released below 250. |
-| The self-test | After each `quiet_spell` polls with no wheel (5,000 by default), a and then b get a pulse of about 600 for one poll. Each has to reach the threshold for a wheel, or the head is faulty. It also has to rise by 400 from the poll before, or the head is untested until a later test passes. |
+| The self-test | After each `quiet_spell` polls with no wheel (5,000 by default), a and then b get a pulse of about 600 for one poll. Each has to reach the threshold for a wheel, or the head is faulty. A sensor passes by a pulse that rises by 400 from the poll before. Until it has, it's pulsed every other poll, and after ten pulses the head is faulty. A ready head stays ready meanwhile. |
 | Polling | Each of a wheel's three steps has to be sampled. On the rig that allows 70 mm a poll, and 360 km/h is 10 mm a poll at 10,000 polls a second. |
 
-A head is untested after every wheel, so **a section clears `quiet_spell + 1` polls after its last wheel has left**. If both sensors of a quiet head stop responding, nothing shows until its next test. A head isn't tested while it's covered, so a sensor that sticks high can hide a train if it later recovers. Any other failure that mends itself between two tests, or a wheel that passes wholly between two polls, may not be noticed at all.
+A head is untested after every wheel, so **a section clears `quiet_spell + 1` polls after its last wheel has left**, or up to 18 polls later if pulses have to be repeated. If both sensors of a quiet head stop responding, nothing shows until its next test. A head isn't tested while it's covered, so a sensor that sticks high can hide a train if it later recovers. Any other failure that mends itself between two tests, or a wheel that passes wholly between two polls, may not be noticed at all.
 
 ## What's proved
 **Sections**
@@ -77,9 +77,10 @@ A head is untested after every wheel, so **a section clears `quiet_spell + 1` po
 **Sensors and the self-test**
 - A head isn't ready if it didn't answer, or if it read 1900 or more (2500 under a pulse), however far its thresholds have moved.
 - A sensor is covered and released at just the levels given above, once 600 is subtracted for any pulse. A sample moves its baseline toward the level by 1/1,024 of a count, but not under its own pulse, or if the level is 150 or more above it, as under a wheel.
-- A head that doesn't fail is ready `quiet_spell + 1` polls after its last wheel has left, and no sooner. Until the next wheel, it's tested every `quiet_spell + 2` polls. That holds while each pulse raises its sensor's level by 400, and one that doesn't leaves the head not ready, and starts the wait again. The quiet spell is the one that `Driver.new` was given, or 5,000.
-- If either sensor sticks at any level, its head isn't ready `quiet_spell + 2` polls later, or at any time after that while it's stuck.
-- If either sensor's levels all lie within 399 of each other, its head isn't ready from `quiet_spell + 3` polls on, whatever a standing wheel adds to them.
+- A test begins after `quiet_spell` polls with no wheel or test, and follows the steps given above. Only a test that both sensors pass makes a head ready, and only a wheel or a fault undoes that. The quiet spell is the one that `Driver.new` was given, or 5,000.
+- A head that no wheel comes near is ready or faulty `quiet_spell + 22` polls after it starts, and from then on, however weak its pulses are.
+- If either sensor sticks at any level, its head isn't ready `quiet_spell + 22` polls later, or at any time after that while it's stuck.
+- If either sensor's levels all lie within 399 of each other, its head isn't ready from `quiet_spell + 40` polls on, whatever a standing wheel adds to them.
 - No pulse is sent while a head is covered, and no axle is counted in a pulsed sample.
 
 ### Where the proofs stop

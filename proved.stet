@@ -56,6 +56,7 @@ pub fn walk(rest_a: Rest, rest_b: Rest, quiet_spell: QuietSpell, samples: [Sampl
         and unit.spoiled_tests <= strain.brief_touches + Int(stay == 1)
         and unit.a.ceiling <= (rest_a + 201) * 1024 + stay + Int(unit.pulse != :a)
         and unit.b.ceiling <= (rest_b + 201) * 1024 + stay + Int(unit.pulse != :b)
+        and passes_first_time(unit, rest_a, rest_b)
     }
 
     position += sample.move.quarters
@@ -89,6 +90,16 @@ spec fn Strain.excuses(self, fault: Fault) -> Bool {
     :crosstalk => @interruptions >= 3 and @brief_touches >= 2
     :masked_by_drift => @has_weak_wheel and @longest_stay >= 200_000
     :no_answer | :sensor(_, _) | :skipped_step => false
+  }
+}
+
+// In a test, each sensor of a working head has passed by its first pulse, or is about to.
+spec fn passes_first_time(unit: Head, rest_a: Int, rest_b: Int) -> Bool {
+  match unit.turn {
+    0 => true
+    1 => unit.pulse == :a and unit.a.last_level <= rest_a + 100 and unit.b.trial is :due
+    2 => unit.pulse == :b and unit.b.last_level <= rest_b + 100 and unit.a.trial is :passed
+    else => false
   }
 }
 
@@ -220,19 +231,28 @@ pub fn stick(
   quiet_spell: QuietSpell,
 ) -> Condition {
   // No section can be clear on such a head's word for longer than one round of tests.
-  claim if others.size >= quiet_spell + 2 { result is not :ready }
+  claim if others.size >= quiet_spell + 22 { result is not :ready }
 
   var unit = start
   for done, other in others {
     // A low level fails the sensor's next pulse, and a high one looks like a wheel without a pulse.
     invariant if done > 0 and unit.condition() is not :faulty(_) {
       sensor = if channel is :a { unit.a } else { unit.b }
-      to_pulse = unit.samples_to_test_end(quiet_spell) - Int(channel is :a)
+      left = unit.samples_to_test_end(quiet_spell)
       unit.is_calibrated()
-        and if stuck < sensor.rest() + 400 {
-          to_pulse >= 1 and (not unit.is_ready() or done + to_pulse <= quiet_spell + 2)
-        } else {
+        and if stuck >= sensor.rest() + 400 {
           unit.pulse != channel and (not unit.is_ready() or done == 1)
+        } else if unit.turn > 0 and sensor.trial is :passed {
+          done + left <= 20
+        } else {
+          to_pulse = if unit.turn == 0 {
+            left - 19 + Int(channel is :b)
+          } else {
+            2 - Int(unit.pulse == channel)
+          }
+
+          (unit.turn == 0 or (unit.pulse == channel) == ((unit.turn % 2 == 1) == (channel is :a)))
+            and (not unit.is_ready() or done + to_pulse <= quiet_spell + 22)
         }
     }
 
@@ -257,18 +277,21 @@ pub fn enfeeble(
   quiet_spell: QuietSpell,
 ) -> Condition {
   // Such a sensor never passes for a working one, however much a standing wheel adds to its floor.
-  claim if samples.size >= quiet_spell + 3 { result is not :ready }
+  claim if samples.size >= quiet_spell + 40 { result is not :ready }
 
   var unit = start
   for done, sample in samples {
     // Only a pulse in the very first sample can pass, by rising from a level before the failure.
     invariant if done > 0 and unit.condition() is not :faulty(_) {
       sensor = if channel is :a { unit.a } else { unit.b }
-      to_pulse = unit.samples_to_test_end(quiet_spell) - Int(channel is :a)
+      left = unit.samples_to_test_end(quiet_spell)
       unit.is_calibrated()
         and sensor.last_level >= floor
-        and (to_pulse >= 1 or done == 1)
-        and (not unit.is_ready() or done + to_pulse <= quiet_spell + 3)
+        and if unit.turn > 0 and sensor.trial is :passed {
+          done + left <= 20
+        } else {
+          not unit.is_ready() or done + left <= quiet_spell + 40
+        }
     }
 
     _ = unit.step(reading_with(channel, floor + sample.swing, sample.other), quiet_spell)

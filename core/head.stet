@@ -1,12 +1,18 @@
 // Turns the readings of one counting head into axles and faults, and tests it between trains.
 //
-// After each quiet spell, a test pulses sensor a for one sample, and then sensor b for one.
+// After each quiet spell, a test gives the sensors turns of one sample each, a first. A sensor is
+// pulsed in each of its turns until it has passed.
 
 import ./passage { Passage, advance, is_real_step }
 import ./sensor { Problem, Sensor }
 
 // A wheel may come and go with one pulse by chance, but hardly with this many in a row.
 const spoiled_test_limit = 3
+
+// Noise, or a wheel at a sensor's edge, can spoil a pulse, so each sensor gets ten turns to pass.
+const last_turn = 20
+
+type Turn = Int where 0 <= it <= last_turn
 
 // The number of samples for which a head has to be uncovered before each test.
 pub type QuietSpell = Int where it >= 1
@@ -38,13 +44,20 @@ pub type Head {
   pub readonly passage: Passage = :idle,
   health: Health = :uncalibrated,
   quiet_samples: Size = 0,
+
+  // The next sample's place in its test, from 1. It's 0 between tests.
+  pub readonly turn: Turn = 0,
   pub readonly spoiled_tests: Size = 0,
 
   // The sensor whose test coil has to be on for the next sample.
   pub readonly pulse: Channel? = none,
 }
   // While a wheel is over the head, it sends no pulse and isn't ready.
-  claim if @passage is not :idle { @pulse is none and @health is not :sound }
+  claim if @passage is not :idle { @turn == 0 and @health is not :sound }
+
+  // Only a calibrated head is tested, and a sensor is only pulsed in its own turn.
+  claim if @health is :uncalibrated { @turn == 0 }
+  claim if @pulse is some(channel) { @turn > 0 and (channel is :a) == (@turn % 2 == 1) }
 
 pub fn Head.new() -> Head { Head {} }
 
@@ -93,17 +106,30 @@ pub fn Head.step(edit self, reading: Reading?, quiet_spell: QuietSpell) -> Event
   }
 
   // A wheel starts the wait for a test again, and every other sample brings the test's end nearer.
-  // Only that makes a head ready, and only a wheel, a feeble pulse or a fault undoes it.
+  // Only a test that both sensors pass makes a head ready, and only a wheel or a fault undoes it.
   claim if (old self).is_calibrated() and @condition() is not :faulty(_) {
-    left_before = (old self).samples_to_test_end(quiet_spell)
     left = @samples_to_test_end(quiet_spell)
-    if (old self).shows_feeble_pulse(reading) {
-      left == quiet_spell + 2 and not @is_ready()
-    } else if @condition() is :covered or left_before == 1 {
-      left == quiet_spell + 2 and @condition() is :covered | :ready
+    if @condition() is :covered {
+      left == quiet_spell + 20
+    } else if old @turn > 0 and @a.trial is :passed and @b.trial is :passed {
+      left == quiet_spell + 20 and @is_ready()
     } else {
-      left == left_before - 1 and @is_ready() == (old self).is_ready()
+      left == (old self).samples_to_test_end(quiet_spell) - 1
+        and @is_ready() == (old self).is_ready()
     }
+  }
+
+  // Each sensor has to pass each test afresh, on its own levels, and is pulsed until it has.
+  claim if (old self).is_calibrated() and @condition() is not :faulty(_) {
+    (@pulse == :a) == (@turn % 2 == 1 and @a.trial is not :passed)
+      and (@pulse == :b) == (@turn > 0 and @turn % 2 == 0 and @b.trial is not :passed)
+      and if @turn == 1 {
+        @a.trial is :due and @b.trial is :due
+      } else {
+        reading is some(levels)
+          and @a.trial == (old @a).trial_after(levels.a, old @pulse == :a)
+          and @b.trial == (old @b).trial_after(levels.b, old @pulse == :b)
+      }
   }
 
   if @health is :faulty(_) { return :nothing }
@@ -125,12 +151,6 @@ fn Head.decode(edit self, reading: Reading?, pulsed: Channel?, quiet_spell: Quie
     return :nothing
   }
 
-  is_inconclusive = match pulsed {
-    none => false
-    some(:a) => not @a.is_proved_by(levels.a)
-    some(:b) => not @b.is_proved_by(levels.b)
-  }
-
   read_channel(edit @a, :a, levels.a, pulsed)
   read_channel(edit @b, :b, levels.b, pulsed)
   (next, outcome) = advance(@passage, @a.is_covered, @b.is_covered)
@@ -139,18 +159,11 @@ fn Head.decode(edit self, reading: Reading?, pulsed: Channel?, quiet_spell: Quie
   if next is not :idle {
     (surely_a, surely_b) = (@a.is_surely_covered(), @b.is_surely_covered())
     if not is_real_step(@passage, next, surely_a, surely_b) { fail :masked_by_drift }
-    @health = :untested
+    (@health, @turn) = (:untested, 0)
   }
 
   @passage = next
-  if next is not :idle {
-    @abandon_test(pulsed)
-  } else if is_inconclusive {
-    // It's no fault, since a wheel may have left a working sensor's edge just as it was pulsed.
-    (@health, @quiet_samples) = (:untested, 0)
-  } else {
-    @continue_test(pulsed, quiet_spell)
-  }
+  if next is :idle { @continue_test(quiet_spell) } else { @abandon_test(pulsed) }
 
   match outcome {
     :forward => :forward
@@ -173,22 +186,28 @@ fn read_channel(edit sensor: Sensor, channel: Channel, level: u16, pulsed: Chann
   }
 }
 
-// Moves the test on after a sample that had no wheel. A sensor that was pulsed has responded.
-fn Head.continue_test(edit self, pulsed: Channel?, quiet_spell: QuietSpell) {
-  require @passage is :idle
+// Moves the test on after a sample that had no wheel.
+fn Head.continue_test(edit self, quiet_spell: QuietSpell) fails Fault {
+  require @passage is :idle, @pulse is none
+  proved require @is_calibrated()
 
-  match pulsed {
-    none => {
-      @quiet_samples += 1
-      if @quiet_samples >= quiet_spell { @pulse = :a }
-    }
-    some(:a) => @pulse = :b
-    some(:b) => {
-      @health = :sound
-      @quiet_samples = 0
-      @spoiled_tests = 0
-    }
+  if @turn == 0 {
+    @quiet_samples += 1
+    if @quiet_samples < quiet_spell { return }
+    @a.begin_test()
+    @b.begin_test()
+  } else if @a.trial is :passed and @b.trial is :passed {
+    (@health, @turn, @quiet_samples, @spoiled_tests) = (:sound, 0, 0, 0)
+    return
   }
+
+  if @turn == last_turn {
+    fail :sensor(if @a.trial is :passed { :b } else { :a }, :no_response)
+  }
+
+  @turn += 1
+  (channel, trial) = if @turn % 2 == 1 { (Channel.a, @a.trial) } else { (Channel.b, @b.trial) }
+  if trial is not :passed { @pulse = channel }
 }
 
 // Crosstalk ends with its pulse, so a wheel that's there with no pulse is a real one.
@@ -200,23 +219,12 @@ fn Head.abandon_test(edit self, pulsed: Channel?) fails Fault {
 
 pub spec fn Head.is_calibrated(self) -> Bool { @health is not :uncalibrated }
 
-// The samples with no wheel that it takes to finish the next test. The last two are its pulses.
+// The most samples with no wheel that it can take to finish the next test.
 pub spec fn Head.samples_to_test_end(self, quiet_spell: Int) -> Int {
-  match @pulse {
-    none => max(quiet_spell - @quiet_samples, 1) + 2
-    some(:a) => 2
-    some(:b) => 1
-  }
+  if @turn == 0 { max(quiet_spell - @quiet_samples, 1) + 20 } else { 21 - @turn }
 }
 
 pub spec fn Event.axles(self) -> Int { Int(self is :forward) - Int(self is :backward) }
-
-// Whether a reading was taken with a pulse that raised its sensor's level by less than 400.
-spec fn Head.shows_feeble_pulse(self, reading: Reading?) -> Bool {
-  levels = reading else return false
-  (@pulse == :a and levels.a < @a.last_level + 400)
-    or (@pulse == :b and levels.b < @b.last_level + 400)
-}
 
 // Whether a reading, less the pulse that it was taken with, is of a wheel at a position in
 // quarters.

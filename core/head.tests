@@ -116,20 +116,34 @@ test "a sensor has to answer its pulse as it would a wheel" {
     == if level < 1400 { :faulty(:sensor(channel, :no_response)) } else { :ready }
 }
 
-test "a test is repeated, with no fault, if a wheel's edge helped a pulse to the threshold" {
-  channel = each(Channel.all)
-  rise: u16 = each(399, 400)
-  var head = ready_head()
-  for _ in 0..spell + 2 {
-    height = if head.pulse == channel { rise } else { 600 }
-    a = 1300 + height * u16(head.pulse == :a)
-    b = 1300 + height * u16(head.pulse == :b)
-    expect head.step(Reading { a, b }, spell) == :nothing
+// Runs one test while a wheel's edge adds 300 to both sensors. The first `weak_pulses` pulses of
+// one sensor rise by 399, and the rest by 400. Returns how many that sensor got.
+fn Head.test_at_edge(edit self, channel: Channel, weak_pulses: Int) -> Int {
+  var pulses = 0
+  while (pulses == 0 or @turn > 0) and @condition() is not :faulty(_) {
+    expect @condition() == :ready
+    pulses += Int(@pulse == channel)
+    height: u16 = if @pulse == channel and pulses <= weak_pulses { 399 } else { 400 }
+    a = 1300 + height * u16(@pulse == :a)
+    b = 1300 + height * u16(@pulse == :b)
+    _ = @step(Reading { a, b }, spell)
   }
 
-  expect head.condition() == if rise == 400 { :ready } else { :untested }
-  expect head.feed("- - - - - -") == []
+  pulses
+}
+
+test "a pulse that only reaches the threshold with a wheel's help is repeated, with no fault" {
+  weak_pulses = each(0..10)
+  var head = ready_head()
+  expect head.test_at_edge(each(Channel.all), weak_pulses) == weak_pulses + 1
   expect head.condition() == :ready
+}
+
+test "ten such pulses are a fault of that sensor" {
+  channel = each(Channel.all)
+  var head = ready_head()
+  expect head.test_at_edge(channel, 10) == 10
+  expect head.condition() == :faulty(:sensor(channel, :no_response))
 }
 
 test "wheels that arrive during pulses are counted, however often it happens" {

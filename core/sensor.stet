@@ -29,7 +29,10 @@ pub type Problem =
   | saturated          // The level is at the converter's limit, as in a short circuit.
   | signal_lost        // The level fell far below the baseline, as with a broken wire.
   | rest_out_of_range  // The sensor has drifted too far, or was started with a wheel over it.
-  | no_response        // A test pulse didn't reach the threshold for a wheel.
+  | no_response        // The test pulses were too weak.
+
+// How far a sensor has got in its head's latest test.
+pub type Trial = due | passed
 
 pub type Sensor {
   baseline: Baseline,
@@ -39,6 +42,7 @@ pub type Sensor {
   pub readonly ceiling: Ceiling = highest_rest * fractions,
   pub readonly last_level: u16 = 1000,
   pub readonly is_covered: Bool = false,
+  pub readonly trial: Trial = :due,
 }
 
 // The claims below spell out README.md's figures, so that a change to a constant breaks them.
@@ -53,6 +57,12 @@ pub spec fn Sensor.is_wheel(self, level: Int) -> Bool {
 pub spec fn Sensor.baseline_after(self, level: Int) -> Int {
   if level < @rest() { return @baseline - 1 }
   if @rest() < level < @rest() + 150 { @baseline + 1 } else { @baseline }
+}
+
+// A sensor passes by a pulse that raises its level by 400.
+pub spec fn Sensor.trial_after(self, level: Int, is_pulsed: Bool) -> Trial {
+  if not is_pulsed { return @trial }
+  if level >= @last_level + 400 { :passed } else { :due }
 }
 
 // The sensor has accepted one level, and its baseline has taken at most the one step for that.
@@ -120,9 +130,12 @@ pub fn Sensor.read_pulsed(edit self, level: u16) fails Problem {
   signal = @signal(level)
   if signal < cover_threshold { fail :no_response }
 
+  @trial = if @is_proved_by(level) { :passed } else { :due }
   @detect(signal - pulse_height)
   @remember(level)
 }
+
+pub fn Sensor.begin_test(edit self) { @trial = :due }
 
 // Whether the last level is a wheel's, and is more than drift could account for.
 pub fn Sensor.is_surely_covered(self) -> Bool {
@@ -131,7 +144,7 @@ pub fn Sensor.is_surely_covered(self) -> Bool {
 
 // Whether a pulsed level shows the sensor to work. A wheel that it doesn't see may be lifting it
 // toward the threshold, so the pulse has to add that much by itself.
-pub fn Sensor.is_proved_by(self, level: u16) -> Bool { Int(level) - @last_level >= cover_threshold }
+fn Sensor.is_proved_by(self, level: u16) -> Bool { Int(level) - @last_level >= cover_threshold }
 
 fn Sensor.remember(edit self, level: u16) {
   @last_level = level

@@ -1,6 +1,7 @@
 // Checks what a section reports when a sensor of one of its heads is too weak to pass its test.
 
 import ./bench { Bench }
+import ../rig { Sensor }
 
 test "a sensor whose pulses reach the threshold, but rise too little, disturbs its section" {
   var bench = Bench.new()
@@ -9,4 +10,19 @@ test "a sensor whose pulses reach the threshold, but rise too little, disturbs i
   expect bench.count(:occupied, 20_000) == 0
   expect bench.driver.condition(0) == :faulty(:sensor(:a, :no_response))
   expect bench.driver.mode(0) == :disturbed(:head_failed(0))
+}
+
+test "a sensor of any gain leaves an empty section clear, until it disturbs it" {
+  var bench = Bench.new()
+  bench.rig.head(0).b = Sensor {
+    rest: each(1000, 1190),
+    gain_percent: u8(each(0..=20) * 5),
+    noise: each(0, 100),
+  }
+
+  expect bench.count(:occupied, 11_000) == 0
+  if bench.rig.head(0).b.gain_percent >= 90 { expect bench.driver.status(0) == :clear }
+  if bench.rig.head(0).b.gain_percent <= 30 {
+    expect bench.driver.condition(0) == :faulty(:sensor(:b, :no_response))
+  }
 }
