@@ -1,7 +1,7 @@
 // One section between two heads 20 m apart, with the default quiet spell, and a two-axle wagon.
 // The tests and the script on weak sensors share it.
 
-import axles { Driver, Status, Wiring }
+import axles { Channel, Driver, Heads, Reading, Status, Wiring }
 import ../rig { Mount, Rig, Train }
 
 const wagon = 0  // It's the rig's only train.
@@ -30,4 +30,41 @@ pub fn Bench.count(edit self, status: Status, polls: Size) -> Int {
   }
 
   found
+}
+
+// Rolls the wagon at 2 mm a poll, and returns the same count.
+pub fn Bench.count_rolling(edit self, status: Status, distance: Int) -> Int {
+  var found = 0
+  for done in 0..distance.abs() by 2 {
+    @rig.move(wagon, min(distance.abs() - done, 2) * distance.sign())
+    found += @count(status, 1)
+  }
+
+  found
+}
+
+// Polls until head 0 pulses a sensor, and moves the wagon in that very poll. Returns the same count.
+pub fn Bench.count_to_jolt(edit self, status: Status, channel: Channel, distance: Int) -> Int {
+  var jolt = Jolt { rig: @rig, channel, distance }, found = 0
+  while not jolt.is_done and @driver.condition(0) is :ready | :untested {
+    with Heads = edit jolt { @driver.poll() }
+    found += Int(@driver.status(0) == status)
+  }
+
+  if not jolt.is_done { panic("a head with no wheel on it is tested") }
+  @rig = jolt.rig
+  found
+}
+
+data Jolt { rig: Rig, channel: Channel, distance: Int, is_done: Bool = false }
+
+Jolt is Heads {
+  fn sample(edit self, number: Size, pulse: Channel?) -> Reading? {
+    if number == 0 and pulse == @channel {
+      @rig.move(wagon, @distance)
+      @is_done = true
+    }
+
+    with Heads = edit @rig { Heads.sample(number, pulse) }
+  }
 }

@@ -26,3 +26,22 @@ test "a sensor of any gain leaves an empty section clear, until it disturbs it" 
     expect bench.driver.condition(0) == :faulty(:sensor(:b, :no_response))
   }
 }
+
+test "a wheel that lands in the poll of a pulse doesn't pass the test for a nearly dead sensor" {
+  var bench = Bench.new()
+  bench.rig.head(0).b = Sensor { gain_percent: 20, noise: 0 }
+  _ = bench.count_rolling(:clear, 1000)
+  expect bench.count_rolling(:clear, 150) == 0
+  expect bench.count_to_jolt(:clear, :b, -70) == 0
+  expect bench.count(:clear, 20_000) == 0
+  expect bench.driver.condition(0) == :faulty(:sensor(:b, :no_response))
+  expect bench.driver.mode(0) == :disturbed(:head_failed(0))
+}
+
+test "a wheel that leaves a working sensor's edge just as it's pulsed is no fault" {
+  var bench = Bench.new(each(0..20))
+  expect bench.count_rolling(:occupied, 1000 - 137) == 0
+  expect bench.count_to_jolt(:occupied, :a, -63) == 0
+  expect bench.count(:clear, 20_000) == 20_000
+  expect bench.driver.condition(0) == :ready
+}
