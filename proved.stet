@@ -266,27 +266,29 @@ pub fn stick(
 pub type Swing = u16 where it < 400
 pub type Floor = u16 where it <= 4095
 
-pub data FeebleSample { swing: Swing, other: u16 }
+// A wheel moves the sensor's floor by `shift`, up if it's arriving and down if it's leaving.
+pub data FeebleSample { swing: Swing, shift: u16, other: u16 }
 
 // Does what `stick` does, to a sensor that still responds a little to wheels, pulses and noise.
 pub fn enfeeble(
   start: Head,
   channel: Channel,
-  floor: Floor,
+  first_floor: Floor,
+  is_arriving: Bool,
   samples: [FeebleSample],
   quiet_spell: QuietSpell,
 ) -> Condition {
-  // Such a sensor never passes for a working one, however much a standing wheel adds to its floor.
+  // Such a sensor never passes for a working one, whenever and however fast the wheel moves.
   claim if samples.size >= quiet_spell + 40 { result is not :ready }
 
-  var unit = start
+  var unit = start, floor = first_floor
   for done, sample in samples {
     // Only a pulse in the very first sample can pass, by rising from a level before the failure.
     invariant if done > 0 and unit.condition() is not :faulty(_) {
       sensor = if channel is :a { unit.a } else { unit.b }
       left = unit.samples_to_test_end(quiet_spell)
       unit.is_calibrated()
-        and sensor.last_level >= floor
+        and floor <= sensor.last_level < floor + 400
         and if unit.turn > 0 and sensor.trial is :passed {
           done + left <= 20
         } else {
@@ -294,6 +296,8 @@ pub fn enfeeble(
         }
     }
 
+    shift = if is_arriving { Int(sample.shift) } else { -Int(sample.shift) }
+    floor = u16((floor + shift).clamp(0, 4095))
     _ = unit.step(reading_with(channel, floor + sample.swing, sample.other), quiet_spell)
   }
 

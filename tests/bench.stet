@@ -43,7 +43,8 @@ pub fn Bench.count_rolling(edit self, status: Status, distance: Int) -> Int {
   found
 }
 
-// Polls until head 0 pulses a sensor, and moves the wagon in that very poll. Returns the same count.
+// Polls until head 0 pulses a sensor, and moves the wagon in that very poll. Returns the same
+// count.
 pub fn Bench.count_to_jolt(edit self, status: Status, channel: Channel, distance: Int) -> Int {
   var jolt = Jolt { rig: @rig, channel, distance }, found = 0
   while not jolt.is_done and @driver.condition(0) is :ready | :untested {
