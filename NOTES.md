@@ -5,7 +5,6 @@
 - **What does a section show at power-up?** Here it's disturbed, since a train may already stand in it.
 - **Is a head healthy just after a wheel has left it?** A train that passes a dead sensor looks like wheels that roll on and back, and a sensor that dies under a wheel can count it falsely. So here the sections beside a head stay occupied after every wheel, even one that counted nothing, until the head's next self-test has passed. That delays each clear by one quiet spell.
 - **How weak may a sensor be?** The self-test passes one with about 70% of its gain. If a sensor under about 80% also drifts down by most of its range while a wheel stands on it, the wheel is lost. A section can then be clear with that wheel on its head, until the wheel moves and the head becomes faulty. That breaks rules 1 and 5, and was seen at 75% with a drift of 900. A stricter self-test or a narrower range of drift would prevent it, but would fail heads that pass today.
-- **Should a test wait one more poll, to see its pulse end?** A wheel that lands on a nearly dead sensor in the very poll of its pulse is taken for the response, so a section can be clear with a wheel in it until the next test. On the rig that took 25 mm a poll or more, which is 900 km/h at 10,000 polls a second. The extra poll would close most of that gap, but would change README.md's timings.
 - **Should a long stay on a head disturb its sections?** A sensor whose level jumps up looks like a standing wheel, and a train that passes it looks like that wheel rocking. If the sensor then recovers, the section clears with the train in it. A limit on how long a head may be covered would catch a long spell of that, but would also need a reset after each train that stops on a head.
 - **Is a safe failure enough at a sensor's edge?** Drift can't be told from a wheel that adds only a little. A wheel that creeps or rocks by a few millimeters there for a minute can pull the baseline up, so that the head fails its test once the wheel has gone. With a sensor that's weak or rests near 1500, standing there is enough to cause a fault. Letting the baseline settle before that test would avoid the fault, but would delay finding a weak sensor.
 

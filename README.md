@@ -53,10 +53,10 @@ Each has two overlapping sensors, a and b, that give 12-bit levels. A wheel that
 |-|-|
 | Resting level | 500 to 1500, noise included. The baseline follows drift of up to one count in 1,024 polls, or somewhat less with noise above 75, and holds still under a wheel. |
 | A wheel | Adds about 1600. A sensor is covered at 400 over its baseline, and released below 250. |
-| The self-test | After each `quiet_spell` polls with no wheel (5,000 by default), a and then b get a pulse of about 600 for one poll. Each has to reach the threshold for a wheel, or the head is faulty. A sensor passes by a pulse that rises by 400 from the poll before. Until it has, it's pulsed every other poll, and after ten pulses the head is faulty. A ready head stays ready meanwhile. |
+| The self-test | After each `quiet_spell` polls with no wheel (5,000 by default), a and then b get a pulse of about 600 for one poll. Each has to reach the threshold for a wheel, or the head is faulty. A sensor passes by a pulse that is 400 above both the poll before it and the poll after. Until it has, it's pulsed every other poll, and after ten pulses the head is faulty. A ready head stays ready meanwhile. |
 | Polling | Each of a wheel's three steps has to be sampled. On the rig that allows 70 mm a poll, and 360 km/h is 10 mm a poll at 10,000 polls a second. |
 
-A head is untested after every wheel, so **a section clears `quiet_spell + 1` polls after its last wheel has left**, or up to 18 polls later if pulses have to be repeated. If both sensors of a quiet head stop responding, nothing shows until its next test. A head isn't tested while it's covered, so a sensor that sticks high can hide a train if it later recovers. Any other failure that mends itself between two tests, or a wheel that passes wholly between two polls, may not be noticed at all.
+A head is untested after every wheel, so **a section clears `quiet_spell + 2` polls after its last wheel has left**, or up to 18 polls later if pulses have to be repeated. If both sensors of a quiet head stop responding, nothing shows until its next test. A head isn't tested while it's covered, so a sensor that sticks high can hide a train if it later recovers. Any other failure that mends itself between two tests, or a wheel that passes wholly between two polls, may not be noticed at all.
 
 ## What's proved
 **Sections**
@@ -80,14 +80,14 @@ A head is untested after every wheel, so **a section clears `quiet_spell + 1` po
 - A test begins after `quiet_spell` polls with no wheel or test, and follows the steps given above. Only a test that both sensors pass makes a head ready, and only a wheel or a fault undoes that. The quiet spell is the one that `Driver.new` was given, or 5,000.
 - A head that no wheel comes near is ready or faulty `quiet_spell + 22` polls after it starts, and from then on, however weak its pulses are.
 - If either sensor sticks at any level, its head isn't ready `quiet_spell + 22` polls later, or at any time after that while it's stuck.
-- If either sensor's levels all lie within 399 of each other, its head isn't ready from `quiet_spell + 40` polls on, whatever a standing wheel adds to them.
+- If either sensor's levels all lie within 399 of each other, its head isn't ready from `quiet_spell + 42` polls on, whatever a wheel adds to them that stands, arrives or leaves, at any speed.
 - No pulse is sent while a head is covered, and no axle is counted in a pulsed sample.
 
 ### Where the proofs stop
 - A *working head* has sensors that rest at 600 to 1400 and stay within 100 of that, to which a wheel adds 600 to 1900, and a pulse adds 600. A wheel's gradual edges are only tested against where the wheel really is.
 - The rule on drift is for sensors that rest anywhere from 500 to 1500, move by up to one count in 1,024 polls and have noise of up to 100, and to which a wheel adds 1500 to 1900. Drift can hide a much weaker wheel (NOTES.md).
 - The rules for a working head, drift and a broken sensor are proved of one head's run of samples, in proved.stet. It's a separate claim that each poll takes every head through one such step.
-- A wheel that arrives very fast in the very poll of a pulse can still pass one test for a nearly dead sensor (NOTES.md).
+- A wheel that lands on a nearly dead sensor in the very poll of its pulse, and is gone again in the next, can still pass one test for it.
 - A sweep is judged on counts. If it pushes out a forgotten wagon, of any length, the section shows as swept and empty once as many axles have left as the sweep has, while some are still inside. Only the operator's `finish_reset` says that it has left.
 - Nothing is proved about your own `Heads`, or about what happens between polls.
 

@@ -23,7 +23,7 @@ const junction: List<Wiring> = [
 
 const forward = "a ab b -"
 const backward = "b ab a -"
-const quiet = "- - - - - - -"
+const quiet = "- - - - - - - -"
 
 fn Driver.feed(edit self, number: Size, patterns: Str) {
   for pattern in patterns.words() {
@@ -112,7 +112,7 @@ test "restarting a head disturbs only the sections beside it" {
 
 test "by default a head is tested after 5,000 quiet polls, and at that rate from then on" {
   var driver = Driver.new([Wiring {}])
-  for _ in 0..10_005 { driver.poll() }
+  for _ in 0..10_006 { driver.poll() }
 
   // Poll 0 calibrates the head.
   var pulses = List<(Int, Channel)>()
@@ -120,7 +120,7 @@ test "by default a head is tested after 5,000 quiet polls, and at that rate from
     if call.args.pulse is some(channel) { pulses.push((poll, channel)) }
   }
 
-  expect pulses == [(5001, :a), (5002, :b), (10_003, :a), (10_004, :b)]
+  expect pulses == [(5001, :a), (5002, :b), (10_004, :a), (10_005, :b)]
 }
 
 test "a layout that can't be counted is refused" {

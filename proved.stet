@@ -98,7 +98,14 @@ spec fn passes_first_time(unit: Head, rest_a: Int, rest_b: Int) -> Bool {
   match unit.turn {
     0 => true
     1 => unit.pulse == :a and unit.a.last_level <= rest_a + 100 and unit.b.trial is :due
-    2 => unit.pulse == :b and unit.b.last_level <= rest_b + 100 and unit.a.trial is :passed
+    2 => unit.pulse == :b
+      and unit.b.last_level <= rest_b + 100
+      and unit.a.trial is :risen
+      and unit.a.last_level >= rest_a + 500
+    3 => unit.pulse is none
+      and unit.a.trial is :passed
+      and unit.b.trial is :risen
+      and unit.b.last_level >= rest_b + 500
     else => false
   }
 }
@@ -240,18 +247,20 @@ pub fn stick(
       sensor = if channel is :a { unit.a } else { unit.b }
       left = unit.samples_to_test_end(quiet_spell)
       unit.is_calibrated()
+        and sensor.last_level == stuck
         and if stuck >= sensor.rest() + 400 {
           unit.pulse != channel and (not unit.is_ready() or done == 1)
         } else if unit.turn > 0 and sensor.trial is :passed {
-          done + left <= 20
+          done + left <= 21 - Int(channel is :b)
         } else {
           to_pulse = if unit.turn == 0 {
-            left - 19 + Int(channel is :b)
+            left - 20 + Int(channel is :b)
           } else {
-            2 - Int(unit.pulse == channel)
+            2 - Int(unit.pulse == channel or unit.turn == 21)
           }
 
-          (unit.turn == 0 or (unit.pulse == channel) == ((unit.turn % 2 == 1) == (channel is :a)))
+          is_its_turn = 0 < unit.turn < 21 and (unit.turn % 2 == 1) == (channel is :a)
+          (unit.pulse == channel) == is_its_turn
             and (not unit.is_ready() or done + to_pulse <= quiet_spell + 22)
         }
     }
@@ -279,20 +288,21 @@ pub fn enfeeble(
   quiet_spell: QuietSpell,
 ) -> Condition {
   // Such a sensor never passes for a working one, whenever and however fast the wheel moves.
-  claim if samples.size >= quiet_spell + 40 { result is not :ready }
+  claim if samples.size >= quiet_spell + 42 { result is not :ready }
 
   var unit = start, floor = first_floor
   for done, sample in samples {
-    // Only a pulse in the very first sample can pass, by rising from a level before the failure.
+    // It can only pass a test that was under way when it failed.
     invariant if done > 0 and unit.condition() is not :faulty(_) {
       sensor = if channel is :a { unit.a } else { unit.b }
       left = unit.samples_to_test_end(quiet_spell)
+      may_pass = sensor.trial is :passed or sensor.trial is :risen and not is_arriving
       unit.is_calibrated()
         and floor <= sensor.last_level < floor + 400
-        and if unit.turn > 0 and sensor.trial is :passed {
-          done + left <= 20
+        and if unit.turn > 0 and may_pass {
+          done + left <= 21
         } else {
-          not unit.is_ready() or done + left <= quiet_spell + 40
+          not unit.is_ready() or done + left <= quiet_spell + 42
         }
     }
 

@@ -5,7 +5,7 @@ const spell = 20
 // One head, at 0, which has passed its first test.
 fn one_head() -> (Rig, Driver) {
   var rig = Rig.new(1), driver = Driver.new([Wiring {}], quiet_spell: spell)
-  rig.wait(edit driver, spell + 3)
+  rig.wait(edit driver, spell + 4)
   expect driver.condition(0) == :ready
   (rig, driver)
 }
@@ -19,7 +19,7 @@ test "a wagon is counted at any speed up to 70 mm a poll, either way round" {
   var (rig, driver) = one_head()
   train = rig.add_train(wagon(is_reversed))
   rig.roll(edit driver, train, 3000, speed: each(1..=70))
-  rig.wait(edit driver, spell + 2)
+  rig.wait(edit driver, spell + 3)
   expect driver.totals(0)
     == if is_reversed { Totals { backward: 2 } } else { Totals { forward: 2 } }
   expect driver.condition(0) == :ready
@@ -44,14 +44,14 @@ test "a wheel may stand anywhere on a head through many tests, and then go eithe
   is_past = stop >= 135
   expect driver.totals(0) == Totals { forward: Int(is_past) }
   rig.roll(edit driver, train, if goes_on { 500 } else { -500 })
-  rig.wait(edit driver, spell + 2)
+  rig.wait(edit driver, spell + 3)
   expect driver.totals(0)
     == Totals { forward: Int(goes_on or is_past), backward: Int(is_past and not goes_on) }
   expect driver.condition(0) == :ready
 }
 
 test "a head survives a wheel that rocks on and off it, whatever the rhythm" {
-  pause = each(0..=spell + 2)
+  pause = each(0..=spell + 3)
   var (rig, driver) = one_head()
   train = rig.add_train(wagon())
   rig.roll(edit driver, train, 340)
@@ -61,7 +61,7 @@ test "a head survives a wheel that rocks on and off it, whatever the rhythm" {
     rig.wait(edit driver, pause)
   }
 
-  rig.wait(edit driver, spell + 2)
+  rig.wait(edit driver, spell + 3)
   expect driver.condition(0) == :ready
   expect driver.totals(0) == Totals {}
 }
@@ -92,6 +92,6 @@ test "a broken head is found with no train, within three tests" {
   )
 
   rig.head(0) = broken
-  rig.wait(edit driver, 3 * (spell + 2))
+  rig.wait(edit driver, 3 * (spell + 3))
   expect driver.condition(0) == :faulty(fault)
 }

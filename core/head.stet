@@ -10,7 +10,8 @@ import ./sensor { Problem, Sensor }
 const spoiled_test_limit = 3
 
 // Noise, or a wheel at a sensor's edge, can spoil a pulse, so each sensor gets ten turns to pass.
-const last_turn = 20
+// One more, with no pulse, sees the last pulse end.
+const last_turn = 21
 
 type Turn = Int where 0 <= it <= last_turn
 
@@ -58,6 +59,7 @@ pub type Head {
   // Only a calibrated head is tested, and a sensor is only pulsed in its own turn.
   claim if @health is :uncalibrated { @turn == 0 }
   claim if @pulse is some(channel) { @turn > 0 and (channel is :a) == (@turn % 2 == 1) }
+  claim if @turn == 1 { @b.trial is :due }
 
 pub fn Head.new() -> Head { Head {} }
 
@@ -110,9 +112,9 @@ pub fn Head.step(edit self, reading: Reading?, quiet_spell: QuietSpell) -> Event
   claim if (old self).is_calibrated() and @condition() is not :faulty(_) {
     left = @samples_to_test_end(quiet_spell)
     if @condition() is :covered {
-      left == quiet_spell + 20
+      left == quiet_spell + 21
     } else if old @turn > 0 and @a.trial is :passed and @b.trial is :passed {
-      left == quiet_spell + 20 and @is_ready()
+      left == quiet_spell + 21 and @is_ready()
     } else {
       left == (old self).samples_to_test_end(quiet_spell) - 1
         and @is_ready() == (old self).is_ready()
@@ -121,7 +123,7 @@ pub fn Head.step(edit self, reading: Reading?, quiet_spell: QuietSpell) -> Event
 
   // Each sensor has to pass each test afresh, on its own levels, and is pulsed until it has.
   claim if (old self).is_calibrated() and @condition() is not :faulty(_) {
-    (@pulse == :a) == (@turn % 2 == 1 and @a.trial is not :passed)
+    (@pulse == :a) == (@turn < 21 and @turn % 2 == 1 and @a.trial is not :passed)
       and (@pulse == :b) == (@turn > 0 and @turn % 2 == 0 and @b.trial is not :passed)
       and if @turn == 1 {
         @a.trial is :due and @b.trial is :due
@@ -144,6 +146,7 @@ pub fn Head.step(edit self, reading: Reading?, quiet_spell: QuietSpell) -> Event
 fn Head.decode(edit self, reading: Reading?, pulsed: Channel?, quiet_spell: QuietSpell) -> Event
     fails Fault {
   require @pulse is none
+  proved require pulsed != :b or @turn % 2 == 0
 
   levels = reading else fail :no_answer
   if @health is :uncalibrated {
@@ -207,7 +210,7 @@ fn Head.continue_test(edit self, quiet_spell: QuietSpell) fails Fault {
 
   @turn += 1
   (channel, trial) = if @turn % 2 == 1 { (Channel.a, @a.trial) } else { (Channel.b, @b.trial) }
-  if trial is not :passed { @pulse = channel }
+  if trial is not :passed and @turn < last_turn { @pulse = channel }
 }
 
 // Crosstalk ends with its pulse, so a wheel that's there with no pulse is a real one.
@@ -221,7 +224,7 @@ pub spec fn Head.is_calibrated(self) -> Bool { @health is not :uncalibrated }
 
 // The most samples with no wheel that it can take to finish the next test.
 pub spec fn Head.samples_to_test_end(self, quiet_spell: Int) -> Int {
-  if @turn == 0 { max(quiet_spell - @quiet_samples, 1) + 20 } else { 21 - @turn }
+  if @turn == 0 { max(quiet_spell - @quiet_samples, 1) + 21 } else { 22 - @turn }
 }
 
 pub spec fn Event.axles(self) -> Int { Int(self is :forward) - Int(self is :backward) }

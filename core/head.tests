@@ -70,20 +70,20 @@ test "a fault is named, reported once and kept" {
   }
 }
 
-test "a new head is ready after a quiet spell and a pulse on each sensor" {
+test "a new head is ready after a quiet spell, a pulse on each sensor and the end of both" {
   var head = Head.new(), pulses = List<Channel?>()
   while head.condition() is :untested {
     pulses.push(head.pulse)
     expect head.sample("-") == :nothing
   }
 
-  expect pulses == [none, none, none, none, none, :a, :b]
+  expect pulses == [none, none, none, none, none, :a, :b, none]
   expect head.condition() == :ready
 }
 
 test "a quiet head is tested again and again, and stays ready" {
   var head = ready_head(), pulses = 0
-  for _ in 0..10 * (spell + 2) {
+  for _ in 0..10 * (spell + 3) {
     pulses += Int(head.pulse is not none)
     expect head.sample("-") == :nothing
     expect head.condition() == :ready
@@ -146,6 +146,18 @@ test "ten such pulses are a fault of that sensor" {
   expect head.condition() == :faulty(:sensor(channel, :no_response))
 }
 
+test "a sensor only passes once its pulse has ended" {
+  fall: u16 = each(399, 400)
+  var head = Head.new()
+  head.wait_for_pulse(:b)
+  _ = head.sample("-")
+  expect head.condition() == :untested
+  _ = head.step(Reading { a: 1000, b: 1600 - fall }, spell)
+  expect head.condition() == if fall == 400 { :ready } else { :untested }
+  expect head.feed("- - - -") == []
+  expect head.condition() == :ready
+}
+
 test "wheels that arrive during pulses are counted, however often it happens" {
   channel = each(Channel.all)
   (patterns, event) = each(("a ab b -", Event.forward), ("b ab a -", Event.backward))
@@ -160,7 +172,7 @@ test "any wheel leaves the head to be tested, and one that turns back counts not
   var head = ready_head()
   patterns = each("a -", "b ab a ab b -", "a ab b -")
   expect head.feed(patterns) == if patterns == "a ab b -" { [:forward] } else { [] }
-  expect head.feed("- - - -") == []
+  expect head.feed("- - - - -") == []
   expect head.condition() == :untested
   expect head.feed("-") == []
   expect head.condition() == :ready
@@ -180,7 +192,7 @@ test "tests that are spoiled now and then aren't a fault" {
   var head = ready_head()
   for _ in 0..5 {
     head.wait_for_pulse(:a)
-    expect head.feed("b - - - - - -") == []
+    expect head.feed("b - - - - - - -") == []
     expect head.condition() == :ready
   }
 }

@@ -31,8 +31,9 @@ pub type Problem =
   | rest_out_of_range  // The sensor has drifted too far, or was started with a wheel over it.
   | no_response        // The test pulses were too weak.
 
-// How far a sensor has got in its head's latest test.
-pub type Trial = due | passed
+// How far a sensor has got in its head's latest test. It has `risen` between a pulse that raised
+// its level and the next sample, which has to show the pulse's end.
+pub type Trial = due | risen | passed
 
 pub type Sensor {
   baseline: Baseline,
@@ -59,10 +60,14 @@ pub spec fn Sensor.baseline_after(self, level: Int) -> Int {
   if @rest() < level < @rest() + 150 { @baseline + 1 } else { @baseline }
 }
 
-// A sensor passes by a pulse that raises its level by 400.
+// A sensor passes by a pulse that's 400 above the levels before and after it.
 pub spec fn Sensor.trial_after(self, level: Int, is_pulsed: Bool) -> Trial {
-  if not is_pulsed { return @trial }
-  if level >= @last_level + 400 { :passed } else { :due }
+  if is_pulsed {
+    return if level >= @last_level + 400 { :risen } else { :due }
+  }
+
+  if @trial is not :risen { return @trial }
+  if @last_level >= level + 400 { :passed } else { :due }
 }
 
 // The sensor has accepted one level, and its baseline has taken at most the one step for that.
@@ -109,6 +114,10 @@ pub fn Sensor.read(edit self, level: u16) fails Problem {
   signal = @signal(level)
   if signal <= loss_threshold { fail :signal_lost }
 
+  if @trial is :risen {
+    @trial = if is_proved_by(@last_level, level) { :passed } else { :due }
+  }
+
   @detect(signal)
   @remember(level)
   if signal < drift_threshold {
@@ -130,7 +139,7 @@ pub fn Sensor.read_pulsed(edit self, level: u16) fails Problem {
   signal = @signal(level)
   if signal < cover_threshold { fail :no_response }
 
-  @trial = if @is_proved_by(level) { :passed } else { :due }
+  @trial = if is_proved_by(level, @last_level) { :risen } else { :due }
   @detect(signal - pulse_height)
   @remember(level)
 }
@@ -142,9 +151,10 @@ pub fn Sensor.is_surely_covered(self) -> Bool {
   @is_covered and @last_level > @ceiling / fractions + most_noise
 }
 
-// Whether a pulsed level shows the sensor to work. A wheel that it doesn't see may be lifting it
-// toward the threshold, so the pulse has to add that much by itself.
-fn Sensor.is_proved_by(self, level: u16) -> Bool { Int(level) - @last_level >= cover_threshold }
+// Whether the step at one end of a pulse shows the sensor to work. A wheel that it doesn't see may
+// be lifting it toward the threshold, so the pulse has to add that much by itself. A wheel that
+// moves can make one of the two steps, but would have to turn round to make both.
+fn is_proved_by(pulsed: u16, unpulsed: u16) -> Bool { Int(pulsed) - unpulsed >= cover_threshold }
 
 fn Sensor.remember(edit self, level: u16) {
   @last_level = level

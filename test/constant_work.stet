@@ -66,7 +66,7 @@ fn run(edit driver: Driver, stage: Stage) {
   heads = driver.head_count()
   sections = driver.section_count()
   match stage {
-    :starting | :testing => feed(edit driver, [0, 0, 0, 0, 0])
+    :starting | :testing => feed(edit driver, [0, 0, 0, 0, 0, 0])
     :beginning_resets => for at in 0..heads { driver.begin_reset(at % sections) }
     :sweeping | :counting => feed(edit driver, [1, 2, 3, 0])
     :finishing_resets => for at in 0..heads {

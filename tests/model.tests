@@ -124,7 +124,7 @@ fn PlainHead.sample(edit self, moved: Int) -> Int? {
 
   if moved.abs() == 2 { return none }
   if not is_uncovered {
-    if @quiet >= spell { @spoiled += 1 } else { @spoiled = 0 }
+    if spell <= @quiet < spell + 2 { @spoiled += 1 } else { @spoiled = 0 }
     (@is_tested, @quiet) = (false, 0)
     return if @spoiled == 3 { none } else { 0 }
   }
@@ -132,7 +132,7 @@ fn PlainHead.sample(edit self, moved: Int) -> Int? {
   direction = (@quarter - @last_uncovered) / 4
   @last_uncovered = @quarter
   @quiet += 1
-  if @quiet == spell + 2 { (@is_tested, @quiet, @spoiled) = (true, 0, 0) }
+  if @quiet == spell + 3 { (@is_tested, @quiet, @spoiled) = (true, 0, 0) }
   direction
 }
 
@@ -226,7 +226,7 @@ fn World.run(edit self, steps: [Step]) {
         @disturb_beside(head)
       }
       :tick => @poll()
-      :settle => for _ in 0..spell + 3 { @poll() }
+      :settle => for _ in 0..spell + 4 { @poll() }
       :begin_reset(section) => @begin_reset(section)
       :finish_reset(section) => @finish_reset(section)
     }

@@ -25,10 +25,10 @@ data Line { rig: Rig, driver: Driver, front: Int }
 fn clear_line(seed: Int = 0) -> Line {
   var rig = Rig.new(3, seed), driver = Driver.new(layout, quiet_spell: spell)
   train = rig.add_train(Train { route, axles: axle_places, front: 3700 })
-  rig.wait(edit driver, spell + 3)
+  rig.wait(edit driver, spell + 4)
   for section in 0..2 { driver.begin_reset(section) }
   rig.roll(edit driver, train, -3900, speed: 50)
-  rig.wait(edit driver, spell + 2)
+  rig.wait(edit driver, spell + 3)
   for section in 0..2 { driver.finish_reset(section) }
   Line { rig, driver, front: -200 }
 }
@@ -97,7 +97,7 @@ test "however a train shunts, it's never lost, and its sections clear behind it"
   var line = clear_line(seed)
   line.shunt(moves)
   line.roll_to(if leaves_forward { 3700 } else { -200 }, 70)
-  line.wait(spell + 2)
+  line.wait(spell + 3)
   for section in 0..2 { expect line.driver.status(section) == :clear }
 }
 
@@ -139,7 +139,7 @@ test "nor does one that dies under the train's last wheel, whichever way that th
   line.roll_to(2500 + 10 * each(-15..=15), 20)
   line.weaken(1, each(Channel.all), 0)
   line.roll_to(each(2200, 2800), 20)
-  line.wait(spell + 2)
+  line.wait(spell + 3)
   for section in 0..2 { expect line.driver.status(section) == :disturbed }
 }
 
