@@ -2,16 +2,18 @@
 // The tests and the script on weak sensors share it.
 
 import axles { Channel, Driver, Heads, Reading, Status, Wiring }
-import ../rig { Mount, Rig, Train }
+import ../rig { Head, Mount, Rig, Sensor, Train }
 
 const wagon = 0  // It's the rig's only train.
 const route: List<Mount> = [Mount { head: 0, at: 0 }, Mount { head: 1, at: 20_000 }]
 
 pub data Bench { rig: Rig, driver: Driver }
 
-// The section is clear, head 0 has just passed a test, and the wagon stands 1 m short of it.
-pub fn Bench.new(seed: Int = 0) -> Bench {
+// The section is clear, head 0 has just passed a test, and the wagon stands 1 m short of it. Head
+// 0's sensors have been like `sensor` since power-up.
+pub fn Bench.new(seed: Int = 0, sensor: Sensor = Sensor {}) -> Bench {
   var rig = Rig.new(2, seed), driver = Driver.new([Wiring { ahead: 0 }, Wiring { behind: 0 }])
+  rig.head(0) = Head { a: sensor, b: sensor }
   _ = rig.add_train(Train { route, axles: [0, 3000], front: 24_000 })
   rig.wait(edit driver, 6000)
   driver.begin_reset(0)
@@ -19,6 +21,11 @@ pub fn Bench.new(seed: Int = 0) -> Bench {
   while driver.condition(0) is :untested { rig.wait(edit driver, 1) }
   driver.finish_reset(0)
   Bench { rig, driver }
+}
+
+pub fn Bench.weaken(edit self, gain_percent: u8) {
+  @rig.head(0).a.gain_percent = gain_percent
+  @rig.head(0).b.gain_percent = gain_percent
 }
 
 // Polls with the wagon still, and returns how many of the polls left the section with a status.
@@ -38,6 +45,18 @@ pub fn Bench.count_rolling(edit self, status: Status, distance: Int) -> Int {
   for done in 0..distance.abs() by 2 {
     @rig.move(wagon, min(distance.abs() - done, 2) * distance.sign())
     found += @count(status, 1)
+  }
+
+  found
+}
+
+// Moves both resting levels of head 0 as fast as README.md allows, and returns the same count.
+pub fn Bench.count_drifting(edit self, status: Status, drift: Int) -> Int {
+  var found = 0
+  for _ in 0..drift.abs() {
+    @rig.head(0).a.rest += i16(drift.sign())
+    @rig.head(0).b.rest += i16(drift.sign())
+    found += @count(status, 1024)
   }
 
   found
