@@ -162,10 +162,17 @@ fn idle_level(rest: Rest, response: IdleResponse, is_pulsed: Bool) -> u16 {
 pub type FineRest = Int where 500 * 1024 <= it <= 1500 * 1024
 pub type Drift = Int where -1 <= it <= 1
 
-// The whole range of drift would hide a weaker wheel.
-pub type FullWheelHeight = Int where 1500 <= it <= 1900
+// These cover a sensor with 75% of its gain or more, even if that changes from sample to sample.
+pub type FairWheelHeight = Int where 1200 <= it <= 1900
+pub type FairPulseHeight = Int where 450 <= it <= 600
 
-pub data DriftingResponse { drift: Drift, noise: Noise, wheel: FullWheelHeight }
+pub data DriftingResponse {
+  drift: Drift,
+  noise: Noise,
+  wheel: FairWheelHeight,
+  pulse: FairPulseHeight,
+}
+
 pub data DriftingSample { move: Move, a: DriftingResponse, b: DriftingResponse }
 
 pub data DriftingWalk { position: Int, counted: Int, condition: Condition }
@@ -225,7 +232,52 @@ fn drifting_level(
   is_covered: Bool,
   is_pulsed: Bool,
 ) -> u16 {
-  u16(rest / 1024 + response.noise + response.wheel * Int(is_covered) + 600 * Int(is_pulsed))
+  signal = response.wheel * Int(is_covered) + response.pulse * Int(is_pulsed)
+  u16(rest / 1024 + response.noise + signal)
+}
+
+// What a wheel adds beyond 2.6 times a pulse, which is 1560 at full gain.
+pub type Surplus = Int where 0 <= it <= 340
+
+pub data StandingSample { drift: Drift, noise: Noise, earlier_pulse: PulseHeight, other: u16 }
+pub data Stand { was_seen: Bool, condition: Condition }
+
+// Starts a head, and in a later sample stops a wheel for good on one sensor, which drifts all the
+// while. That sensor may have any gain, and any others before then. The other gives any levels.
+pub fn stand(
+  channel: Channel,
+  start: FineRest,
+  arrival: Size,
+  pulse: PulseHeight,
+  surplus: Surplus,
+  samples: [StandingSample],
+  quiet_spell: QuietSpell,
+) -> Stand {
+  // Once a head has seen the wheel, it never passes a test, however weak the sensor is.
+  claim if result.was_seen { result.condition is not :ready }
+
+  wheel = pulse * 13 / 5 + surplus
+  var unit = Head.new(), rest = start, was_seen = false
+  for done, sample in samples {
+    invariant if done == 0 { unit == Head.new() }
+    invariant if was_seen { done > arrival and not unit.is_ready() }
+
+    rest = drifted(rest, sample.drift)
+
+    // README.md's range for a resting level includes its noise.
+    resting = max(rest / 1024 + sample.noise, 500)
+    is_pulsed = Int(unit.pulse == channel)
+    signal = if done < arrival {
+      sample.earlier_pulse * is_pulsed
+    } else {
+      wheel + pulse * is_pulsed
+    }
+
+    _ = unit.step(reading_with(channel, u16(resting + signal), sample.other), quiet_spell)
+    if done == arrival and unit.condition() is :covered { was_seen = true }
+  }
+
+  Stand { was_seen, condition: unit.condition() }
 }
 
 // Has one sensor of a head stick at a level, at any point in the head's life, while the other gives
