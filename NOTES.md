@@ -4,7 +4,6 @@
 - **What is the reset procedure?** SPEC.md only calls it explicit. Here an operator declares the section empty, and then a train has to sweep it: in by one head, and wholly out by another. At a junction one route is enough, so the other legs rest on the operator's word. So does the far end of a dead end, and so does the sweep's having left, since pushing out a forgotten wagon brings the count to zero early. Should every leg be swept? Should `finish_reset` take the sweep's number of axles?
 - **What does a section show at power-up?** Here it's disturbed, since a train may already stand in it.
 - **Is a head healthy just after a wheel has left it?** A train that passes a dead sensor looks like wheels that roll on and back, and a sensor that dies under a wheel can count it falsely. So here the sections beside a head stay occupied after every wheel, even one that counted nothing, until the head's next self-test has passed. That delays each clear by one quiet spell.
-- **How weak may a sensor be?** The self-test passes one with about 70% of its gain. If a sensor under about 80% also drifts down by most of its range while a wheel stands on it, the wheel is lost. A section can then be clear with that wheel on its head, until the wheel moves and the head becomes faulty. That breaks rules 1 and 5, and was seen at 75% with a drift of 900. A stricter self-test or a narrower range of drift would prevent it, but would fail heads that pass today.
 - **Should a long stay on a head disturb its sections?** A sensor whose level jumps up looks like a standing wheel, and a train that passes it looks like that wheel rocking. If the sensor then recovers, the section clears with the train in it. A limit on how long a head may be covered would catch a long spell of that, but would also need a reset after each train that stops on a head.
 - **Is a safe failure enough at a sensor's edge?** Drift can't be told from a wheel that adds only a little. A wheel that creeps or rocks by a few millimeters there for a minute can pull the baseline up, so that the head fails its test once the wheel has gone. With a sensor that's weak or rests near 1500, standing there is enough to cause a fault. Letting the baseline settle before that test would avoid the fault, but would delay finding a weak sensor.
 
@@ -13,13 +12,15 @@
 2. A wheel that passes a head counts once, in its direction, however it rocks on the way. One that rolls partway on and back counts nothing.
 3. A disturbed section stays disturbed until an explicit reset procedure finishes.
 4. A head that fails disturbs the sections on both sides of it.
-5. Neither drift nor a test pulse hides a wheel, and a test pulse is never counted as one.
+5. Neither drift nor a self-test hides a wheel from a sensor that passes its test, within README.md's limits, and a test pulse is never counted as one.
 6. The work for a sample is constant, whatever the size of the layout.
+7. A sensor that's too weak to pass its self-test makes its head faulty. Neither a weak pulse nor noise within README.md's limit shows as an occupation.
 
 ## Other rules
 - A section is disturbed if more axles leave it than came in. It keeps the first cause of a disturbance, and goes on counting.
 - A head is faulty if it misses one answer, if both sensors change in the same sample, or if a level is 4095 or more, or 400 or more below the baseline. So is one whose baseline would leave 500 to 1500, as when it starts under a wheel.
 - A head is faulty if three of its tests are interrupted by what looks like a wheel, with no test passed between them, and no wheel seen in a sample that had no pulse.
+- A sensor that fails its test has the fault `no_response`, however it fell short. One with under about 70% of its gain fails, and one with under 90% may, if it's noisy or the stricter test applies.
 - A faulty head counts nothing until it's restarted. Restarting any head disturbs the sections on both sides, and keeps its totals.
 - If a sensor drifts down by about 200 or more while a wheel stands on it, its head becomes faulty once the wheel has gone.
 - A level that's 150 or more above the baseline is never followed. So a sensor that drifts up by that much under a wheel still counts, but follows no more drift until it has come back or its head is restarted.

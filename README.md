@@ -53,7 +53,9 @@ Each has two overlapping sensors, a and b, that give 12-bit levels. A wheel that
 |-|-|
 | Resting level | 500 to 1500, noise included. The baseline follows drift of up to one count in 1,024 polls, or somewhat less with noise above 75, and holds still under a wheel. |
 | A wheel | Adds about 1600. A sensor is covered at 400 over its baseline, and released below 250. |
-| The self-test | After each `quiet_spell` polls with no wheel (5,000 by default), a and then b get a pulse of about 600 for one poll. Each has to reach the threshold for a wheel, or the head is faulty. A sensor passes by a pulse that is 400 above both the poll before it and the poll after. Until it has, it's pulsed every other poll, and after ten pulses the head is faulty. A ready head stays ready meanwhile. |
+| A long stand | Each sensor has a *floor*, the lowest that it could now read with no wheel. That's about 200 under its baseline, falls as fast as drift may while a wheel could be on it, down to 500, and comes back when the head passes a test. The thresholds are measured from no more than 751 above the floor, so after a long stand they can be as low as 1651 and 1501. |
+| The self-test | After each `quiet_spell` polls with no wheel (5,000 by default), a and then b get a pulse of about 600 for one poll. Each has to reach the threshold for a wheel, or the head is faulty. A sensor passes by a pulse that is 400 above both the poll before it and the poll after. Until it has, it's pulsed every other poll, and after ten pulses the head is faulty. A ready head stays ready meanwhile. So a test takes 3 polls, or up to 21. |
+| A stricter test | Where a weak sensor could be hiding a wheel, 400 isn't enough. A pulse has to add 530 to a level above 1500, and to any level, 200 plus two fifths of its height above the floor. |
 | Polling | Each of a wheel's three steps has to be sampled. On the rig that allows 70 mm a poll, and 360 km/h is 10 mm a poll at 10,000 polls a second. |
 
 A head is untested after every wheel, so **a section clears `quiet_spell + 2` polls after its last wheel has left**, or up to 18 polls later if pulses have to be repeated. If both sensors of a quiet head stop responding, nothing shows until its next test. A head isn't tested while it's covered, so a sensor that sticks high can hide a train if it later recovers. Any other failure that mends itself between two tests, or a wheel that passes wholly between two polls, may not be noticed at all.
@@ -69,24 +71,25 @@ A head is untested after every wheel, so **a section clears `quiet_spell + 2` po
 **Counting**
 - In each poll, every head is sampled once, with the pulse that it asked for, and takes one step on its own reading. An axle that it counts goes into its total for that direction, and each section's count changes by exactly what its heads count in and out.
 - Whatever its levels, a head that's calibrated and isn't faulty follows a wheel a step at a time, by which sensors are covered. It counts an axle just when the wheel leaves by the side that it didn't come from, and in that direction.
-- However wheels rock over a working head, a step at a time, it's covered just when a wheel is over it, and between wheels its count is the number that really passed. It only becomes faulty if wheels interrupt three of its tests and twice touch it for just one poll, or if one stays on it for 200,000 polls and a sensor reads 1600 or less under a wheel.
-- However its sensors drift, even under a standing wheel, a head that's ready has no wheel over it, and its count is the number that really passed. It may become faulty instead.
+- However wheels rock over a working head, a step at a time, it's covered just when a wheel is over it, and between wheels its count is the number that really passed. It only becomes faulty if wheels interrupt three of its tests and twice touch it for just one poll, if one stays on it for 200,000 polls and a sensor reads 1600 or less under a wheel, or if wheels and pulses take up 100,000 polls before it's ready again and a sensor's resting level plus six times the head's noise is over 1500.
+- However sensors with 75% of their gain or more drift, even under a standing or rocking wheel, a head that's ready has no wheel over it, and its count is the number that really passed. It may become faulty instead.
+- At any gain, a head that's covered as a wheel stops on one of its sensors is never ready while that wheel stands there, however the sensor drifts.
 - Restarting a head keeps its totals, disturbs the sections beside it, and changes no other head or section. A reset changes no head.
 - The driver's work for a sample allocates nothing.
 
 **Sensors and the self-test**
 - A head isn't ready if it didn't answer, or if it read 1900 or more (2500 under a pulse), however far its thresholds have moved.
-- A sensor is covered and released at just the levels given above, once 600 is subtracted for any pulse. A sample moves its baseline toward the level by 1/1,024 of a count, but not under its own pulse, or if the level is 150 or more above it, as under a wheel.
+- A sensor is covered and released at just the levels given above, once 600 is subtracted for any pulse. A sample moves its baseline toward the level by 1/1,024 of a count, but not under its own pulse, or if the sensor is covered or the level is 150 or more above it.
 - A test begins after `quiet_spell` polls with no wheel or test, and follows the steps given above. Only a test that both sensors pass makes a head ready, and only a wheel or a fault undoes that. The quiet spell is the one that `Driver.new` was given, or 5,000.
-- A head that no wheel comes near is ready or faulty `quiet_spell + 22` polls after it starts, and from then on, however weak its pulses are.
+- A head that no wheel comes near is ready or faulty `quiet_spell + 22` polls after it starts, however weak its pulses are, and once it has been ready, it's never anything else. That's for a working head's resting levels and noise.
 - If either sensor sticks at any level, its head isn't ready `quiet_spell + 22` polls later, or at any time after that while it's stuck.
 - If either sensor's levels all lie within 399 of each other, its head isn't ready from `quiet_spell + 42` polls on, whatever a wheel adds to them that stands, arrives or leaves, at any speed.
 - No pulse is sent while a head is covered, and no axle is counted in a pulsed sample.
 
 ### Where the proofs stop
 - A *working head* has sensors that rest at 600 to 1400 and stay within 100 of that, to which a wheel adds 600 to 1900, and a pulse adds 600. A wheel's gradual edges are only tested against where the wheel really is.
-- The rule on drift is for sensors that rest anywhere from 500 to 1500, move by up to one count in 1,024 polls and have noise of up to 100, and to which a wheel adds 1500 to 1900. Drift can hide a much weaker wheel (NOTES.md).
-- The rules for a working head, drift and a broken sensor are proved of one head's run of samples, in proved.stet. It's a separate claim that each poll takes every head through one such step.
+- The rules on drift are for sensors that rest anywhere from 500 to 1500, move by up to one count in 1,024 polls and have noise of up to 100. In the first, a wheel adds 1200 to 1900 and a pulse 450 to 600. In the second, a wheel adds a steady amount, which is at least 2.6 times what a pulse does. Counting on a weaker head that drifts is only tested, and so is a wheel that creeps on as slowly as drift.
+- The rules for a working head, drift and a weak or broken sensor are proved of one head's run of samples, in proved.stet. It's a separate claim that each poll takes every head through one such step.
 - A wheel that lands on a nearly dead sensor in the very poll of its pulse, and is gone again in the next, can still pass one test for it.
 - A sweep is judged on counts. If it pushes out a forgotten wagon, of any length, the section shows as swept and empty once as many axles have left as the sweep has, while some are still inside. Only the operator's `finish_reset` says that it has left.
 - Nothing is proved about your own `Heads`, or about what happens between polls.
@@ -97,6 +100,8 @@ A head is untested after every wheel, so **a section clears `quiet_spell + 2` po
 - That the driver agrees with a plain version on generated steps, resets included (tests/model.tests).
 - That a section with an axle in it is never clear while a train shunts over noisy heads, even if one sensor weakens or dies (tests/safety.tests).
 - That a head on the rig is right or faulty after drift under a standing wheel, and that a long stand alone, or with drift of 100, doesn't make it faulty (test/standing_wheel.stet).
+- That a weak head on the rig is right or faulty after drift under a wheel (test/weak_drift.stet), that a sensor with 90% gain and noise of 100 passes test after test, and that a head which rests at 1450 survives a long stand (test/weak_sensors.stet).
+- Just how the floor moves. It's only proved to be low enough for the rules on drift, and high enough for the rule on a working head.
 - That the work for a sample, a status or a reset is constant. test/constant_work.stet, which `stet test --scripts` runs, fails if any of those takes over five times as long with 2,000 heads as with 4.
 - The rig itself.
 

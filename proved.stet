@@ -1,6 +1,7 @@
 // Rules that are about a run of samples, and not one call. Each drives a real Head.
 
 import ./core/head { Channel, Condition, Fault, Head, QuietSpell, Reading }
+import ./core/sensor { Sensor }
 
 // A working sensor, with room for far more noise and far weaker wheels than the rig has.
 pub type Rest = Int where 600 <= it <= 1400
@@ -24,6 +25,9 @@ pub data Strain {
   brief_touches: Size = 0,       // The times that one was gone again after a single sample.
   longest_stay: Size = 0,        // The most samples in a row that had one.
   has_weak_wheel: Bool = false,  // A sensor read 1600 or less under one.
+  // The most samples with a wheel or a pulse since the head was last ready.
+  longest_wait: Size = 0,
+  loudest_noise: Size = 0,
 }
 
 pub data Walk { position: Int, counted: Int, strain: Strain, condition: Condition }
@@ -34,7 +38,7 @@ pub data Walk { position: Int, counted: Int, strain: Strain, condition: Conditio
 pub fn walk(rest_a: Rest, rest_b: Rest, quiet_spell: QuietSpell, samples: [Sample]) -> Walk {
   spec is_between_wheels = result.position.floor_mod(4) == 0
 
-  claim if result.condition is :faulty(fault) { result.strain.excuses(fault) }
+  claim if result.condition is :faulty(fault) { result.strain.excuses(fault, rest_a, rest_b) }
 
   // Otherwise it's covered just when a wheel is over it, and between wheels, its count is the
   // number that are really past it.
@@ -43,20 +47,30 @@ pub fn walk(rest_a: Rest, rest_b: Rest, quiet_spell: QuietSpell, samples: [Sampl
       and if is_between_wheels { result.position == 4 * result.counted }
   }
 
-  var unit = Head.new(), position = 0, counted = 0, stay = 0, strain = Strain {}
+  var unit = Head.new(), position = 0, counted = 0, stay = 0, wait = 0, strain = Strain {}
   _ = unit.step(Reading { a: u16(rest_a), b: u16(rest_b) }, quiet_spell)
   for sample in samples {
     invariant unit.is_calibrated() and unit.spoiled_tests <= strain.interruptions
     invariant (unit.a.rest() - rest_a).abs() <= 100 and (unit.b.rest() - rest_b).abs() <= 100
     invariant 0 <= stay <= strain.longest_stay and (stay == 0) == (position.floor_mod(4) == 0)
+    invariant 0 <= wait <= strain.longest_wait and strain.loudest_noise <= 100
     invariant if unit.condition() is :faulty(fault) {
-      strain.excuses(fault)
+      strain.excuses(fault, rest_a, rest_b)
     } else {
       position == 4 * counted + unit.passage.quarters()
         and unit.spoiled_tests <= strain.brief_touches + Int(stay == 1)
         and unit.a.ceiling <= (rest_a + 201) * 1024 + stay + Int(unit.pulse != :a)
         and unit.b.ceiling <= (rest_b + 201) * 1024 + stay + Int(unit.pulse != :b)
-        and passes_first_time(unit, rest_a, rest_b)
+    }
+
+    invariant if unit.condition() is not :faulty(_) and strain.longest_wait < 100_000 {
+      slack = if unit.is_ready() and unit.turn == 0 { 0 } else { wait }
+      unit.a.floor >= (rest_a - 300) * 1024 - slack
+        and unit.b.floor >= (rest_b - 300) * 1024 - slack
+    }
+
+    invariant if unit.condition() is not :faulty(_) {
+      is_passing(unit, :a, rest_a, strain) and is_passing(unit, :b, rest_b, strain)
     }
 
     position += sample.move.quarters
@@ -70,6 +84,11 @@ pub fn walk(rest_a: Rest, rest_b: Rest, quiet_spell: QuietSpell, samples: [Sampl
     stay = if quarter == 0 { 0 } else { stay + 1 }
     strain.longest_stay = max(strain.longest_stay, stay)
     if quarter != 0 and unit.pulse is not none { strain.interruptions += 1 }
+    if unit.is_ready() and unit.turn == 0 { wait = 0 }
+    if quarter != 0 or unit.pulse is not none { wait += 1 }
+    strain.longest_wait = max(strain.longest_wait, wait)
+    strain.loudest_noise =
+      max(strain.loudest_noise, max(sample.a.noise.abs(), sample.b.noise.abs()))
     if quarter is 1 | 2 and reading.a <= 1600 { strain.has_weak_wheel = true }
     if quarter is 2 | 3 and reading.b <= 1600 { strain.has_weak_wheel = true }
 
@@ -83,30 +102,37 @@ pub fn walk(rest_a: Rest, rest_b: Rest, quiet_spell: QuietSpell, samples: [Sampl
   Walk { position, counted, strain, condition: unit.condition() }
 }
 
-// A working head is only given up on if wheels come and go with its pulses, as crosstalk does, or
-// if one is weak enough and stays long enough to be drift.
-spec fn Strain.excuses(self, fault: Fault) -> Bool {
+// A working head is only given up on if wheels come and go with its pulses, as crosstalk does, if
+// one is weak enough and stays long enough to be drift, or if noise hides a sensor's strength.
+spec fn Strain.excuses(self, fault: Fault, rest_a: Int, rest_b: Int) -> Bool {
   match fault {
     :crosstalk => @interruptions >= 3 and @brief_touches >= 2
     :masked_by_drift => @has_weak_wheel and @longest_stay >= 200_000
+    :sensor(:a, :no_response) => @may_hide_strength(rest_a)
+    :sensor(:b, :no_response) => @may_hide_strength(rest_b)
     :no_answer | :sensor(_, _) | :skipped_step => false
   }
 }
 
-// In a test, each sensor of a working head has passed by its first pulse, or is about to.
-spec fn passes_first_time(unit: Head, rest_a: Int, rest_b: Int) -> Bool {
-  match unit.turn {
-    0 => true
-    1 => unit.pulse == :a and unit.a.last_level <= rest_a + 100 and unit.b.trial is :due
-    2 => unit.pulse == :b
-      and unit.b.last_level <= rest_b + 100
-      and unit.a.trial is :risen
-      and unit.a.last_level >= rest_a + 500
-    3 => unit.pulse is none
-      and unit.a.trial is :passed
-      and unit.b.trial is :risen
-      and unit.b.last_level >= rest_b + 500
-    else => false
+// After a long wait, a sensor that rests high has to show that it isn't a weak one under a wheel.
+spec fn Strain.may_hide_strength(self, rest: Int) -> Bool {
+  @longest_wait >= 100_000 and rest + 6 * @loudest_noise > 1500
+}
+
+// In a test, a working sensor has passed by its first pulse, or is about to.
+spec fn is_passing(unit: Head, channel: Channel, rest: Int, strain: Strain) -> Bool {
+  if unit.turn == 0 or strain.may_hide_strength(rest) { return true }
+
+  sensor = if channel is :a { unit.a } else { unit.b }
+  first_turn = 1 + Int(channel is :b)
+  if unit.turn <= first_turn {
+    (unit.pulse == channel) == (unit.turn == first_turn)
+      and sensor.trial is :due
+      and sensor.last_level <= rest + strain.loudest_noise
+  } else if unit.turn == first_turn + 1 {
+    sensor.trial is :risen and sensor.last_level >= rest + 600 - strain.loudest_noise
+  } else {
+    sensor.trial is :passed and unit.pulse != channel
   }
 }
 
@@ -190,12 +216,18 @@ pub fn walk_with_drift(
 
   var unit = Head.new(), position = 0, counted = 0, rest_a = start_a, rest_b = start_b
   for done, sample in samples {
-    // Drift may keep a sensor covered, which puts the head's idea of the wheel out by a quarter.
     invariant if done == 0 { unit == Head.new() and position == 0 and counted == 0 }
     invariant if done > 0 and unit.condition() is not :faulty(_) {
-      believed = 4 * counted + unit.passage.quarters()
       unit.is_calibrated()
-        and rest_a <= unit.a.ceiling
+        and (unit.turn == 0 or not unit.a.is_covered and not unit.b.is_covered)
+        and sees_wheels(unit.a, rest_a)
+        and sees_wheels(unit.b, rest_b)
+    }
+
+    // Drift may keep a sensor covered, which puts the head's idea of the wheel out by a quarter.
+    invariant if done > 0 and unit.condition() is not :faulty(_) {
+      believed = 4 * counted + unit.passage.quarters()
+      rest_a <= unit.a.ceiling
         and rest_b <= unit.b.ceiling
         and (position == believed
           or (position - believed).abs() == 1 and covered(position) < covered(believed))
@@ -218,6 +250,17 @@ pub fn walk_with_drift(
   }
 
   DriftingWalk { position, counted, condition: unit.condition() }
+}
+
+// A sensor's floor is below any level that it can give at rest.
+spec fn has_true_floor(sensor: Sensor, rest: Int) -> Bool {
+  sensor.floor <= max(rest - 100 * 1024, 500 * 1024)
+}
+
+// A true floor keeps a wheel from being released. An uncovered sensor would have lost its signal if
+// its baseline were too high to see one arrive.
+spec fn sees_wheels(sensor: Sensor, rest: Int) -> Bool {
+  has_true_floor(sensor, rest) and (sensor.is_covered or sensor.rest() <= rest / 1024 + 501)
 }
 
 // How many sensors a wheel covers at a position.
@@ -261,6 +304,17 @@ pub fn stand(
   for done, sample in samples {
     invariant if done == 0 { unit == Head.new() }
     invariant if was_seen { done > arrival and not unit.is_ready() }
+
+    // A pulse that's under 199 never passes, even with the help of noise and drift.
+    invariant if done > 0 and unit.condition() is not :faulty(_) {
+      sensor = if channel is :a { unit.a } else { unit.b }
+      unit.is_calibrated()
+        and (if done <= arrival or was_seen and pulse >= 199 { has_true_floor(sensor, rest) })
+        and if was_seen {
+          sensor.last_level <= rest / 1024 + 100 + wheel + pulse
+            and (unit.turn == 0 or sensor.trial is not :passed)
+        }
+    }
 
     rest = drifted(rest, sample.drift)
 

@@ -21,7 +21,13 @@ test "a walk counts a wheel that rocks on its way over, and not one that rolls b
     == Walk {
       position: 4,
       counted: 1,
-      strain: Strain { interruptions: 2, longest_stay: 5, has_weak_wheel: true },
+      strain: Strain {
+        interruptions: 2,
+        longest_stay: 5,
+        has_weak_wheel: true,
+        longest_wait: 8,
+        loudest_noise: 100,
+      },
       condition: :untested,
     }
 }

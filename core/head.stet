@@ -200,6 +200,8 @@ fn Head.continue_test(edit self, quiet_spell: QuietSpell) fails Fault {
     @a.begin_test()
     @b.begin_test()
   } else if @a.trial is :passed and @b.trial is :passed {
+    @a.end_test()
+    @b.end_test()
     (@health, @turn, @quiet_samples, @spoiled_tests) = (:sound, 0, 0, 0)
     return
   }

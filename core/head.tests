@@ -116,7 +116,7 @@ test "a sensor has to answer its pulse as it would a wheel" {
     == if level < 1400 { :faulty(:sensor(channel, :no_response)) } else { :ready }
 }
 
-// Runs one test while a wheel's edge adds 300 to both sensors. The first `weak_pulses` pulses of
+// Runs one test while a wheel's edge adds 250 to both sensors. The first `weak_pulses` pulses of
 // one sensor rise by 399, and the rest by 400. Returns how many that sensor got.
 fn Head.test_at_edge(edit self, channel: Channel, weak_pulses: Int) -> Int {
   var pulses = 0
@@ -124,8 +124,8 @@ fn Head.test_at_edge(edit self, channel: Channel, weak_pulses: Int) -> Int {
     expect @condition() == :ready
     pulses += Int(@pulse == channel)
     height: u16 = if @pulse == channel and pulses <= weak_pulses { 399 } else { 400 }
-    a = 1300 + height * u16(@pulse == :a)
-    b = 1300 + height * u16(@pulse == :b)
+    a = 1250 + height * u16(@pulse == :a)
+    b = 1250 + height * u16(@pulse == :b)
     _ = @step(Reading { a, b }, spell)
   }
 

@@ -7,7 +7,11 @@ const full_scale = 4095
 const lowest_rest = 500
 const highest_rest = 1500
 const pulse_height = 600
+const most_wheel = 1900
 const most_noise = 100
+
+// The most that noise can add to the difference between two levels.
+const noise_span = 2 * most_noise
 
 // These are measured from the baseline. The gap between the first two keeps noise from making a
 // wheel at the sensor's edge come and go.
@@ -19,10 +23,24 @@ const loss_threshold = -400
 // the baseline followed it, a wheel that was parked there would leave the sensor half blind.
 const drift_threshold = 150
 
+// A wheel adds more than the whole range of resting levels, even at 70% gain. So thresholds that
+// are measured from no further than this above the floor never release one.
+const most_above_floor = highest_rest - lowest_rest + 1 - release_threshold
+
+// A wheel adds more than this to any sensor that can pass a test, even by the luck of its noise.
+const least_wheel = 500
+
+// A sensor whose pulses add this much sees a wheel however high its baseline is.
+const strong_pulse = 530
+
 // The baseline moves by one of these fractions of a count in each sample.
 const fractions = 1024
 
+// A level that was read, less any wheel or pulse.
+type Level = Int where -most_wheel <= it <= 65_535
+
 type Baseline = Int where lowest_rest * fractions <= it <= highest_rest * fractions
+type Floor = Int where lowest_rest * fractions <= it <= 65_535 * fractions
 type Ceiling = Int where 0 <= it <= highest_rest * fractions
 
 pub type Problem =
@@ -41,6 +59,10 @@ pub type Sensor {
   // The highest that the sensor can now be resting at, in the baseline's units. Drift goes on while
   // the baseline holds still under a wheel, so this rises as fast as drift may.
   pub readonly ceiling: Ceiling = highest_rest * fractions,
+
+  // The lowest level that it could now give with no wheel, in the same units. This falls as fast as
+  // drift may while a wheel could be on it.
+  pub readonly floor: Floor = lowest_rest * fractions,
   pub readonly last_level: u16 = 1000,
   pub readonly is_covered: Bool = false,
   pub readonly trial: Trial = :due,
@@ -51,23 +73,29 @@ pub spec fn Sensor.rest(self) -> Int { @baseline / 1024 }
 
 // Whether a level, less any pulse, is a wheel's.
 pub spec fn Sensor.is_wheel(self, level: Int) -> Bool {
-  level >= @rest() + if @is_covered { 250 } else { 400 }
+  level >= min(@rest(), @floor / 1024 + 751) + if @is_covered { 250 } else { 400 }
 }
 
-// The baseline moves toward a level by 1/1024 of a count, and holds still at the edge of a wheel.
+// The baseline moves toward a level by 1/1024 of a count, and holds still from the edge of a wheel.
 pub spec fn Sensor.baseline_after(self, level: Int) -> Int {
+  if @is_wheel(level) { return @baseline }
   if level < @rest() { return @baseline - 1 }
   if @rest() < level < @rest() + 150 { @baseline + 1 } else { @baseline }
 }
 
-// A sensor passes by a pulse that's 400 above the levels before and after it.
+// How far a pulse has to be above the level before or after it.
+spec fn Sensor.least_step(self, level: Int) -> Int {
+  max(if level > 1500 { 530 } else { 400 }, 200 + (2 * (level - @floor / 1024)).ceil_div(5))
+}
+
+// A sensor passes by a pulse that's far enough above the levels before and after it.
 pub spec fn Sensor.trial_after(self, level: Int, is_pulsed: Bool) -> Trial {
   if is_pulsed {
-    return if level >= @last_level + 400 { :risen } else { :due }
+    return if level - @last_level >= @least_step(@last_level) { :risen } else { :due }
   }
 
   if @trial is not :risen { return @trial }
-  if @last_level >= level + 400 { :passed } else { :due }
+  if @last_level - level >= @least_step(level) { :passed } else { :due }
 }
 
 // The sensor has accepted one level, and its baseline has taken at most the one step for that.
@@ -92,7 +120,7 @@ pub fn Sensor.resting_at(level: u16) -> Sensor fails Problem {
   }
 
   baseline = Baseline.of(Int(level) * fractions) else fail :rest_out_of_range
-  Sensor { baseline, ceiling: highest_rest_for(level), last_level: level }
+  Sensor { baseline, ceiling: highest_rest_for(level), floor: floor_for(level), last_level: level }
 }
 
 // Takes a level that was read with the test coil off.
@@ -100,12 +128,15 @@ pub fn Sensor.read(edit self, level: u16) fails Problem {
   // However far the thresholds have moved, they never hide a wheel.
   claim if succeeds and level >= 1900 { @is_covered }
 
-  // Nor does a sample move them by more than a step, or at all if it has a wheel.
+  // Nor does a sample move the baseline by more than a step, or at all if it has a wheel.
   claim (@baseline - old @baseline).abs() <= if @is_covered { 0 } else { 1 }
 
   claim if succeeds {
     @is_covered == (old self).is_wheel(level) and @baseline == (old self).baseline_after(level)
   }
+
+  // The floor falls no faster than drift, unless the level or the baseline shows it to have.
+  claim @floor >= min(old @floor - 1, (min(Int(level), (old self).rest()) - 200) * 1024)
 
   claim succeeds
     == ((old self).rest() - 400 < level < 4095
@@ -115,12 +146,13 @@ pub fn Sensor.read(edit self, level: u16) fails Problem {
   if signal <= loss_threshold { fail :signal_lost }
 
   if @trial is :risen {
-    @trial = if is_proved_by(@last_level, level) { :passed } else { :due }
+    @trial = if @is_proved_by(@last_level, level) { :passed } else { :due }
   }
 
-  @detect(signal)
+  @detect(level)
   @remember(level)
-  if signal < drift_threshold {
+  @move_floor()
+  if signal < drift_threshold and not @is_covered {
     @baseline = Baseline.of(@baseline + signal.sign()) else fail :rest_out_of_range
   }
 }
@@ -132,19 +164,23 @@ pub fn Sensor.read_pulsed(edit self, level: u16) fails Problem {
 
   // A pulse is neither a wheel nor drift.
   claim if succeeds { @is_covered == (old self).is_wheel(level - 600) }
-  claim @baseline == old @baseline
+  claim @baseline == old @baseline and @floor >= old @floor - 1
 
   claim succeeds == (@rest() + 400 <= level < 4095)
 
   signal = @signal(level)
   if signal < cover_threshold { fail :no_response }
 
-  @trial = if is_proved_by(level, @last_level) { :risen } else { :due }
-  @detect(signal - pulse_height)
+  @trial = if @is_proved_by(level, @last_level) { :risen } else { :due }
+  @detect(Int(level) - pulse_height)
   @remember(level)
+  @floor = max(@floor - 1, lowest_rest * fractions)
 }
 
 pub fn Sensor.begin_test(edit self) { @trial = :due }
+
+// A head that passes its test has no wheel on it.
+pub fn Sensor.end_test(edit self) { @floor = @floor_at_rest() }
 
 // Whether the last level is a wheel's, and is more than drift could account for.
 pub fn Sensor.is_surely_covered(self) -> Bool {
@@ -154,12 +190,37 @@ pub fn Sensor.is_surely_covered(self) -> Bool {
 // Whether the step at one end of a pulse shows the sensor to work. A wheel that it doesn't see may
 // be lifting it toward the threshold, so the pulse has to add that much by itself. A wheel that
 // moves can make one of the two steps, but would have to turn round to make both.
-fn is_proved_by(pulsed: u16, unpulsed: u16) -> Bool { Int(pulsed) - unpulsed >= cover_threshold }
+fn Sensor.is_proved_by(self, pulsed: u16, unpulsed: u16) -> Bool {
+  step = Int(pulsed) - unpulsed
+
+  // A level above the range of rest has a wheel in it, which the baseline may have followed.
+  least_step = if unpulsed > highest_rest { strong_pulse } else { cover_threshold }
+
+  // A wheel adds over 5/2 of what a pulse does, and there mustn't be room for that above the floor.
+  room = Int(unpulsed) - @floor / fractions
+  step >= least_step and 5 * (step - noise_span) >= 2 * room
+}
 
 fn Sensor.remember(edit self, level: u16) {
   @last_level = level
   @ceiling = min(@ceiling + 1, highest_rest_for(level))
 }
+
+// Follows the last level, which had no pulse. If that may have a wheel in it, it only shows that
+// the sensor rests no more than a wheel's height lower.
+fn Sensor.move_floor(edit self) {
+  @floor = if @last_level > @floor / fractions + least_wheel {
+    max(@floor - 1, floor_for(Int(@last_level) - most_wheel))
+  } else {
+    min(@floor + 1, @floor_at_rest())
+  }
+}
+
+// The floor if no wheel is on the sensor, though one may be at its edge.
+fn Sensor.floor_at_rest(self) -> Floor { floor_for(min(Int(@last_level), @baseline / fractions)) }
+
+// The lowest that noise can take a sensor which has rested at a level.
+fn floor_for(level: Level) -> Floor { max(level - noise_span, lowest_rest) * fractions }
 
 // A wheel or a pulse only adds to a level, so only noise can put one below the resting level.
 fn highest_rest_for(level: u16) -> Ceiling {
@@ -171,6 +232,7 @@ fn Sensor.signal(self, level: u16) -> Int fails Problem {
   Int(level) - @baseline / fractions
 }
 
-fn Sensor.detect(edit self, signal: Int) {
+fn Sensor.detect(edit self, level: Level) {
+  signal = level - min(@baseline / fractions, @floor / fractions + most_above_floor)
   @is_covered = signal >= if @is_covered { release_threshold } else { cover_threshold }
 }

@@ -74,6 +74,41 @@ test "a level that's above the whole range of drift and noise is never doubted" 
   expect sensor.is_surely_covered() == (level == 1601)
 }
 
+test "a long stand lowers the thresholds, but never into the range of rest" {
+  var sensor = Sensor.resting_at(1450)
+  sensor.hold(2000, 750 * 1024)
+  expect sensor.sees(1501)
+  expect sensor.baseline == Sensor.resting_at(1450).baseline
+  expect not sensor.sees(1500)
+  expect not sensor.sees(1650)
+  expect sensor.sees(1651)
+
+  _ = sensor.sees(1450)
+  sensor.end_test()
+  expect not sensor.sees(1849)
+}
+
+// Returns the weakest pulse that passes on top of a level.
+fn Sensor.weakest_pulse(self, level: u16) -> Int {
+  var height: u16 = 400
+  while not @is_proved_by(level + height, level) { height += 1 }
+  height
+}
+
+test "a pulse has to be stronger above the range of rest" {
+  sensor = Sensor.resting_at(1450)
+  expect sensor.weakest_pulse(1500) == 400
+  expect sensor.weakest_pulse(1501) == 530
+}
+
+test "after a long stand, a sensor that rests high needs a stronger pulse, unless the wheel read high" {
+  cases: List<(u16, u16, Int)> = [(1000, 1600, 400), (1450, 2050, 580), (1450, 3050, 400)]
+  (rest, stood_at, needed) = each(cases)
+  var sensor = Sensor.resting_at(rest)
+  sensor.hold(stood_at, 750 * 1024)
+  expect sensor.weakest_pulse(rest) == needed
+}
+
 test "levels that no working sensor gives are faults" {
   var sensor = Sensor.resting_at(1000)
   expect sensor.read(each(0, 600)) fails :signal_lost

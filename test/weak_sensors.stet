@@ -63,6 +63,20 @@ fn keeps_creeping_wheel(gain_percent: u8) -> Bool {
   bench.count(:clear, 20_000) == 0
 }
 
+// A sensor that rests high looks most like a weak one under a wheel.
+fn survives_long_stand(gain_percent: u8, offset: Int) -> Bool {
+  var bench = Bench.new(sensor: Sensor { rest: 1450, gain_percent })
+  _ = bench.count_rolling(:clear, 1000 + offset) + bench.count(:clear, 1_000_000)
+  _ = bench.count_rolling(:clear, -1000 - offset) + bench.count(:clear, 6000)
+
+  // Here the wheel adds just 133 to the far sensor, whose baseline follows that out of its range.
+  if offset.abs() == 50 {
+    return bench.driver.condition(0) is :faulty(:sensor(_, :rest_out_of_range))
+  }
+
+  bench.driver.status(0) is :clear
+}
+
 fn main() -> u8 {
   var failures = List<Text>()
   for seed in 0..3 {
@@ -78,6 +92,12 @@ fn main() -> u8 {
   if not keeps_wheel_that_it_weakens_under() {
     failures.push("lost a wheel that it weakened under")
   }
+
+  for offset in -130..=130 by 10 {
+    if not survives_long_stand(100, offset) { failures.push("not clear after a stand at {offset}") }
+  }
+
+  if not survives_long_stand(90, 0) { failures.push("not clear after a stand at 90%") }
 
   for failure in failures { Log.line("{failure}") }
   u8(not failures.is_empty())
