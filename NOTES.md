@@ -1,11 +1,7 @@
 # Notes
 
 ## Open questions about the spec
-- **What is the reset procedure?** SPEC.md only calls it explicit. Here an operator declares the section empty, and then a train has to sweep it: in by one head, and wholly out by another. At a junction one route is enough, so the other legs rest on the operator's word. So does the far end of a dead end, and so does the sweep's having left, since pushing out a forgotten wagon brings the count to zero early. Should every leg be swept? Should `finish_reset` take the sweep's number of axles?
-- **What does a section show at power-up?** Here it's disturbed, since a train may already stand in it.
-- **Is a head healthy just after a wheel has left it?** A train that passes a dead sensor looks like wheels that roll on and back, and a sensor that dies under a wheel can count it falsely. So here the sections beside a head stay occupied after every wheel, even one that counted nothing, until the head's next self-test has passed. That delays each clear by one quiet spell.
-- **Should a long stay on a head disturb its sections?** A sensor whose level jumps up looks like a standing wheel, and a train that passes it looks like that wheel rocking. If the sensor then recovers, the section clears with the train in it. A limit on how long a head may be covered would catch a long spell of that, but would also need a reset after each train that stops on a head.
-- **Is a safe failure enough at a sensor's edge?** Drift can't be told from a wheel that adds only a little. A wheel that creeps or rocks by a few millimeters there for a minute can pull the baseline up, so that the head fails its test once the wheel has gone. With a sensor that's weak or rests near 1500, standing there is enough to cause a fault. Letting the baseline settle before that test would avoid the fault, but would delay finding a weak sensor.
+None.
 
 ## Rules that must always hold
 1. A section is clear only when its counts balance exactly, and all its heads are healthy and uncovered.
@@ -17,6 +13,11 @@
 7. A sensor that's too weak to pass its self-test makes its head faulty. Neither a weak pulse nor noise within README.md's limit shows as an occupation.
 
 ## Other rules
+- Every section is disturbed at power-up, since a train may already stand in it.
+- A head is untested after every wheel, even one that counted nothing, and its sections stay occupied until it passes its next test.
+- One route sweeps a junction, and `finish_reset` takes no number of axles. The other legs, the far end of a dead end and the sweep's having left all rest on the operator's word.
+- A head may be covered for any length of time, since trains stop on heads.
+- A wheel that lingers at a sensor's edge may cause a false fault. One that leaves a working sensor's edge just as it's pulsed doesn't.
 - A section is disturbed if more axles leave it than came in. It keeps the first cause of a disturbance, and goes on counting.
 - A head is faulty if it misses one answer, if both sensors change in the same sample, or if a level is 4095 or more, or 400 or more below the baseline. So is one whose baseline would leave 500 to 1500, as when it starts under a wheel.
 - A head is faulty if three of its tests are interrupted by what looks like a wheel, with no test passed between them, and no wheel seen in a sample that had no pulse.

@@ -58,7 +58,15 @@ Each has two overlapping sensors, a and b, that give 12-bit levels. A wheel that
 | A stricter test | Where a weak sensor could be hiding a wheel, 400 isn't enough. A pulse has to add 530 to a level above 1500, and to any level, 200 plus two fifths of its height above the floor. |
 | Polling | Each of a wheel's three steps has to be sampled. On the rig that allows 70 mm a poll, and 360 km/h is 10 mm a poll at 10,000 polls a second. |
 
-A head is untested after every wheel, so **a section clears `quiet_spell + 2` polls after its last wheel has left**, or up to 18 polls later if pulses have to be repeated. If both sensors of a quiet head stop responding, nothing shows until its next test. A head isn't tested while it's covered, so a sensor that sticks high can hide a train if it later recovers. Any other failure that mends itself between two tests, or a wheel that passes wholly between two polls, may not be noticed at all.
+A head is untested after every wheel, so **a section clears `quiet_spell + 2` polls after its last wheel has left**, or up to 18 polls later if pulses have to be repeated. A quiet head is tested every `quiet_spell + 3` polls, or up to 18 more.
+
+### Limits
+- If both sensors of a quiet head stop responding, nothing shows until its next test. Any other failure that mends itself between two tests, or a wheel that passes wholly between two polls, may not be noticed at all.
+- A head may be covered for any length of time, and isn't tested meanwhile. So a sensor that jumps high can hide a train if it later recovers.
+- A wheel that lands on a nearly dead sensor in the very poll of its pulse, and jumps back in the next, can pass one test for it.
+- Crosstalk that outlasts its pulse can't be told from a rocking wheel, so it may leave its sections occupied, and not disturbed.
+- A wheel that lingers at a sensor's edge can cause a false fault, most of all if the sensor is weak or rests near 1500.
+- A baseline starts at its sensor's first level. So noise in that one sample can make a slightly weak sensor fail its first tests.
 
 ## What's proved
 **Sections**
@@ -90,7 +98,6 @@ A head is untested after every wheel, so **a section clears `quiet_spell + 2` po
 - A *working head* has sensors that rest at 600 to 1400 and stay within 100 of that, to which a wheel adds 600 to 1900, and a pulse adds 600. A wheel's gradual edges are only tested against where the wheel really is.
 - The rules on drift are for sensors that rest anywhere from 500 to 1500, move by up to one count in 1,024 polls and have noise of up to 100. In the first, a wheel adds 1200 to 1900 and a pulse 450 to 600. In the second, a wheel adds a steady amount, which is at least 2.6 times what a pulse does. Counting on a weaker head that drifts is only tested, and so is a wheel that creeps on as slowly as drift.
 - The rules for a working head, drift and a weak or broken sensor are proved of one head's run of samples, in proved.stet. It's a separate claim that each poll takes every head through one such step.
-- A wheel that lands on a nearly dead sensor in the very poll of its pulse, and is gone again in the next, can still pass one test for it.
 - A sweep is judged on counts. If it pushes out a forgotten wagon, of any length, the section shows as swept and empty once as many axles have left as the sweep has, while some are still inside. Only the operator's `finish_reset` says that it has left.
 - Nothing is proved about your own `Heads`, or about what happens between polls.
 
@@ -107,4 +114,4 @@ A head is untested after every wheel, so **a section clears `quiet_spell + 2` po
 
 A head or section number that's out of range is checked at run time, and panics.
 
-A sample takes 15 to 20 ns, with 10 heads or 100,000. To measure that, run `stet build bench/main.stet -o tmp/bench && tmp/bench`.
+A sample takes 10 to 20 ns, with 10 heads or 100,000. To measure that, run `stet build bench/main.stet -o tmp/bench && tmp/bench`.
