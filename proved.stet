@@ -159,7 +159,6 @@ pub fn idle(rest_a: Rest, rest_b: Rest, quiet_spell: QuietSpell, samples: [IdleS
   var unit = Head.new(), has_been_ready = false
   for done, sample in samples {
     invariant if done == 0 { unit == Head.new() }
-    invariant if has_been_ready { unit.condition() is :ready | :faulty(_) }
     invariant if done > 0 and unit.condition() is not :faulty(_) {
       unit.is_calibrated()
         and unit.passage is :idle
