@@ -89,14 +89,14 @@ A head is untested after every wheel, so **a section clears `quiet_spell + 2` po
 - A head isn't ready if it didn't answer, or if it read 1900 or more (2500 under a pulse), however far its thresholds have moved.
 - A sensor is covered and released at just the levels given above, once 600 is subtracted for any pulse. A sample moves its baseline toward the level by 1/1,024 of a count, but not under its own pulse, or if the sensor is covered or the level is 150 or more above it.
 - A test begins after `quiet_spell` polls with no wheel or test, and follows the steps given above. Only a test that both sensors pass makes a head ready, and only a wheel or a fault undoes that. The quiet spell is the one that `Driver.new` was given, or 5,000.
-- A head that no wheel comes near is ready or faulty `quiet_spell + 22` polls after it starts, however weak its pulses are, and once it has been ready, it's never anything else. That's for a working head's resting levels and noise.
+- A head that no wheel comes near is ready or faulty `quiet_spell + 22` polls after it starts, however weak its pulses are, and once it has been ready, it's never covered or untested. That's for a working head's resting levels and noise.
 - If either sensor sticks at any level, its head isn't ready `quiet_spell + 22` polls later, or at any time after that while it's stuck.
 - If either sensor's levels all lie within 399 of each other, its head isn't ready from `quiet_spell + 42` polls on, whatever a wheel adds to them that stands, arrives or leaves, at any speed.
 - No pulse is sent while a head is covered, and no axle is counted in a pulsed sample.
 
 ### Where the proofs stop
 - A *working head* has sensors that rest at 600 to 1400 and stay within 100 of that, to which a wheel adds 600 to 1900, and a pulse adds 600. A wheel's gradual edges are only tested against where the wheel really is.
-- The rules on drift are for sensors that rest anywhere from 500 to 1500, move by up to one count in 1,024 polls and have noise of up to 100. In the first, a wheel adds 1200 to 1900 and a pulse 450 to 600. In the second, a wheel adds a steady amount, which is at least 2.6 times what a pulse does. Counting on a weaker head that drifts is only tested, and so is a wheel that creeps on as slowly as drift.
+- The rules on drift are for sensors that rest anywhere from 500 to 1500, move by up to one count in 1,024 polls and have noise of up to 100. In the first, a wheel adds 1200 to 1900 and a pulse 450 to 600. In the second, a wheel adds a steady amount, which is at least 2.6 times what a pulse does. Weaker wheels are only tested, such as one on the very middle of the rig's head, and so is one that creeps on as slowly as drift.
 - The rules for a working head, drift and a weak or broken sensor are proved of one head's run of samples, in proved.stet. It's a separate claim that each poll takes every head through one such step.
 - A sweep is judged on counts. If it pushes out a forgotten wagon, of any length, the section shows as swept and empty once as many axles have left as the sweep has, while some are still inside. Only the operator's `finish_reset` says that it has left.
 - Nothing is proved about your own `Heads`, or about what happens between polls.
@@ -107,7 +107,7 @@ A head is untested after every wheel, so **a section clears `quiet_spell + 2` po
 - That the driver agrees with a plain version on generated steps, resets included (tests/model.tests).
 - That a section with an axle in it is never clear while a train shunts over noisy heads, even if one sensor weakens or dies (tests/safety.tests).
 - That a head on the rig is right or faulty after drift under a standing wheel, and that a long stand alone, or with drift of 100, doesn't make it faulty (test/standing_wheel.stet).
-- That a weak head on the rig is right or faulty after drift under a wheel (test/weak_drift.stet), that a sensor with 90% gain and noise of 100 passes test after test, and that a head which rests at 1450 survives a long stand (test/weak_sensors.stet).
+- That a weak head on the rig is right or faulty after drift under a wheel (test/weak_drift.stet), that a sensor with 90% gain and noise of 100 passes test after test, and that a head which rests at 1450 survives a long stand, unless its baseline follows a wheel's edge out of range (test/weak_sensors.stet).
 - Just how the floor moves. It's only proved to be low enough for the rules on drift, and high enough for the rule on a working head.
 - That the work for a sample, a status or a reset is constant. test/constant_work.stet, which `stet test --scripts` runs, fails if any of those takes over five times as long with 2,000 heads as with 4.
 - The rig itself.

@@ -48,3 +48,26 @@ test "a sensor that sticks just after its test is found by the next one, and no 
   expect stick(unit, :b, 1000, [1000, 1000, 1600], 2) == :ready
   expect stick(unit, :b, 1000, [1000, 1000, 1600, 1000], 2) == :faulty(:sensor(:b, :no_response))
 }
+
+test "an idle head is ready if its pulses are strong enough, and is otherwise faulty" {
+  pulse = each(399, 400)
+  sample = IdleSample {
+    a: IdleResponse { noise: 0, pulse: 600 },
+    b: IdleResponse { noise: 0, pulse },
+  }
+
+  expect idle(1000, 1000, 2, List.filled(24, sample)).condition
+    == if pulse == 400 { :ready } else { :faulty(:sensor(:b, :no_response)) }
+}
+
+test "a weak sensor that loses a standing wheel in its noise fails the next test" {
+  samples = [100, 100, -100, -100, -100].map(noise => StandingSample {
+    drift: 0,
+    noise,
+    earlier_pulse: 600,
+    other: 1000,
+  })
+
+  expect stand(:a, 1000 * 1024, 1, 160, 0, samples, 2)
+    == Stand { was_seen: true, condition: :faulty(:sensor(:a, :no_response)) }
+}
