@@ -9,8 +9,11 @@ None.
 3. A disturbed section stays disturbed until an explicit reset procedure finishes.
 4. A head that fails disturbs the sections on both sides of it.
 5. Neither drift nor a self-test hides a wheel from a sensor that passes its test, within README.md's limits, and a test pulse is never counted as one.
-6. The work for a sample is constant, whatever the size of the layout.
+6. The work for a sample is constant, whatever the size of the layout or the record, and allocates nothing.
 7. A sensor that's too weak to pass its self-test makes its head faulty. Neither a weak pulse nor noise within README.md's limit shows as an occupation.
+8. Replaying every entry of the record from power-up gives exactly the statuses, counts, modes, conditions and totals that the driver reports after each poll or call.
+9. No entry is ever altered, or lost without its reader being told.
+10. The record never shows a state that the bench couldn't have seen by asking.
 
 ## Other rules
 - Every section is disturbed at power-up, since a train may already stand in it.
@@ -31,3 +34,4 @@ None.
 - A fault, a restart or a negative count ends a reset. So does a second train that comes in by another head before the sweep has wholly crossed, and so does a sweep whose axles leave by two different heads. A sweep that wholly backs out can try again, even if part of it had passed the far head.
 - A sweep is over when the count is back at zero, so where a section fits between two of a train's axles, the ones ahead of that gap are the sweep. The section then stays swept while other trains pass.
 - A layout's section numbers have no gaps, and no head has the same section on both sides.
+- A status that changes in a poll, and is changed back by a call before the next, dates from that poll. One that changes and changes back within a poll keeps its date.
