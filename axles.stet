@@ -190,11 +190,11 @@ pub fn Driver.poll(edit self) uses Heads {
         and @posts[done].follows(old @posts[done], reading, @quiet_spell)
     }
 
-    @record(number, Heads.sample(number, @posts[number].head.pulse))
+    @take_sample(number, Heads.sample(number, @posts[number].head.pulse))
   }
 }
 
-fn Driver.record(edit self, number: Size, reading: Reading?) {
+fn Driver.take_sample(edit self, number: Size, reading: Reading?) {
   require number < @posts.size
 
   claim @posts.size == old @posts.size
