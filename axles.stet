@@ -1,5 +1,6 @@
 // A driver for axle counting heads. It samples each head through the port Heads, counts wheels into
-// and out of sections of track, and reports each section as clear, occupied or disturbed.
+// and out of sections of track, and reports each section as clear, occupied or disturbed. It keeps
+// a record of what changed, and when.
 //
 // Heads and sections are both numbered from 0.
 
@@ -7,7 +8,10 @@ pub module
 
 must only panic explicitly
 
+import ./core/entry
 import ./core/head { Event, Head }
+import ./core/record { Record }
+import ./core/ring
 import ./core/section { Change, Section }
 import ./core/sensor
 
@@ -21,6 +25,12 @@ pub type Status = section.Status
 pub type Mode = section.Mode
 pub type Cause = section.Cause
 pub type ResetRefusal = section.ResetRefusal
+pub type Entry = entry.Entry
+pub type Happening = entry.Happening
+pub type Direction = entry.Direction
+pub type SectionState = entry.SectionState
+pub type RecordSize = ring.Capacity
+pub type Excerpt = ring.Excerpt
 
 // The hardware, or a simulation of it.
 pub port Heads {
@@ -49,7 +59,12 @@ pub data Totals { forward: Size = 0, backward: Size = 0 }
 
 type Post { wiring: Wiring, head: Head = Head.new(), totals: Totals = Totals {} }
 
-pub type Driver { posts: List<Post>, sections: List<Section>, quiet_spell: QuietSpell }
+pub type Driver {
+  posts: List<Post>,
+  sections: List<Section>,
+  quiet_spell: QuietSpell,
+  record: Record,
+}
   claim every post in @posts { post.wiring.fits(@sections.size) }
 
   // Each section's tally of its heads is never stale.
@@ -88,8 +103,13 @@ fn Wiring.fits(self, section_count: Int) -> Bool {
 }
 
 // Makes a driver with one head for each item of the layout. A junction is a section that three or
-// more heads name. The default quiet spell is half a second at 10,000 polls a second.
-pub fn Driver.new(layout: [Wiring], quiet_spell: QuietSpell = 5000) -> Driver fails LayoutError {
+// more heads name. The default quiet spell is half a second at 10,000 polls a second. The record
+// keeps the latest `record_size` entries, and takes the memory for all of them now.
+pub fn Driver.new(
+  layout: [Wiring],
+  quiet_spell: QuietSpell = 5000,
+  record_size: RecordSize = 4096,
+) -> Driver fails LayoutError {
   // A layout is only refused for what the error says.
   claim if fails :same_section_on_both_sides(number) {
     number < layout.size
@@ -136,7 +156,13 @@ pub fn Driver.new(layout: [Wiring], quiet_spell: QuietSpell = 5000) -> Driver fa
     }
   }
 
-  var driver = Driver { posts: [], sections: List.filled(named.size, Section.new()), quiet_spell }
+  var driver = Driver {
+    posts: [],
+    sections: List.filled(named.size, Section.new()),
+    quiet_spell,
+    record: Record.new(record_size),
+  }
+
   for number, wiring in layout {
     // Such a head would add and subtract each axle at once, and so guard nothing.
     if wiring.behind is not none and wiring.behind == wiring.ahead {
@@ -179,6 +205,7 @@ pub fn Driver.poll(edit self) uses Heads {
       and @condition(number) == post.head.condition()
   }
 
+  @record.begin_poll()
   for number in 0..@posts.size {
     // The prover can work these out, but it takes a long search.
     invariant Heads.sample.calls.size == number and @posts.size == old @posts.size
@@ -212,13 +239,14 @@ fn Driver.take_sample(edit self, number: Size, reading: Reading?) {
   }
 
   edit post = @posts[number]
-  was_ready = post.head.is_ready()
+  before = post.head.condition()
   event = post.head.step(reading, @quiet_spell)
-  if event is :nothing and post.head.is_ready() == was_ready { return }
+  if event is :nothing and post.head.condition() == before { return }
 
+  @record.note_head(number, event, before, post.head.condition(), reading)
   if event is :forward { post.totals.forward += 1 }
   if event is :backward { post.totals.backward += 1 }
-  post.report(edit @sections, number, changes(event), was_ready)
+  post.report(edit @sections, number, changes(event), before is :ready)
 }
 
 // What an event means for the section behind its head, and for the one ahead.
@@ -339,6 +367,16 @@ pub fn Driver.totals(self, number: Size) -> Totals {
   require number < @head_count()
 
   @posts[number].totals
+}
+
+// The number of polls so far, which is also the latest one's number.
+pub fn Driver.poll_count(self) -> Size { @record.polls }
+
+// Reads the record. `seen` is the number of the last entry that the reader has seen, or 0.
+pub fn Driver.entries_after(self, seen: Int) -> Excerpt {
+  require seen >= 0
+
+  @record.ring.after(seen)
 }
 
 spec fn Wiring.names(self, section: Int) -> Bool { @behind == section or @ahead == section }

@@ -13,7 +13,7 @@ pub type Ring {
 
   // The slot for the next entry. It has the oldest one, once the ring is full.
   next: Size = 0,
-  newest: Size = 0,
+  pub readonly newest: Size = 0,
 } where next < slots.size
 
 pub fn Ring.new(capacity: Capacity) -> Ring {
