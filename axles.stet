@@ -66,6 +66,7 @@ pub type Driver {
   record: Record,
 }
   claim every post in @posts { post.wiring.fits(@sections.size) }
+  claim @record.sections.size == @sections.size
 
   // Each section's tally of its heads is never stale.
   claim every number, section in @sections {
@@ -160,7 +161,7 @@ pub fn Driver.new(
     posts: [],
     sections: List.filled(named.size, Section.new()),
     quiet_spell,
-    record: Record.new(record_size),
+    record: Record.new(record_size, named.size),
   }
 
   for number, wiring in layout {
@@ -206,6 +207,7 @@ pub fn Driver.poll(edit self) uses Heads {
   }
 
   @record.begin_poll()
+  newest = @record.ring.newest
   for number in 0..@posts.size {
     // The prover can work these out, but it takes a long search.
     invariant Heads.sample.calls.size == number and @posts.size == old @posts.size
@@ -219,6 +221,18 @@ pub fn Driver.poll(edit self) uses Heads {
 
     @take_sample(number, Heads.sample(number, @posts[number].head.pulse))
   }
+
+  // A section can only have changed if a head has made an entry.
+  if @record.ring.newest > newest { @note_sections() }
+}
+
+// This waits for the end of a poll, since one head can undo what another did to a section. There
+// are at most two sections for each head, so looking at them all is still constant work for a
+// sample.
+fn Driver.note_sections(edit self) {
+  claim never allocates
+
+  for number, section in @sections { @record.note_section(number, section) }
 }
 
 fn Driver.take_sample(edit self, number: Size, reading: Reading?) {
@@ -339,6 +353,13 @@ pub fn Driver.status(self, number: Size) -> Status {
     == (@mode(number) is :counting and @axles(number) == 0 and @are_heads_ready(number))
 
   @sections[number].status()
+}
+
+// The poll in which a section's status last changed, or 0 if it never has.
+pub fn Driver.status_since(self, number: Size) -> Size {
+  require number < @section_count()
+
+  @record.sections[number].status_since
 }
 
 // Says why a section is disturbed, or how far its reset has got.

@@ -1,11 +1,23 @@
 // The record of what changed, and in which poll.
 
+import ./entry { SectionState }
 import ./head { Condition, Event, Reading }
 import ./ring { Capacity, Ring }
+import ./section { Section }
 
-pub type Record { pub readonly polls: Size = 0, pub readonly ring: Ring }
+// What a section's entries add up to, even if they've been dropped.
+pub data Noted { state: SectionState, status_since: Size }
 
-pub fn Record.new(capacity: Capacity) -> Record { Record { ring: Ring.new(capacity) } }
+pub type Record {
+  pub readonly polls: Size = 0,
+  pub readonly ring: Ring,
+  pub readonly sections: List<Noted>,
+}
+
+pub fn Record.new(capacity: Capacity, section_count: Size) -> Record {
+  at_power_up = Noted { state: state_of(Section.new()), status_since: 0 }
+  Record { ring: Ring.new(capacity), sections: List.filled(section_count, at_power_up) }
+}
 
 pub fn Record.begin_poll(edit self) { @polls += 1 }
 
@@ -23,4 +35,21 @@ pub fn Record.note_head(
   if after != before {
     @ring.add(@polls, :condition(number, after, if after is :faulty(_) { reading } else { none }))
   }
+}
+
+// Notes a section, if it differs from when it was last noted.
+pub fn Record.note_section(edit self, number: Size, now: Section) {
+  require number < @sections.size
+
+  state = state_of(now)
+  edit noted = @sections[number]
+  if state == noted.state { return }
+
+  if state.status != noted.state.status { noted.status_since = @polls }
+  noted.state = state
+  @ring.add(@polls, :section(number, state))
+}
+
+fn state_of(now: Section) -> SectionState {
+  SectionState { status: now.status(), axles: now.axles, mode: now.mode }
 }

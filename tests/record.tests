@@ -75,3 +75,34 @@ test "by default the record keeps 4,096 entries" {
   excerpt = driver.entries_after(0)
   expect (excerpt.entries.size, excerpt.dropped) == (4096, 1)
 }
+
+test "sections come after heads, by number, and a count alone doesn't move a status's date" {
+  record_size = each(100, 1)
+  var driver = Driver.new([Wiring { behind: 1, ahead: 0 }, Wiring { behind: 0 }], 10, record_size)
+  driver.wait(14)
+  driver.roll(0)
+  expect (driver.status_since(0), driver.status_since(1)) == (0, 0)
+  if record_size == 1 {
+    expect driver.lines_after(0) == ["7 poll 18 section 1 disturbed -1 disturbed(power_up)"]
+    expect driver.entries_after(0).dropped == 6
+  } else {
+    expect driver.lines_after(2) == [
+      "3 poll 15 head 0 covered",
+      "4 poll 18 head 0 axle forward",
+      "5 poll 18 head 0 untested",
+      "6 poll 18 section 0 disturbed 1 disturbed(power_up)",
+      "7 poll 18 section 1 disturbed -1 disturbed(power_up)",
+    ]
+  }
+}
+
+test "an axle in and an axle out in one poll make no entry for their section" {
+  var driver = one_section()
+  for pattern in "- a ab b -".words() { driver.feed([pattern, pattern]) }
+  expect driver.lines_after(2) == [
+    "3 poll 5 head 0 axle forward",
+    "4 poll 5 head 0 untested",
+    "5 poll 5 head 1 axle forward",
+    "6 poll 5 head 1 untested",
+  ]
+}
