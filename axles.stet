@@ -103,6 +103,11 @@ fn Wiring.fits(self, section_count: Int) -> Bool {
   if @ahead is some(ahead) { ahead < section_count } else { true }
 }
 
+fn Wiring.sides_in_order(self) -> (Size?, Size?) {
+  if @behind is some(behind) and @ahead is some(ahead) and ahead < behind { return (ahead, behind) }
+  (@behind, @ahead)
+}
+
 // Makes a driver with one head for each item of the layout. A junction is a section that three or
 // more heads name. The default quiet spell is half a second at 10,000 polls a second. The record
 // keeps the latest `record_size` entries, and takes the memory for all of them now.
@@ -308,9 +313,15 @@ pub fn Driver.restart_head(edit self, number: Size) {
   }
 
   edit post = @posts[number]
-  was_ready = post.head.is_ready()
+  before = post.head.condition()
   post.head = Head.new()
-  post.report(edit @sections, number, (:restarted, :restarted), was_ready)
+  post.report(edit @sections, number, (:restarted, :restarted), before is :ready)
+
+  @record.note_call(:restart(number))
+  @record.note_head(number, :nothing, before, post.head.condition(), none)
+  (first, second) = post.wiring.sides_in_order()
+  if first is some(side) { @record.note_section(side, @sections[side]) }
+  if second is some(side) { @record.note_section(side, @sections[side]) }
 }
 
 // Declares that a section is empty, and sets its count to zero. It's then disturbed until a train
@@ -324,7 +335,13 @@ pub fn Driver.begin_reset(edit self, number: Size) fails ResetRefusal {
     if other != number or fails { section == old @sections[other] }
   }
 
-  @sections[number].begin_reset()
+  @sections[number].begin_reset() catch refusal {
+    @record.note_call(:begin(number, refusal))
+    fail refusal
+  }
+
+  @record.note_call(:begin(number, none))
+  @record.note_section(number, @sections[number])
 }
 
 // Confirms that the whole of the sweep train has left a section, which makes it clear.
@@ -340,7 +357,13 @@ pub fn Driver.finish_reset(edit self, number: Size) fails ResetRefusal {
     if other != number or fails { section == old @sections[other] }
   }
 
-  @sections[number].finish_reset()
+  @sections[number].finish_reset() catch refusal {
+    @record.note_call(:finish(number, refusal))
+    fail refusal
+  }
+
+  @record.note_call(:finish(number, none))
+  @record.note_section(number, @sections[number])
 }
 
 pub fn Driver.section_count(self) -> Size { @sections.size }

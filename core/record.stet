@@ -1,6 +1,6 @@
 // The record of what changed, and in which poll.
 
-import ./entry { SectionState }
+import ./entry { Happening, SectionState }
 import ./head { Condition, Event, Reading }
 import ./ring { Capacity, Ring }
 import ./section { Section }
@@ -21,7 +21,14 @@ pub fn Record.new(capacity: Capacity, section_count: Size) -> Record {
 
 pub fn Record.begin_poll(edit self) { @polls += 1 }
 
-// Notes what a sample did to a head, whose condition was `before` and is `after`.
+// Notes an operator's call.
+pub fn Record.note_call(edit self, call: Happening) {
+  proved require call is :restart(_) | :begin(_, _) | :finish(_, _)
+
+  @ring.add(@polls, call)
+}
+
+// Notes what a sample or a restart did to a head, whose condition was `before` and is `after`.
 pub fn Record.note_head(
   edit self,
   number: Size,
