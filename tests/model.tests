@@ -2,8 +2,12 @@
 // section's heads whenever it's asked.
 
 import axles { Channel, Driver, Heads, Reading, Status, Wiring }
+import ./plain_record { PlainRecord }
 
 const spell = 3
+
+// This has room for the entries of any one step, but not of a whole run.
+const record_size = 32
 
 // Section 0 leads to a junction, section 1, and that to a dead end, section 2.
 const layout: List<Wiring> = [
@@ -34,20 +38,22 @@ data Count { head: Int, inward: Int }
 data PlainSection { log: List<Count> = [], is_disturbed: Bool = true, is_resetting: Bool = false }
 
 data World {
-  driver: Driver = Driver.new(layout, quiet_spell: spell) catch _ { panic("the layout is valid") },
+  driver: Driver = Driver.new(layout, spell, record_size) catch _ { panic("the layout is valid") },
   heads: List<PlainHead> = List.filled(4, PlainHead {}),
   sections: List<PlainSection> = List.filled(3, PlainSection {}),
+  record: PlainRecord = PlainRecord.new(4, 3),
 }
 
-data Levels { quarters: List<Int>, silent: Int? }
+data Levels { quarters: List<Int>, silent: Int?, given: List<Reading?> = [] }
 
 Levels is Heads {
-  fn sample(self, number: Size, pulse: Channel?) -> Reading? {
-    if @silent == number { return none }
+  fn sample(edit self, number: Size, pulse: Channel?) -> Reading? {
     quarter = @quarters[number].floor_mod(4)
     a = 1000 + 1600 * Int(quarter is 1 | 2) + 600 * Int(pulse == :a)
     b = 1000 + 1600 * Int(quarter is 2 | 3) + 600 * Int(pulse == :b)
-    Reading { a: u16(a), b: u16(b) }
+    reading: Reading? = if @silent == number { none } else { Reading { a: u16(a), b: u16(b) } }
+    @given.push(reading)
+    reading
   }
 }
 
@@ -136,14 +142,20 @@ fn PlainHead.sample(edit self, moved: Int) -> Int? {
   direction
 }
 
-// Moves the wheels at one head by some quarters, and takes a sample in both versions.
 fn World.poll(edit self, head: Int = 0, moved: Int = 0, silent: Int? = none) {
-  @heads[head].quarter += moved
-  with Heads = Levels { quarters: @heads.map(plain => plain.quarter), silent } { @driver.poll() }
+  @poll_all(List.filled_by(layout.size, number => if number == head { moved } else { 0 }), silent)
+}
+
+// Moves the wheels at each head by some quarters, and takes a sample in both versions.
+fn World.poll_all(edit self, moves: [Int], silent: Int? = none) {
+  for number, moved in moves { @heads[number].quarter += moved }
+  var levels = Levels { quarters: @heads.map(plain => plain.quarter), silent }
+  with Heads = edit levels { @driver.poll() }
+  @record.after_poll(@driver, levels.given)
 
   for number in 0..layout.size {
     if @heads[number].is_faulty { continue }
-    direction = @heads[number].sample(if number == head { moved } else { 0 })
+    direction = @heads[number].sample(moves[number])
     if direction is some(counted) and silent != number {
       if counted != 0 { @count(number, counted) }
     } else {
@@ -172,25 +184,29 @@ fn World.compare(self) {
 }
 
 fn World.begin_reset(edit self, section: Int) {
-  is_accepted = {
+  outcome: Text = {
     @driver.begin_reset(section)
-    true
-  } catch _ {
-    false
+    "done"
+  } catch refusal {
+    "refused {refusal.name}"
   }
 
+  @record.after_call(@driver, "begin {section} {outcome}")
+  is_accepted = outcome == "done"
   expect is_accepted == @are_heads_ready(section)
   if is_accepted { @sections[section] = PlainSection { is_resetting: true } }
 }
 
 fn World.finish_reset(edit self, number: Int) {
-  is_accepted = {
+  outcome: Text = {
     @driver.finish_reset(number)
-    true
-  } catch _ {
-    false
+    "done"
+  } catch refusal {
+    "refused {refusal.name}"
   }
 
+  @record.after_call(@driver, "finish {number} {outcome}")
+  is_accepted = outcome == "done"
   section = @sections[number]
   is_swept = section.verdict(heads_of(number)) is :swept
   expect is_accepted
@@ -200,8 +216,11 @@ fn World.finish_reset(edit self, number: Int) {
   }
 }
 
+type Move = Int where -1 <= it <= 1
+
 type Step =
   | pass(HeadNumber, is_forward: Bool)
+  | pass_together(moves: [Move; 4])
   | nudge(HeadNumber, is_forward: Bool)
   | jump(HeadNumber)
   | silence(HeadNumber)
@@ -217,11 +236,13 @@ fn World.run(edit self, steps: [Step]) {
       :pass(head, is_forward) => for _ in 0..4 {
         @poll(head, if is_forward { 1 } else { -1 })
       }
+      :pass_together(moves) => for _ in 0..4 { @poll_all(moves.map(move => Int(move))) }
       :nudge(head, is_forward) => @poll(head, if is_forward { 1 } else { -1 })
       :jump(head) => @poll(head, 2)
       :silence(head) => @poll(silent: head)
       :restart(head) => {
         @driver.restart_head(head)
+        @record.after_call(@driver, "restart {head} done")
         @heads[head] = PlainHead { quarter: @heads[head].quarter }
         @disturb_beside(head)
       }
@@ -232,6 +253,7 @@ fn World.run(edit self, steps: [Step]) {
     }
 
     @compare()
+    @record.compare(@driver, record_size)
   }
 }
 
