@@ -1,5 +1,5 @@
-// Checks that a sample, a question and a reset take no longer on a large layout than on a small
-// one.
+// Checks that a sample, a question, a reset and reading an entry take no longer with a large layout
+// and record than with small ones. Each record has room for one entry per head, and is soon full.
 //
 // It times the same number of heads, as one large layout and as many small ones. Work that grew
 // with the layout would take up to 500 times as long on the large one, so the limit can be loose.
@@ -31,6 +31,7 @@ type Stage =
   | failing
   | faulty
   | restarting
+  | reading
 
 // Ideal heads, which all have a wheel at the same quarter of its passage, or are all silent.
 data Wheels { quarter: Int? }
@@ -79,13 +80,23 @@ fn run(edit driver: Driver, stage: Stage) {
     :backing_out => feed(edit driver, [3, 2, 1, 0])
     :failing | :faulty => feed(edit driver, [none])
     :restarting => for at in 0..heads { driver.restart_head(at) }
+    :reading => {
+      newest = driver.entries_after(0).dropped + heads
+      for at in 0..heads {
+        excerpt = driver.entries_after(newest - at % 2)
+        if excerpt.entries.size != at % 2 {
+          panic("the record is full, and keeps its newest entry")
+        }
+      }
+    }
   }
 }
 
 // Takes `large` heads through each stage, in layouts of one size, and keeps each stage's best time.
 fn time(edit best: Map<Stage, Duration>, shape: Shape, head_count: Size) {
   layout = List.filled_by(head_count, number => wiring(shape, number, head_count))
-  var drivers = List.filled(large / head_count, Driver.new(layout, quiet_spell: 2))
+  var drivers =
+    List.filled(large / head_count, Driver.new(layout, quiet_spell: 2, record_size: head_count))
   for stage in Stage.all {
     start = Clock.monotonic()
     for edit driver in drivers { run(edit driver, stage) }
