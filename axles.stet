@@ -95,6 +95,10 @@ pub type Driver {
 
   claim every pub method { @quiet_spell == old @quiet_spell }
 
+  // No entry is ever altered, and nothing empties the record or starts its numbers again.
+  claim every pub method { @record.extends(old @record) }
+  claim every pub method except [poll] { @poll_count() == (old self).poll_count() }
+
   // Only a poll or a restart changes a head.
   claim every pub method except [poll, restart_head] { @posts == old @posts }
 
@@ -130,6 +134,11 @@ pub fn Driver.new(
 
   claim if succeeds { result.posts.map(post => post.wiring) == layout }
   claim if succeeds { result.quiet_spell == quiet_spell }
+  claim if succeeds { result.record.ring.capacity() == record_size }
+  claim if succeeds {
+    result.poll_count() == 0 and result.record.ring.history.size == 0
+  }
+
   claim if succeeds {
     every post in result.posts {
       post.head == Head.new() and post.totals == Totals { forward: 0, backward: 0 }
@@ -199,6 +208,7 @@ fn Driver.attach(edit self, wiring: Wiring) {
 // Samples every head once. Call it at a steady rate, since the driver has no other clock.
 pub fn Driver.poll(edit self) uses Heads {
   claim @keeps_balances_of(old self)
+  claim @poll_count() == (old self).poll_count() + 1
   claim Heads.sample.calls.map(call => Int(call.args.number)) == range_list(0, @posts.size)
 
   // Each head gets the pulse that it asked for, and takes one step on the reading that came back.
@@ -235,6 +245,7 @@ pub fn Driver.poll(edit self) uses Heads {
 // are at most two sections for each head, so looking at them all is still constant work for a
 // sample.
 fn Driver.note_sections(edit self) {
+  claim @record.extends(old @record) and @record.polls == old @record.polls
   claim never allocates
 
   for number, section in @sections { @record.note_section(number, section) }
@@ -247,6 +258,7 @@ fn Driver.take_sample(edit self, number: Size, reading: Reading?) {
   claim @keeps_disturbances_of(old self)
   claim @begins_no_reset_since(old self)
   claim @keeps_balances_of(old self)
+  claim @record.extends(old @record) and @record.polls == old @record.polls
   claim never allocates
   claim @posts[number].follows(old @posts[number], reading, @quiet_spell)
   claim every other, post in @posts { other == number or post == old @posts[other] }
@@ -419,6 +431,8 @@ pub fn Driver.poll_count(self) -> Size { @record.polls }
 // Reads the record. `seen` is the number of the last entry that the reader has seen, or 0.
 pub fn Driver.entries_after(self, seen: Int) -> Excerpt {
   require seen >= 0
+
+  claim result.is_read_from(@record.ring.history, @record.ring.capacity(), seen)
 
   @record.ring.after(seen)
 }

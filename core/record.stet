@@ -60,3 +60,13 @@ pub fn Record.note_section(edit self, number: Size, now: Section) {
 fn state_of(now: Section) -> SectionState {
   SectionState { status: now.status(), axles: now.axles, mode: now.mode }
 }
+
+// The record has the same room and all the entries that it had, and any new ones are dated to the
+// latest poll.
+pub spec fn Record.extends(self, before: Record) -> Bool {
+  @ring.capacity() == before.ring.capacity()
+    and before.ring.history.is_prefix_of(@ring.history)
+    and every at in before.ring.history.size..@ring.history.size {
+      @ring.history[at].poll == @polls
+    }
+}
