@@ -11,6 +11,7 @@ must only panic explicitly
 import ./core/entry
 import ./core/head { Event, Head }
 import ./core/record { Record }
+import ./core/replay
 import ./core/ring
 import ./core/section { Change, Section }
 import ./core/sensor
@@ -95,6 +96,17 @@ pub type Driver {
 
   claim every pub method { @quiet_spell == old @quiet_spell }
 
+  // Replaying the record gives what the driver reports. For sections, that's only between polls.
+  claim every number, post in @posts {
+    replay.condition(@record.ring.history, number) == post.head.condition()
+      and replay.total(@record.ring.history, number, :forward) == post.totals.forward
+      and replay.total(@record.ring.history, number, :backward) == post.totals.backward
+  }
+
+  claim every pub method {
+    if (old self).are_sections_recorded() { @are_sections_recorded() }
+  }
+
   // No entry is ever altered, and nothing empties the record or starts its numbers again.
   claim every pub method { @record.extends(old @record) }
   claim every pub method except [poll] { @poll_count() == (old self).poll_count() }
@@ -135,6 +147,7 @@ pub fn Driver.new(
   claim if succeeds { result.posts.map(post => post.wiring) == layout }
   claim if succeeds { result.quiet_spell == quiet_spell }
   claim if succeeds { result.record.ring.capacity() == record_size }
+  claim if succeeds { result.are_sections_recorded() }
   claim if succeeds {
     result.poll_count() == 0 and result.record.ring.history.size == 0
   }
@@ -198,6 +211,7 @@ pub proof fn default_quiet_spell(layout: [Wiring]) {
 
 fn Driver.attach(edit self, wiring: Wiring) {
   proved require wiring.fits(@sections.size)
+  proved require @record.ring.history.size == 0
   proved require every section in @sections { section.mode is :disturbed(_) }
 
   if wiring.behind is some(behind) { @sections[behind].add_head() }
@@ -227,6 +241,11 @@ pub fn Driver.poll(edit self) uses Heads {
     // The prover can work these out, but it takes a long search.
     invariant Heads.sample.calls.size == number and @posts.size == old @posts.size
     invariant every later in number..@posts.size { @posts[later] == old @posts[later] }
+    invariant @record.ring.newest >= newest
+    invariant if @record.ring.newest == newest {
+      @sections == old @sections and @record.sections == old @record.sections
+    }
+
     invariant every done in 0..number {
       call = Heads.sample.calls[done]
       call.args.pulse == (old @posts[done]).head.pulse
@@ -246,6 +265,7 @@ pub fn Driver.poll(edit self) uses Heads {
 // sample.
 fn Driver.note_sections(edit self) {
   claim @record.extends(old @record) and @record.polls == old @record.polls
+  claim @are_sections_recorded()
   claim never allocates
 
   for number, section in @sections { @record.note_section(number, section) }
@@ -259,6 +279,10 @@ fn Driver.take_sample(edit self, number: Size, reading: Reading?) {
   claim @begins_no_reset_since(old self)
   claim @keeps_balances_of(old self)
   claim @record.extends(old @record) and @record.polls == old @record.polls
+  claim if @record.ring.newest == old @record.ring.newest {
+    @sections == old @sections and @record.sections == old @record.sections
+  }
+
   claim never allocates
   claim @posts[number].follows(old @posts[number], reading, @quiet_spell)
   claim every other, post in @posts { other == number or post == old @posts[other] }
@@ -394,6 +418,8 @@ pub fn Driver.status(self, number: Size) -> Status {
 pub fn Driver.status_since(self, number: Size) -> Size {
   require number < @section_count()
 
+  claim result == replay.status_since(@record.ring.history, number)
+
   @record.sections[number].status_since
 }
 
@@ -466,6 +492,13 @@ spec fn Post.inflow(self, section: Int) -> Int {
 spec fn Driver.are_heads_ready(self, section: Int) -> Bool {
   every at, post in @posts {
     if post.borders(section) { @condition(at) is :ready }
+  }
+}
+
+spec fn Driver.are_sections_recorded(self) -> Bool {
+  every number in 0..@sections.size {
+    replay.state(@record.ring.history, number)
+      == SectionState { status: @status(number), axles: @axles(number), mode: @mode(number) }
   }
 }
 

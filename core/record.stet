@@ -2,6 +2,7 @@
 
 import ./entry { Happening, SectionState }
 import ./head { Condition, Event, Reading }
+import ./replay
 import ./ring { Capacity, Ring }
 import ./section { Section }
 
@@ -13,6 +14,10 @@ pub type Record {
   pub readonly ring: Ring,
   pub readonly sections: List<Noted>,
 }
+  claim every number, noted in @sections {
+    noted.state == replay.state(@ring.history, number)
+      and noted.status_since == replay.status_since(@ring.history, number)
+  }
 
 pub fn Record.new(capacity: Capacity, section_count: Size) -> Record {
   at_power_up = Noted { state: state_of(Section.new()), status_since: 0 }
