@@ -66,6 +66,7 @@ A head is untested after every wheel, so **a section clears `quiet_spell + 2` po
 - A wheel that lands on a nearly dead sensor in the very poll of its pulse, and jumps back in the next, can pass one test for it.
 - Crosstalk that outlasts its pulse can't be told from a rocking wheel, so it may leave its sections occupied, and not disturbed.
 - A wheel that lingers at a sensor's edge can cause a false fault, most of all if the sensor is weak or rests near 1500.
+- After a long stand, a working sensor that rests high can fail its next test, if noise shrinks all ten pulses. A sensor that has drifted down and weakened under a wheel can give exactly the same levels, so passing it would hide that wheel.
 - A baseline starts at its sensor's first level. So noise in that one sample can make a slightly weak sensor fail its first tests.
 
 ## What's proved
@@ -108,6 +109,7 @@ A head is untested after every wheel, so **a section clears `quiet_spell + 2` po
 - That a section with an axle in it is never clear while a train shunts over noisy heads, even if one sensor weakens or dies (tests/safety.tests).
 - That a head on the rig is right or faulty after drift under a standing wheel, and that a long stand alone, or with drift of 100, doesn't make it faulty (test/standing_wheel.stet).
 - That a weak head on the rig is right or faulty after drift under a wheel (test/weak_drift.stet), that a sensor with 90% gain and noise of 100 passes test after test, and that a head which rests at 1450 survives a long stand, unless its baseline follows a wheel's edge out of range (test/weak_sensors.stet).
+- That a sensor which weakens under a standing wheel fails its test, and that a working one can give the same levels, which is why it may fail after a long stand (proved.tests, test/weak_sensors.stet).
 - Just how the floor moves. It's only proved to be low enough for the rules on drift, and high enough for the rule on a working head.
 - That the work for a sample, a status or a reset is constant. test/constant_work.stet, which `stet test --scripts` runs, fails if any of those takes over five times as long with 2,000 heads as with 4.
 - The rig itself.

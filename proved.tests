@@ -71,3 +71,35 @@ test "a weak sensor that loses a standing wheel in its noise fails the next test
   expect stand(:a, 1000 * 1024, 1, 160, 0, samples, 2)
     == Stand { was_seen: true, condition: :faulty(:sensor(:a, :no_response)) }
 }
+
+// This is why `walk` excuses a fault after a long stand. Sensor a of two heads gives the same level
+// in every sample, so no driver could pass the working one and fail the one that's under a wheel.
+test "a working head that fails after a long stand reads just like a weak one that hides a wheel" {
+  b = Response { noise: 0, wheel: 1600 }
+  var weak = Head.new(), working = List<Sample>()
+  _ = weak.step(Reading { a: 1400, b: 1000 }, 2)
+
+  // A wheel stops on both. One sensor drifts down to 530, and the other's wheel edges away.
+  for done in 0..870 * 1024 {
+    a = u16(1400 - done / 1024 + 1600)
+    twin = Response { noise: 0, wheel: 1600 - done / 1024 }
+    expect a == level(1400, twin, is_covered: true, is_pulsed: false)
+    working.push(Sample { move: if done == 0 { :on } else { :stay }, a: twin, b })
+    _ = weak.step(Reading { a, b: 1000 }, 2)
+  }
+
+  // The first falls to 62% of its gain with its wheel still there, and the second's wheel leaves.
+  for done in 0..23 {
+    is_pulsed = weak.pulse == :a
+    noise = if is_pulsed { 6 } else { -22 }
+    a = u16(530 + (1600 + 600 * Int(is_pulsed)) * 62 / 100 + noise)
+    twin = Response { noise: if is_pulsed { -100 } else { 100 }, wheel: 1600 }
+    expect a == level(1400, twin, is_covered: false, is_pulsed: is_pulsed)
+    working.push(Sample { move: if done == 0 { :back } else { :stay }, a: twin, b })
+    _ = weak.step(Reading { a, b: level(1000, b, false, weak.pulse == :b) }, 2)
+    expect not weak.is_ready()
+  }
+
+  expect weak.condition() == :faulty(:sensor(:a, :no_response))
+  expect walk(1400, 1000, 2, working).condition == weak.condition()
+}

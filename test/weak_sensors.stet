@@ -47,6 +47,17 @@ fn keeps_wheel_that_it_weakens_under() -> Bool {
   bench.count_drifting(:clear, -900) + bench.count(:clear, 20_000) == 0
 }
 
+// This wheel, on a alone, ends up reading as a working sensor may at rest, and noise lifts some of
+// the pulses to 400. Only the stricter test after a long stand keeps the section from clearing.
+fn fails_under_hidden_wheel(seed: Int) -> Bool {
+  var bench = Bench.new(seed, Sensor { rest: 1250 })
+  _ = bench.count_rolling(:clear, 940) + bench.count_drifting(:clear, -650)
+  bench.rig.head(0).a.gain_percent = 55
+  bench.rig.head(0).a.noise = 100
+  bench.count(:clear, 20_000) == 0
+    and bench.driver.condition(0) is :faulty(:sensor(:a, :no_response))
+}
+
 // The wheel comes most of the way onto each sensor as slowly as drift, so the baselines follow it,
 // and ends on the head's middle.
 fn keeps_creeping_wheel(gain_percent: u8) -> Bool {
@@ -91,6 +102,12 @@ fn main() -> u8 {
 
   if not keeps_wheel_that_it_weakens_under() {
     failures.push("lost a wheel that it weakened under")
+  }
+
+  for seed in 0..10 {
+    if not fails_under_hidden_wheel(seed) {
+      failures.push("no fault under a hidden wheel, seed {seed}")
+    }
   }
 
   for offset in -130..=130 by 10 {
