@@ -1,6 +1,6 @@
 # axles
 
-A driver for simulated trackside wheel sensors, as a Stet package. It counts axles into and out of sections of track, junctions included, and reports each section as **clear**, **occupied** or **disturbed**. It follows sensor drift, copes with wheels that rock on a head, and tests each head between trains. The heads are invented, so this is for a test bench, and not for a real railway.
+A driver for simulated trackside wheel sensors, as a Stet package. It counts axles into and out of sections of track, junctions included, and reports each section as **clear**, **occupied** or **disturbed**. It follows sensor drift, copes with wheels that rock on a head, tests each head between trains, and keeps a record of what changed and when. The heads are invented, so this is for a test bench, and not for a real railway.
 
 ## Using it
 Add the package with `stet add PATH_TO_THIS_FOLDER track/axles`. This program watches one section, on the simulated rig that comes with it:
@@ -33,18 +33,47 @@ For a longer story, with a junction, a rocking wheel and a dead sensor, run `ste
 
 | Call | What it does |
 |-|-|
-| `Driver.new(layout, quiet_spell)` | Takes the sections behind and ahead of each head. A junction is a section that three or more heads name. |
+| `Driver.new(layout, quiet_spell, record_size)` | Takes the sections behind and ahead of each head. A junction is a section that three or more heads name. |
 | `poll()` | Samples every head once. |
 | `status(section)`, `axles(section)` | Clear, occupied or disturbed, and the count. |
 | `mode(section)` | Why it's disturbed, or how far its reset has got. |
 | `condition(head)`, `totals(head)` | Ready, covered, untested or faulty (and why), and its axles in each direction. |
 | `restart_head(head)`, `begin_reset(section)`, `finish_reset(section)` | The reset procedure. |
+| `entries_after(seen)` | The record's later entries, and how many of those were dropped. |
+| `poll_count()`, `status_since(section)` | The number of polls so far, and the poll in which the status last changed, even if that entry has been dropped. It's 0 until the first change. |
 
 ### The reset procedure
 1. Mend each faulty head, and call `restart_head` with no wheel over it. Poll until the section's heads are ready.
 2. Make sure that the section is empty, and call `begin_reset`.
 3. Run a train in by one head and wholly out by another, or back out if the section has only one head. If its axles leave by two different heads, begin again.
 4. When the whole train has left and the heads are ready again, call `finish_reset`.
+
+### Following the record
+Each reader keeps the number of the last entry that it has seen, starting from 0. Reading changes nothing, so a display and a log can each go at their own pace. Add this to the program above, with `var seen = 0` in `main`, and call `follow(driver, edit seen)` whenever you like:
+
+```stet
+fn follow(driver: Driver, edit seen: Int) {
+  excerpt = driver.entries_after(seen)
+  if excerpt.dropped > 0 { Console.print("{excerpt.dropped} entries were dropped") }
+  for entry in excerpt.entries {
+    Console.print("{entry}")  // 1 poll 5004 head 0 ready
+    seen = entry.number
+  }
+}
+```
+
+An `Entry` has a `number`, a `poll` and a `what`, and is shown as `NUMBER poll POLL WHAT`. Entries and polls are numbered from 1, with no gaps. An operator's call, and what it changes, have the latest poll's number, or 0 before any.
+
+| `what` | When it's made | How it's shown |
+|-|-|-|
+| `:axle(head, direction)` | An axle is counted. | `head 0 axle forward` |
+| `:condition(head, condition, reading)` | A head's condition changes. Only a fault has a reading: the levels that caused it, pulse included, unless the head didn't answer. | `head 0 covered`, `head 0 faulty(skipped_step) read 2600 2600` |
+| `:section(section, state)` | Its `status`, `axles` or `mode` changes. The state has all three. | `section 0 occupied 2 counting` |
+| `:restart(head)`, `:begin(section, refusal)`, `:finish(section, refusal)` | Every such call, even if it changes nothing. | `restart 0 done`, `begin 0 refused head_not_ready` |
+
+A poll's entries for heads come first, by number, with a head's axle before its condition. Those for sections follow, by number, one for each section that differs from before the poll. A call's own entry comes before its changes, which are in the same order.
+
+The record keeps the latest `record_size` entries: 1 or more, and 4,096 by default. `Driver.new` takes the memory for all of them, at 48 bytes each. Neither a reset nor a restart empties it, or starts any numbering again.
 
 ### The heads
 Each has two overlapping sensors, a and b, that give 12-bit levels. A wheel that goes forward covers a, then both, then b.
@@ -84,7 +113,12 @@ A head is untested after every wheel, so **a section clears `quiet_spell + 2` po
 - However sensors with 75% of their gain or more drift, even under a standing or rocking wheel, a head that's ready has no wheel over it, and its count is the number that really passed. It may become faulty instead.
 - At any gain, a head that's covered as a wheel stops on one of its sensors is never ready while that wheel stands there, however the sensor drifts.
 - Restarting a head keeps its totals, disturbs the sections beside it, and changes no other head or section. A reset changes no head.
-- The driver's work for a sample allocates nothing.
+- The driver's work for a sample allocates nothing, its entries included.
+
+**The record**
+- Replaying every entry from power-up gives exactly the statuses, counts, modes, conditions and totals that the driver reports after each poll or call. It also gives each `status_since`.
+- Entries are numbered from 1 with no gaps, each has the number of the latest poll when it was made, and none is ever altered. Each poll adds one to `poll_count`, and nothing else changes it.
+- A reader gets each later entry as it was made, oldest first, or else that entry is counted as dropped. Just those before the latest `record_size` are dropped.
 
 **Sensors and the self-test**
 - A head isn't ready if it didn't answer, or if it read 1900 or more (2500 under a pulse), however far its thresholds have moved.
@@ -106,12 +140,13 @@ A head is untested after every wheel, so **a section clears `quiet_spell + 2` po
 - That a head keeps counting through a long drift, that crosstalk is found, and that each fault and disturbance is given the right name.
 - That a reset isn't ended without a reason, and that a sweep that backs out can try again.
 - That the driver agrees with a plain version on generated steps, resets included (tests/model.tests).
+- The order of a poll's or a call's entries, that each call has one, that no entry repeats a state or shows one from the middle of a poll, a fault's levels, the lines, and the record's default size (tests/record.tests). All but the last are also compared with a plain record that asks about everything after each poll and call (tests/plain_record.tests).
 - That a section with an axle in it is never clear while a train shunts over noisy heads, even if one sensor weakens or dies (tests/safety.tests).
 - That a head on the rig is right or faulty after drift under a standing wheel, and that a long stand alone, or with drift of 100, doesn't make it faulty (test/standing_wheel.stet).
 - That a weak head on the rig is right or faulty after drift under a wheel (test/weak_drift.stet), that a sensor with 90% gain and noise of 100 passes test after test, and that a head which rests at 1450 survives a long stand, unless its baseline follows a wheel's edge out of range (test/weak_sensors.stet).
 - That a sensor which weakens under a standing wheel fails its test, and that a working one can give the same levels, which is why it may fail after a long stand (proved.tests, test/weak_sensors.stet).
 - Just how the floor moves. It's only proved to be low enough for the rules on drift, and high enough for the rule on a working head.
-- That the work for a sample, a status or a reset is constant. test/constant_work.stet, which `stet test --scripts` runs, fails if any of those takes over five times as long with 2,000 heads as with 4.
+- That the work for a sample, a status, a reset or reading an entry is constant. test/constant_work.stet, which `stet test --scripts` runs, fails if any of those takes over five times as long with 2,000 heads and room for 2,000 entries as with 4 of each.
 - The rig itself.
 
 A head or section number that's out of range is checked at run time, and panics.

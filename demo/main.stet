@@ -71,9 +71,11 @@ fn main() {
   rig.roll(edit driver, train, 20 * meter)
   report(edit rig, edit driver, "it leaves by the branch")
 
+  seen = driver.entries_after(0).entries.last()?.number else 0
   rig.head(1).b.gain_percent = 0
   report(edit rig, edit driver, "a sensor of head 1 dies")
   Console.print("{" ".repeat(30)}head 1 is {driver.condition(1)}")
+  for entry in driver.entries_after(seen).entries { Console.print("{" ".repeat(30)}{entry}") }
   rig.head(1).b.gain_percent = 100
   driver.restart_head(1)
   report(edit rig, edit driver, "it's mended, and the head is restarted")
