@@ -1,7 +1,8 @@
 # Notes
 
 ## Open questions about the spec
-None.
+- Should a clear section stay clear while one of its heads has lost an answer? The ticket only says that it isn't disturbed. A wheel may have arrived unseen, so by rule 1 the head is `untested` and the section occupied until the next answer. That shows in the record, and a reset can't be begun or finished in those polls.
+- May a head carry on if its wheel has moved during two lost answers? The ticket says that it carries on, but "a, lost, lost, gone" is both a wheel that rolled back and one that passed. So by rule 2 it's faulty. Riding that out would take a lower limit on speed than README.md's.
 
 ## Rules that must always hold
 1. A section is clear only when its counts balance exactly, and all its heads are healthy and uncovered.
@@ -14,6 +15,8 @@ None.
 8. Replaying every entry of the record from power-up gives exactly the statuses, counts, modes, conditions and totals that the driver reports after each poll or call.
 9. No entry is ever altered, or lost without its reader being told.
 10. The record never shows a state that the bench couldn't have seen by asking.
+11. A head that loses more answers in a row than its allowance is faulty.
+12. Lost answers within the allowance never make a working head faulty when no wheel is near it.
 
 ## Other rules
 - Every section is disturbed at power-up, since a train may already stand in it.
@@ -22,7 +25,12 @@ None.
 - A head may be covered for any length of time, since trains stop on heads.
 - A wheel that lingers at a sensor's edge may cause a false fault. One that leaves a working sensor's edge just as it's pulsed doesn't.
 - A section is disturbed if more axles leave it than came in. It keeps the first cause of a disturbance, and goes on counting.
-- A head is faulty if it misses one answer, if both sensors change in the same sample, or if a level is 4095 or more, or 400 or more below the baseline. So is one whose baseline would leave 500 to 1500, as when it starts under a wheel.
+- The allowance is 0, 1 or 2, and 0 by default. Each head has its own run of lost answers, which any answer or a restart ends.
+- A lost answer within the allowance disturbs no section and ends no reset. The head's calibration, quiet spell and test all wait for its next answer, and a pulse whose answer was lost is sent again.
+- Drift goes on while answers are lost, so the next answer makes up for those polls.
+- A head is `faulty(skipped_step)` if either sensor has changed after two lost answers, since one step can't be told from three the other way.
+- After lost answers, a covered sensor that drift could account for may have gained or lost a wheel if its level has moved by over 200. The head is `faulty(masked_by_drift)` if such a change would have been a skipped step.
+- A head is faulty if both sensors change from one answer to the next, or if a level is 4095 or more, or 400 or more below the baseline. So is one whose baseline would leave 500 to 1500, as when it starts under a wheel.
 - A head is faulty if three of its tests are interrupted by what looks like a wheel, with no test passed between them, and no wheel seen in a sample that had no pulse.
 - A sensor that fails its test has the fault `no_response`, however it fell short. One with under about 70% of its gain fails, and one with under 90% may, if it's noisy or the stricter test applies.
 - A faulty head counts nothing until it's restarted. Restarting any head disturbs the sections on both sides, and keeps its totals.
