@@ -103,8 +103,8 @@ pub fn Head.step(edit self, reading: Reading?, quiet_spell: QuietSpell) -> Event
   // Each sensor takes its own level once, and a level that no working sensor gives is a fault.
   claim if (old self).is_calibrated() and @condition() is not :faulty(_) {
     reading is some(levels)
-      and @a.follows(old @a, levels.a, old @pulse == :a)
-      and @b.follows(old @b, levels.b, old @pulse == :b)
+      and @a.follows(old @a, levels.a, old @pulse == :a, 0)
+      and @b.follows(old @b, levels.b, old @pulse == :b, 0)
   }
 
   // A wheel starts the wait for a test again, and every other sample brings the test's end nearer.

@@ -33,8 +33,11 @@ const least_wheel = 500
 // A sensor whose pulses add this much sees a wheel however high its baseline is.
 const strong_pulse = 530
 
-// The baseline moves by one of these fractions of a count in each sample.
+// The baseline moves by one of these fractions of a count for each poll.
 const fractions = 1024
+
+// The answers that were lost in a row. With more than two, a whole wheel could pass unseen.
+pub type Lost = Int where 0 <= it <= 2
 
 // A level that was read, less any wheel or pulse.
 type Level = Int where -most_wheel <= it <= 65_535
@@ -66,6 +69,10 @@ pub type Sensor {
   pub readonly last_level: u16 = 1000,
   pub readonly is_covered: Bool = false,
   pub readonly trial: Trial = :due,
+
+  // The answers lost just before the last level, if that had a pulse. The baseline holds still
+  // under a pulse, so it takes their steps at the next level.
+  pub readonly owed_steps: Lost = 0,
 }
 
 // The claims below spell out README.md's figures, so that a change to a constant breaks them.
@@ -76,11 +83,13 @@ pub spec fn Sensor.is_wheel(self, level: Int) -> Bool {
   level >= min(@rest(), @floor / 1024 + 751) + if @is_covered { 250 } else { 400 }
 }
 
-// The baseline moves toward a level by 1/1024 of a count, and holds still from the edge of a wheel.
-pub spec fn Sensor.baseline_after(self, level: Int) -> Int {
+// The baseline moves toward a level by 1/1024 of a count, and as much again for each lost answer,
+// but never past it. It holds still from the edge of a wheel.
+pub spec fn Sensor.baseline_after(self, level: Int, lost: Int) -> Int {
+  steps = 1 + lost + @owed_steps
   if @is_wheel(level) { return @baseline }
-  if level < @rest() { return @baseline - 1 }
-  if @rest() < level < @rest() + 150 { @baseline + 1 } else { @baseline }
+  if level < @rest() { return max(@baseline - steps, level * 1024 + 1023) }
+  if @rest() < level < @rest() + 150 { min(@baseline + steps, level * 1024) } else { @baseline }
 }
 
 // How far a pulse has to be above the level before or after it.
@@ -98,14 +107,15 @@ pub spec fn Sensor.trial_after(self, level: Int, is_pulsed: Bool) -> Trial {
   if @last_level - level >= @least_step(level) { :passed } else { :due }
 }
 
-// The sensor has accepted one level, and its baseline has taken at most the one step for that.
-pub spec fn Sensor.follows(self, before: Sensor, level: Int, is_pulsed: Bool) -> Bool {
+// The sensor has accepted one level, and its baseline has taken at most the one move for that.
+pub spec fn Sensor.follows(self, before: Sensor, level: Int, is_pulsed: Bool, lost: Int) -> Bool {
   level < 4095
     and @last_level == level
+    and @owed_steps == (if is_pulsed { lost } else { 0 })
     and if is_pulsed {
       level >= before.rest() + 400 and @baseline == before.baseline
     } else {
-      level > before.rest() - 400 and @baseline == before.baseline_after(level)
+      level > before.rest() - 400 and @baseline == before.baseline_after(level, lost)
     }
 }
 
@@ -123,24 +133,26 @@ pub fn Sensor.resting_at(level: u16) -> Sensor fails Problem {
   Sensor { baseline, ceiling: highest_rest_for(level), floor: floor_for(level), last_level: level }
 }
 
-// Takes a level that was read with the test coil off.
-pub fn Sensor.read(edit self, level: u16) fails Problem {
+// Takes a level that was read with the test coil off, after `lost` polls with no answer.
+pub fn Sensor.read(edit self, level: u16, lost: Lost = 0) fails Problem {
   // However far the thresholds have moved, they never hide a wheel.
   claim if succeeds and level >= 1900 { @is_covered }
 
-  // Nor does a sample move the baseline by more than a step, or at all if it has a wheel.
-  claim (@baseline - old @baseline).abs() <= if @is_covered { 0 } else { 1 }
+  // Nor does a sample move the baseline by more than a step a poll, or at all if it has a wheel.
+  claim (@baseline - old @baseline).abs()
+    <= if @is_covered { 0 } else { 1 + lost + old @owed_steps }
 
   claim if succeeds {
-    @is_covered == (old self).is_wheel(level) and @baseline == (old self).baseline_after(level)
+    @is_covered == (old self).is_wheel(level)
+      and @baseline == (old self).baseline_after(level, lost)
   }
 
   // The floor falls no faster than drift, unless the level or the baseline shows it to have.
-  claim @floor >= min(old @floor - 1, (min(Int(level), (old self).rest()) - 200) * 1024)
+  claim @floor >= min(old @floor - 1 - lost, (min(Int(level), (old self).rest()) - 200) * 1024)
 
   claim succeeds
     == ((old self).rest() - 400 < level < 4095
-      and 500 * 1024 <= (old self).baseline_after(level) <= 1500 * 1024)
+      and 500 * 1024 <= (old self).baseline_after(level, lost) <= 1500 * 1024)
 
   signal = @signal(level)
   if signal <= loss_threshold { fail :signal_lost }
@@ -150,21 +162,21 @@ pub fn Sensor.read(edit self, level: u16) fails Problem {
   }
 
   @detect(level)
-  @remember(level)
-  @move_floor()
-  if signal < drift_threshold and not @is_covered {
-    @baseline = Baseline.of(@baseline + signal.sign()) else fail :rest_out_of_range
-  }
+  @remember(level, lost)
+  @move_floor(lost)
+  if signal < drift_threshold and not @is_covered { @move_baseline(1 + lost + @owed_steps) }
+
+  @owed_steps = 0
 }
 
 // Takes a level that was read with the test coil on. The pulse is subtracted, and not blanked out,
 // so a wheel that arrives during a test is still seen.
-pub fn Sensor.read_pulsed(edit self, level: u16) fails Problem {
+pub fn Sensor.read_pulsed(edit self, level: u16, lost: Lost = 0) fails Problem {
   claim if succeeds and level >= 1900 + 600 { @is_covered }
 
   // A pulse is neither a wheel nor drift.
   claim if succeeds { @is_covered == (old self).is_wheel(level - 600) }
-  claim @baseline == old @baseline and @floor >= old @floor - 1
+  claim @baseline == old @baseline and @floor >= old @floor - 1 - lost
 
   claim succeeds == (@rest() + 400 <= level < 4095)
 
@@ -173,8 +185,9 @@ pub fn Sensor.read_pulsed(edit self, level: u16) fails Problem {
 
   @trial = if @is_proved_by(level, @last_level) { :risen } else { :due }
   @detect(Int(level) - pulse_height)
-  @remember(level)
-  @floor = max(@floor - 1, lowest_rest * fractions)
+  @remember(level, lost)
+  @floor = max(@floor - 1 - lost, lowest_rest * fractions)
+  @owed_steps = lost
 }
 
 pub fn Sensor.begin_test(edit self) { @trial = :due }
@@ -201,18 +214,26 @@ fn Sensor.is_proved_by(self, pulsed: u16, unpulsed: u16) -> Bool {
   step >= least_step and 5 * (step - noise_span) >= 2 * room
 }
 
-fn Sensor.remember(edit self, level: u16) {
+fn Sensor.remember(edit self, level: u16, lost: Lost) {
   @last_level = level
-  @ceiling = min(@ceiling + 1, highest_rest_for(level))
+  @ceiling = min(@ceiling + 1 + lost, highest_rest_for(level))
+}
+
+// Moves toward the last level by some fractions, or as far as the nearest fraction of that count.
+fn Sensor.move_baseline(edit self, steps: Size) fails Problem {
+  target = Int(@last_level) * fractions
+  nearest = @baseline.clamp(target, target + fractions - 1)
+  moved = nearest.clamp(@baseline - steps, @baseline + steps)
+  @baseline = Baseline.of(moved) else fail :rest_out_of_range
 }
 
 // Follows the last level, which had no pulse. If that may have a wheel in it, it only shows that
 // the sensor rests no more than a wheel's height lower.
-fn Sensor.move_floor(edit self) {
+fn Sensor.move_floor(edit self, lost: Lost) {
   @floor = if @last_level > @floor / fractions + least_wheel {
-    max(@floor - 1, floor_for(Int(@last_level) - most_wheel))
+    max(@floor - 1 - lost, floor_for(Int(@last_level) - most_wheel))
   } else {
-    min(@floor + 1, @floor_at_rest())
+    min(@floor + 1 + lost, @floor_at_rest())
   }
 }
 

@@ -120,3 +120,26 @@ test "levels that no working sensor gives are faults" {
 test "a sensor can't be started under a wheel or with a broken wire" {
   expect Sensor.resting_at(each(0, 499, 1501, 2600)) fails :rest_out_of_range
 }
+
+test "a level after lost answers does what it would have done in each of those polls" {
+  lost = each(1, 2)
+  level: u16 = each(1440, 1500, 2000)
+  var steady = Sensor.resting_at(1450), lossy = Sensor.resting_at(1450)
+  for _ in 0..30 * 1024 {
+    steady.hold(level, 1 + lost)
+    lossy.read(level, lost)
+    expect (lossy.baseline, lossy.ceiling) == (steady.baseline, steady.ceiling)
+  }
+
+  expect lossy == steady
+}
+
+test "the baseline makes up for lost pulses once the pulse has ended" {
+  var sensor = Sensor.resting_at(1000)
+  sensor.read_pulsed(1620, lost: 2)
+  expect sensor.baseline == 1000 * 1024
+  sensor.read(1020, lost: 1)
+  expect sensor.baseline == 1000 * 1024 + 4
+  sensor.read(1020)
+  expect sensor.baseline == 1000 * 1024 + 5
+}
