@@ -1,10 +1,10 @@
 // Turns the readings of one counting head into axles and faults, and tests it between trains.
 //
 // After each quiet spell, a test gives the sensors turns of one sample each, a first. A sensor is
-// pulsed in each of its turns until it has passed.
+// pulsed in each of its turns until it has passed. All of that waits while answers are being lost.
 
 import ./passage { Passage, advance, is_real_step }
-import ./sensor { Problem, Sensor }
+import ./sensor { Lost, Problem, Sensor }
 
 // A wheel may come and go with one pulse by chance, but hardly with this many in a row.
 const spoiled_test_limit = 3
@@ -18,6 +18,9 @@ type Turn = Int where 0 <= it <= last_turn
 // The number of samples for which a head has to be uncovered before each test.
 pub type QuietSpell = Int where it >= 1
 
+// The number of answers in a row that a head may lose.
+pub type Allowance = Lost
+
 // The levels of a head's two sensors at one moment. A wheel that goes forward reaches a first.
 pub data Reading { a: u16, b: u16 }
 
@@ -26,13 +29,14 @@ pub type Channel = a | b
 pub type Fault =
   | no_answer
   | sensor(Channel, Problem)
-  | skipped_step     // Both sensors changed at once, so a wheel's direction is unknown.
+  | skipped_step     // A wheel may have taken several steps unseen, in either direction.
   | crosstalk        // Test after test looked like a wheel, as when the sensors are wired together.
   | masked_by_drift  // Drift may be keeping a sensor covered, so wheels could pass uncounted.
 
 // A head is `untested` when it starts and after every wheel, since a dead sensor can mislead it in
 // ways that only a test shows. A train that passes one looks like wheels that turn back, and if it
-// dies under a wheel that then turns back, the wheel seems to have passed.
+// dies under a wheel that then turns back, the wheel seems to have passed. A ready head is also
+// `untested` from a lost answer until the next, since a wheel may have arrived.
 pub type Condition = ready | covered | untested | faulty(Fault)
 
 pub type Event = nothing | forward | backward | failed
@@ -52,6 +56,9 @@ pub type Head {
 
   // The sensor whose test coil has to be on for the next sample.
   pub readonly pulse: Channel? = none,
+
+  // The answers that have been lost since the last one came.
+  pub readonly lost: Lost = 0,
 }
   // While a wheel is over the head, it sends no pulse and isn't ready.
   claim if @passage is not :idle { @turn == 0 and @health is not :sound }
@@ -68,15 +75,36 @@ pub fn Head.condition(self) -> Condition {
     :faulty(fault) => :faulty(fault)
     _ if @passage is not :idle => :covered
     :uncalibrated | :untested => :untested
-    :sound => :ready
+    :sound => if @lost == 0 { :ready } else { :untested }
   }
 }
 
-pub fn Head.is_ready(self) -> Bool { @health is :sound }
+pub fn Head.is_ready(self) -> Bool { @health is :sound and @lost == 0 }
 
 // Takes the next sample, which is none if the head didn't answer. A fault is reported once, and the
 // head then ignores its samples, since it has lost track of the wheels.
-pub fn Head.step(edit self, reading: Reading?, quiet_spell: QuietSpell) -> Event {
+pub fn Head.step(
+  edit self,
+  reading: Reading?,
+  quiet_spell: QuietSpell,
+  allowance: Allowance = 0,
+) -> Event {
+  spec is_decoded = (old self).is_calibrated() and reading is not none
+
+  // A lost answer within the allowance is counted, and changes nothing else. One more is a fault.
+  claim if reading is none and (old self).condition() is not :faulty(_) {
+    if old @lost < allowance {
+      self == Head { ..old self, lost: old @lost + 1 } and result is :nothing
+    } else {
+      @condition() == :faulty(:no_answer)
+    }
+  }
+
+  // Any answer ends the run.
+  claim if reading is not none and (old self).condition() is not :faulty(_) {
+    @lost == 0 and @condition() != :faulty(:no_answer)
+  }
+
   // A head isn't ready if it didn't answer, or if either level is unmistakably a wheel.
   claim if @condition() is :ready {
     reading is some(levels)
@@ -93,7 +121,7 @@ pub fn Head.step(edit self, reading: Reading?, quiet_spell: QuietSpell) -> Event
 
   // Each sample moves the wheel by at most a quarter, to where the levels show it. It's counted
   // just when that takes it a whole passage from the side that it came from.
-  claim if (old self).is_calibrated() and @condition() is not :faulty(_) {
+  claim if is_decoded and @condition() is not :faulty(_) {
     position = 4 * result.axles() + @passage.quarters()
     (old self).shows_wheel_at(reading, position)
       and (position - (old @passage).quarters()).abs() <= 1
@@ -101,15 +129,15 @@ pub fn Head.step(edit self, reading: Reading?, quiet_spell: QuietSpell) -> Event
   }
 
   // Each sensor takes its own level once, and a level that no working sensor gives is a fault.
-  claim if (old self).is_calibrated() and @condition() is not :faulty(_) {
+  claim if is_decoded and @condition() is not :faulty(_) {
     reading is some(levels)
-      and @a.follows(old @a, levels.a, old @pulse == :a, 0)
-      and @b.follows(old @b, levels.b, old @pulse == :b, 0)
+      and @a.follows(old @a, levels.a, old @pulse == :a, old @lost)
+      and @b.follows(old @b, levels.b, old @pulse == :b, old @lost)
   }
 
   // A wheel starts the wait for a test again, and every other sample brings the test's end nearer.
   // Only a test that both sensors pass makes a head ready, and only a wheel or a fault undoes it.
-  claim if (old self).is_calibrated() and @condition() is not :faulty(_) {
+  claim if is_decoded and @condition() is not :faulty(_) {
     left = @samples_to_test_end(quiet_spell)
     if @condition() is :covered {
       left == quiet_spell + 21
@@ -117,12 +145,12 @@ pub fn Head.step(edit self, reading: Reading?, quiet_spell: QuietSpell) -> Event
       left == quiet_spell + 21 and @is_ready()
     } else {
       left == (old self).samples_to_test_end(quiet_spell) - 1
-        and @is_ready() == (old self).is_ready()
+        and @is_ready() == (old self).is_tested()
     }
   }
 
   // Each sensor has to pass each test afresh, on its own levels, and is pulsed until it has.
-  claim if (old self).is_calibrated() and @condition() is not :faulty(_) {
+  claim if is_decoded and @condition() is not :faulty(_) {
     (@pulse == :a) == (@turn < 21 and @turn % 2 == 1 and @a.trial is not :passed)
       and (@pulse == :b) == (@turn > 0 and @turn % 2 == 0 and @b.trial is not :passed)
       and if @turn == 1 {
@@ -135,6 +163,11 @@ pub fn Head.step(edit self, reading: Reading?, quiet_spell: QuietSpell) -> Event
   }
 
   if @health is :faulty(_) { return :nothing }
+
+  if reading is none and @lost < allowance {
+    @lost += 1
+    return :nothing
+  }
 
   pulsed = @pulse.take()
   @decode(reading, pulsed, quiet_spell) catch fault {
@@ -149,15 +182,17 @@ fn Head.decode(edit self, reading: Reading?, pulsed: Channel?, quiet_spell: Quie
   proved require pulsed != :b or @turn % 2 == 0
 
   levels = reading else fail :no_answer
+  lost = replace(edit @lost, 0)
   if @health is :uncalibrated {
     @calibrate(levels)
     return :nothing
   }
 
-  read_channel(edit @a, :a, levels.a, pulsed)
-  read_channel(edit @b, :b, levels.b, pulsed)
+  read_channel(edit @a, :a, levels.a, pulsed, lost)
+  read_channel(edit @b, :b, levels.b, pulsed, lost)
   (next, outcome) = advance(@passage, @a.is_covered, @b.is_covered)
   if outcome is :skipped { fail :skipped_step }
+  if is_ambiguous(Int(next != @passage), lost) { fail :skipped_step }
 
   if next is not :idle {
     (surely_a, surely_b) = (@a.is_surely_covered(), @b.is_surely_covered())
@@ -175,15 +210,20 @@ fn Head.decode(edit self, reading: Reading?, pulsed: Channel?, quiet_spell: Quie
   }
 }
 
+// A passage has four steps, so some steps one way end just like the rest of the four the other way.
+// They can only be told apart if there was no time for the rest, at a step a poll.
+fn is_ambiguous(steps: Size, lost: Lost) -> Bool { 4 - steps <= 1 + lost }
+
 fn Head.calibrate(edit self, levels: Reading) fails Fault {
   @a = Sensor.resting_at(levels.a) catch problem { fail :sensor(:a, problem) }
   @b = Sensor.resting_at(levels.b) catch problem { fail :sensor(:b, problem) }
   @health = :untested
 }
 
-fn read_channel(edit sensor: Sensor, channel: Channel, level: u16, pulsed: Channel?) fails Fault {
+fn read_channel(edit sensor: Sensor, channel: Channel, level: u16, pulsed: Channel?, lost: Lost)
+    fails Fault {
   {
-    if pulsed == channel { sensor.read_pulsed(level) } else { sensor.read(level) }
+    if pulsed == channel { sensor.read_pulsed(level, lost) } else { sensor.read(level, lost) }
   } catch problem {
     fail :sensor(channel, problem)
   }
@@ -224,7 +264,10 @@ fn Head.abandon_test(edit self, pulsed: Channel?) fails Fault {
 
 pub spec fn Head.is_calibrated(self) -> Bool { @health is not :uncalibrated }
 
-// The most samples with no wheel that it can take to finish the next test.
+// It has passed a test since its last wheel, so it's ready unless its latest answer was lost.
+pub spec fn Head.is_tested(self) -> Bool { @health is :sound }
+
+// The most answers with no wheel that it can take to finish the next test.
 pub spec fn Head.samples_to_test_end(self, quiet_spell: Int) -> Int {
   if @turn == 0 { max(quiet_spell - @quiet_samples, 1) + 21 } else { 22 - @turn }
 }

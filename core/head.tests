@@ -1,17 +1,19 @@
 const spell = 4
 
-// Steps the head with the levels that a working one gives for a pattern such as "ab" or "-".
-fn Head.sample(edit self, pattern: Str) -> Event {
+// Steps the head with the levels that a working one gives for a pattern such as "ab" or "-". With
+// "x", its answer is lost.
+fn Head.sample(edit self, pattern: Str, allowance: Allowance = 0) -> Event {
+  if pattern == "x" { return @step(none, spell, allowance) }
   a = 1000 + 1600 * Int(pattern.has('a')) + 600 * Int(@pulse == :a)
   b = 1000 + 1600 * Int(pattern.has('b')) + 600 * Int(@pulse == :b)
-  @step(Reading { a: u16(a), b: u16(b) }, spell)
+  @step(Reading { a: u16(a), b: u16(b) }, spell, allowance)
 }
 
 // Feeds the head patterns such as "a ab b -", and returns everything that happened.
-fn Head.feed(edit self, patterns: Str) -> List<Event> {
+fn Head.feed(edit self, patterns: Str, allowance: Allowance = 0) -> List<Event> {
   var events = List<Event>()
   for pattern in patterns.words() {
-    event = @sample(pattern)
+    event = @sample(pattern, allowance)
     if event is not :nothing { events.push(event) }
   }
 
@@ -195,4 +197,41 @@ test "tests that are spoiled now and then aren't a fault" {
     expect head.feed("b - - - - - - -") == []
     expect head.condition() == :ready
   }
+}
+
+test "a head may lose its allowance again and again, but not one answer more" {
+  allowance = each(0..=2)
+  var head = each(Head.new(), ready_head())
+  run = "x ".repeat(allowance)
+  expect head.feed("{run}- ".repeat(20) + run, allowance) == []
+  expect head.feed("x -", allowance) == [:failed]
+  expect head.condition() == :faulty(:no_answer)
+}
+
+test "a ready head is untested from a lost answer until the next" {
+  var head = ready_head()
+  expect head.feed(each("x", "x x"), 2) == [] and head.condition() == :untested
+  expect head.feed("-", 2) == [] and head.condition() == :ready
+}
+
+test "a pulse whose answer is lost is sent again" {
+  channel = each(Channel.all)
+  var head = Head.new()
+  head.wait_for_pulse(channel)
+  expect head.feed("x x", 2) == [] and head.pulse == channel
+  expect head.feed("- x x - x x -", 2) == [] and head.condition() == :ready
+}
+
+test "a wheel may take one step over one lost answer, or stand still over two" {
+  var head = ready_head()
+  expect head.feed("x a x ab x b x -", 2) == [:forward]
+  expect head.feed("b x x b ab x x ab a x x a -", 2) == [:backward]
+  expect head.feed("a x -", 2) == []
+}
+
+test "a wheel that may have gone either way while answers were lost is never guessed at" {
+  var head = ready_head()
+  patterns = each("x ab", "a x b", "a x x -", "x x a", "x x b", "a x x ab", "a ab b x x -")
+  expect head.feed(patterns, 2) == [:failed]
+  expect head.condition() == :faulty(:skipped_step)
 }
