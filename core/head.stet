@@ -188,11 +188,15 @@ fn Head.decode(edit self, reading: Reading?, pulsed: Channel?, quiet_spell: Quie
     return :nothing
   }
 
+  (a_before, b_before) = (@a, @b)
   read_channel(edit @a, :a, levels.a, pulsed, lost)
   read_channel(edit @b, :b, levels.b, pulsed, lost)
   (next, outcome) = advance(@passage, @a.is_covered, @b.is_covered)
   if outcome is :skipped { fail :skipped_step }
   if is_ambiguous(Int(next != @passage), lost) { fail :skipped_step }
+
+  most_steps = Int(@a.may_have_changed(a_before)) + Int(@b.may_have_changed(b_before))
+  if is_ambiguous(most_steps, lost) { fail :masked_by_drift }
 
   if next is not :idle {
     (surely_a, surely_b) = (@a.is_surely_covered(), @b.is_surely_covered())

@@ -235,3 +235,52 @@ test "a wheel that may have gone either way while answers were lost is never gue
   expect head.feed(patterns, 2) == [:failed]
   expect head.condition() == :faulty(:skipped_step)
 }
+
+// Sensor a has drifted up by 450 under a wheel, and so has stayed covered since that rolled back.
+fn masked_head() -> Head {
+  var head = ready_head()
+  for done in 0..450 * 1024 {
+    _ = head.step(Reading { a: u16(2600 + done / 1024), b: 1000 }, spell)
+  }
+
+  _ = head.step(Reading { a: 1450, b: 1000 }, spell)
+  head
+}
+
+test "drift and lost answers together can't hide which side a wheel came from" {
+  // The wheel comes backward, and has reached both or a by the next answer.
+  (losses, b) = each(("x", 2600), ("x x", 1000))
+  var head = masked_head()
+  expect head.feed(losses, 2) == []
+  expect head.step(Reading { a: 3050, b: u16(b) }, spell, 2) == :failed
+  expect head.condition() == :faulty(:masked_by_drift)
+}
+
+test "nor can they if a pulse made the drift look like a wheel" {
+  var head = ready_head()
+  for _ in 0..400 * 1024 {
+    reading = Reading {
+      a: 1399 + 600 * u16(head.pulse == :a),
+      b: 1000 + 600 * u16(head.pulse == :b),
+    }
+
+    _ = head.step(reading, spell)
+  }
+
+  while head.pulse != :a {
+    expect head.step(Reading { a: 1399, b: 1000 }, spell) == :nothing
+  }
+
+  expect head.step(Reading { a: 2000, b: 1000 }, spell) == :nothing
+  expect head.feed("x", 2) == []
+  expect head.step(Reading { a: 3000, b: 2600 }, spell, 2) == :failed
+  expect head.condition() == :faulty(:masked_by_drift)
+}
+
+test "a sensor that drift keeps covered rides out lost answers while only noise moves its level" {
+  var head = masked_head()
+  for a in [1350, 1550, 1350] {
+    expect head.feed("x x", 2) == []
+    expect head.step(Reading { a: u16(a), b: 1000 }, spell, 2) == :nothing
+  }
+}

@@ -67,6 +67,7 @@ pub type Sensor {
   // drift may while a wheel could be on it.
   pub readonly floor: Floor = lowest_rest * fractions,
   pub readonly last_level: u16 = 1000,
+  pub readonly was_pulsed: Bool = false,
   pub readonly is_covered: Bool = false,
   pub readonly trial: Trial = :due,
 
@@ -166,7 +167,7 @@ pub fn Sensor.read(edit self, level: u16, lost: Lost = 0) fails Problem {
   @move_floor(lost)
   if signal < drift_threshold and not @is_covered { @move_baseline(1 + lost + @owed_steps) }
 
-  @owed_steps = 0
+  (@was_pulsed, @owed_steps) = (false, 0)
 }
 
 // Takes a level that was read with the test coil on. The pulse is subtracted, and not blanked out,
@@ -187,7 +188,7 @@ pub fn Sensor.read_pulsed(edit self, level: u16, lost: Lost = 0) fails Problem {
   @detect(Int(level) - pulse_height)
   @remember(level, lost)
   @floor = max(@floor - 1 - lost, lowest_rest * fractions)
-  @owed_steps = lost
+  (@was_pulsed, @owed_steps) = (true, lost)
 }
 
 pub fn Sensor.begin_test(edit self) { @trial = :due }
@@ -196,9 +197,21 @@ pub fn Sensor.begin_test(edit self) { @trial = :due }
 pub fn Sensor.end_test(edit self) { @floor = @floor_at_rest() }
 
 // Whether the last level is a wheel's, and is more than drift could account for.
-pub fn Sensor.is_surely_covered(self) -> Bool {
-  @is_covered and @last_level > @ceiling / fractions + most_noise
+pub fn Sensor.is_surely_covered(self) -> Bool { @is_covered and not @may_rest_at(@last_level) }
+
+// Whether a wheel may have come or gone since the level before. That can happen to a sensor that
+// stays covered, if drift could account for the lower level, and the step is more than noise and a
+// count of drift.
+pub fn Sensor.may_have_changed(self, before: Sensor) -> Bool {
+  if not (@is_covered and before.is_covered) { return @is_covered != before.is_covered }
+
+  (earlier, later) = (before.unpulsed_level(), @unpulsed_level())
+  (later - earlier).abs() > noise_span + 1 and (before.may_rest_at(earlier) or @may_rest_at(later))
 }
+
+fn Sensor.may_rest_at(self, level: Level) -> Bool { level <= @ceiling / fractions + most_noise }
+
+fn Sensor.unpulsed_level(self) -> Level { Int(@last_level) - pulse_height * Int(@was_pulsed) }
 
 // Whether the step at one end of a pulse shows the sensor to work. A wheel that it doesn't see may
 // be lifting it toward the threshold, so the pulse has to add that much by itself. A wheel that
