@@ -19,6 +19,7 @@ import ./core/sensor
 pub type Reading = head.Reading
 pub type Channel = head.Channel
 pub type QuietSpell = head.QuietSpell
+pub type Allowance = head.Allowance
 pub type Condition = head.Condition
 pub type Fault = head.Fault
 pub type SensorProblem = sensor.Problem
@@ -64,6 +65,7 @@ pub type Driver {
   posts: List<Post>,
   sections: List<Section>,
   quiet_spell: QuietSpell,
+  allowance: Allowance,
   record: Record,
 }
   claim every post in @posts { post.wiring.fits(@sections.size) }
@@ -94,7 +96,9 @@ pub type Driver {
   // Only the operator begins a reset.
   claim every pub method except [begin_reset] { @begins_no_reset_since(old self) }
 
-  claim every pub method { @quiet_spell == old @quiet_spell }
+  claim every pub method {
+    @quiet_spell == old @quiet_spell and @allowance == old @allowance
+  }
 
   // Replaying the record gives what the driver reports. For sections, that's only between polls.
   claim every number, post in @posts {
@@ -126,11 +130,13 @@ fn Wiring.sides_in_order(self) -> (Size?, Size?) {
 
 // Makes a driver with one head for each item of the layout. A junction is a section that three or
 // more heads name. The default quiet spell is half a second at 10,000 polls a second. The record
-// keeps the latest `record_size` entries, and takes the memory for all of them now.
+// keeps the latest `record_size` entries, and takes the memory for all of them now. Each head may
+// lose `allowance` answers in a row, which is 0, 1 or 2.
 pub fn Driver.new(
   layout: [Wiring],
   quiet_spell: QuietSpell = 5000,
   record_size: RecordSize = 4096,
+  allowance: Allowance = 0,
 ) -> Driver fails LayoutError {
   // A layout is only refused for what the error says.
   claim if fails :same_section_on_both_sides(number) {
@@ -145,7 +151,10 @@ pub fn Driver.new(
   }
 
   claim if succeeds { result.posts.map(post => post.wiring) == layout }
-  claim if succeeds { result.quiet_spell == quiet_spell }
+  claim if succeeds {
+    result.quiet_spell == quiet_spell and result.allowance == allowance
+  }
+
   claim if succeeds { result.record.ring.capacity() == record_size }
   claim if succeeds { result.are_sections_recorded() }
   claim if succeeds {
@@ -188,6 +197,7 @@ pub fn Driver.new(
     posts: [],
     sections: List.filled(named.size, Section.new()),
     quiet_spell,
+    allowance,
     record: Record.new(record_size, named.size),
   }
 
@@ -207,6 +217,11 @@ pub fn Driver.new(
 // The default is README.md's, since it sets how long a dead head can go unseen.
 pub proof fn default_quiet_spell(layout: [Wiring]) {
   claim if Driver.new(layout) returns driver { driver.quiet_spell == 5000 }
+}
+
+// No answer may be lost unless the bench asks for that.
+pub proof fn default_allowance(layout: [Wiring]) {
+  claim if Driver.new(layout) returns driver { driver.allowance == 0 }
 }
 
 fn Driver.attach(edit self, wiring: Wiring) {
@@ -230,7 +245,7 @@ pub fn Driver.poll(edit self) uses Heads {
     call = Heads.sample.calls[number]
     call.args.pulse == (old @posts[number]).head.pulse
       and call.result is some(reading)
-      and post.follows(old @posts[number], reading, @quiet_spell)
+      and post.follows(old @posts[number], reading, @quiet_spell, @allowance)
       and @totals(number) == post.totals
       and @condition(number) == post.head.condition()
   }
@@ -250,7 +265,7 @@ pub fn Driver.poll(edit self) uses Heads {
       call = Heads.sample.calls[done]
       call.args.pulse == (old @posts[done]).head.pulse
         and call.result is some(reading)
-        and @posts[done].follows(old @posts[done], reading, @quiet_spell)
+        and @posts[done].follows(old @posts[done], reading, @quiet_spell, @allowance)
     }
 
     @take_sample(number, Heads.sample(number, @posts[number].head.pulse))
@@ -284,7 +299,7 @@ fn Driver.take_sample(edit self, number: Size, reading: Reading?) {
   }
 
   claim never allocates
-  claim @posts[number].follows(old @posts[number], reading, @quiet_spell)
+  claim @posts[number].follows(old @posts[number], reading, @quiet_spell, @allowance)
   claim every other, post in @posts { other == number or post == old @posts[other] }
 
   // A sweep is judged on just what the head has counted.
@@ -295,7 +310,7 @@ fn Driver.take_sample(edit self, number: Size, reading: Reading?) {
 
   edit post = @posts[number]
   before = post.head.condition()
-  event = post.head.step(reading, @quiet_spell)
+  event = post.head.step(reading, @quiet_spell, @allowance)
   if event is :nothing and post.head.condition() == before { return }
 
   @record.note_head(number, event, before, post.head.condition(), reading)
@@ -329,7 +344,7 @@ fn Post.report(
   if @wiring.ahead is some(ahead) { sections[ahead].update(number, sides.1, was_ready, is_ready) }
 }
 
-// Forgets a head's fault, and calibrates it again at the next poll, so no wheel may be over it
+// Forgets a head's fault, and calibrates it again at its next answer, so no wheel may be over it
 // then. That loses track of its wheels, and so disturbs the sections on both sides.
 pub fn Driver.restart_head(edit self, number: Size) {
   require number < @head_count()
@@ -472,11 +487,17 @@ spec fn Wiring.names_one_above(self, section: Int) -> Bool {
 spec fn Post.borders(self, section: Int) -> Bool { @wiring.names(section) }
 
 // The head has taken one step, and any axle that it counted is in the total for that direction.
-spec fn Post.follows(self, before: Post, reading: Reading?, quiet_spell: QuietSpell) -> Bool {
+spec fn Post.follows(
+  self,
+  before: Post,
+  reading: Reading?,
+  quiet_spell: QuietSpell,
+  allowance: Allowance,
+) -> Bool {
   opaque
 
   var stepped = before.head
-  event = stepped.step(reading, quiet_spell)
+  event = stepped.step(reading, quiet_spell, allowance)
   @wiring == before.wiring
     and @head == stepped
     and @totals.forward == before.totals.forward + Int(event is :forward)

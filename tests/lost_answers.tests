@@ -1,0 +1,187 @@
+// Checks what a bench sees when its heads lose answers.
+
+import axles { Allowance, Channel, Driver, Heads, Reading, Wiring }
+
+// Each head has a word for where its wheel is, or "lost". With "shorted", its a reads 4095.
+data Scripted { words: List<Text> }
+
+Scripted is Heads {
+  fn sample(self, number: Size, pulse: Channel?) -> Reading? {
+    word = @words[number]
+    if word == "lost" { return none }
+    if word == "shorted" { return Reading { a: 4095, b: 1000 } }
+    a = 1000 + 1600 * Int(word is "a" | "both") + 600 * Int(pulse == :a)
+    b = 1000 + 1600 * Int(word is "b" | "both") + 600 * Int(pulse == :b)
+    Reading { a: u16(a), b: u16(b) }
+  }
+}
+
+fn Driver.feed(edit self, words: List<Text>) {
+  with Heads = Scripted { words } { @poll() }
+}
+
+// Takes one head through some words, a poll for each, while the other has no wheel.
+fn Driver.give(edit self, number: Size, script: Str) {
+  var words: List<Text> = ["gone", "gone"]
+  for word in script.words() {
+    words[number] = word
+    @feed(words)
+  }
+}
+
+fn Driver.wait(edit self, polls: Size) { @give(0, "gone ".repeat(polls)) }
+
+fn Driver.lines_after(self, seen: Int) -> List<Text> {
+  @entries_after(seen).entries.map(entry => "{entry}")
+}
+
+const layout: List<Wiring> = [Wiring { ahead: 0 }, Wiring { behind: 0 }]
+
+fn at_power_up(allowance: Allowance = 2) -> Driver { Driver.new(layout, 10, allowance: allowance) }
+
+fn cleared(take driver: Driver) -> Driver {
+  driver.wait(14)
+  driver.begin_reset(0)
+  for number in 0..2 { driver.give(number, "a both b gone") }
+  driver.wait(12)
+  driver.finish_reset(0)
+  expect (driver.poll_count(), driver.lines_after(0).size) == (34, 16)
+  driver
+}
+
+const arrival: List<Text> = [
+  "17 poll 35 head 0 covered",
+  "18 poll 35 section 0 occupied 0 counting",
+]
+
+test "a wheel that pauses on the middle of a head is counted" {
+  var driver = cleared(at_power_up())
+  driver.give(0, "a both lost lost both b gone")
+  expect driver.lines_after(16)
+    == arrival + [
+      "19 poll 41 head 0 axle forward",
+      "20 poll 41 head 0 untested",
+      "21 poll 41 section 0 occupied 1 counting",
+    ]
+}
+
+test "one lost answer more than the allowance, which is 0 by default, is a fault in that poll" {
+  cases = [
+    (at_power_up(2), 38),
+    (at_power_up(1), 37),
+    (at_power_up(0), 36),
+    (Driver.new(layout, 10), 36),
+  ]
+  for (start, poll) in cases {
+    var driver = cleared(start)
+    driver.give(0, "a lost lost lost a")
+    expect driver.lines_after(16)
+      == arrival + [
+        "19 poll {poll} head 0 faulty(no_answer)",
+        "20 poll {poll} section 0 disturbed 0 disturbed(head_failed(0))",
+      ]
+  }
+}
+
+test "no other allowance is accepted" { expect Allowance.of(each(-1, 3, 256)) is none }
+
+test "a wheel may stand through any number of runs, and then roll back" {
+  var driver = cleared(at_power_up())
+  driver.give(0, "a " + "lost lost a ".repeat(100))
+  driver.wait(13)
+  expect driver.lines_after(16)
+    == arrival + [
+      "19 poll 336 head 0 untested",
+      "20 poll 348 head 0 ready",
+      "21 poll 348 section 0 clear 0 counting",
+    ]
+}
+
+test "the other faults remain" {
+  var driver = cleared(at_power_up())
+  driver.give(0, "a lost shorted")
+  expect driver.lines_after(16)
+    == arrival + [
+      "19 poll 37 head 0 faulty(sensor(a, saturated)) read 4095 1000",
+      "20 poll 37 section 0 disturbed 0 disturbed(head_failed(0))",
+    ]
+}
+
+test "lost answers don't end a reset" {
+  var driver = at_power_up(each(1, 2))
+  driver.wait(14)
+  driver.begin_reset(0)
+  driver.give(0, "a lost both b gone")
+  driver.give(1, "a both b lost gone")
+  driver.wait(12)
+  driver.finish_reset(0)
+  expect driver.lines_after(4) == [
+    "5 poll 15 head 0 covered",
+    "6 poll 19 head 0 axle forward",
+    "7 poll 19 head 0 untested",
+    "8 poll 19 section 0 disturbed 1 sweeping(0)",
+    "9 poll 20 head 1 covered",
+    "10 poll 24 head 1 axle forward",
+    "11 poll 24 head 1 untested",
+    "12 poll 24 section 0 disturbed 0 swept",
+    "13 poll 31 head 0 ready",
+    "14 poll 36 head 1 ready",
+    "15 poll 36 finish 0 done",
+    "16 poll 36 section 0 clear 0 counting",
+  ]
+}
+
+test "each head has its own runs, which count as polls but not toward its quiet spell" {
+  var driver = at_power_up()
+  for poll in 1..=17 {
+    driver.feed([
+      if poll is 1 | 2 | 7 { "lost" } else { "gone" },
+      if poll is 2 | 3 { "lost" } else { "gone" },
+    ])
+  }
+
+  expect driver.poll_count() == 17
+  expect driver.lines_after(0) == ["1 poll 16 head 1 ready", "2 poll 17 head 0 ready"]
+}
+
+test "a restart ends a run" {
+  var driver = at_power_up()
+  driver.give(0, "lost lost")
+  driver.restart_head(0)
+  driver.give(0, "lost lost lost")
+  expect driver.lines_after(0) == ["1 poll 2 restart 0 done", "2 poll 5 head 0 faulty(no_answer)"]
+}
+
+test "a section isn't clear while a wheel could have arrived unseen" {
+  var driver = cleared(at_power_up())
+  driver.give(0, "lost lost gone")
+  expect driver.lines_after(16) == [
+    "17 poll 35 head 0 untested",
+    "18 poll 35 section 0 occupied 0 counting",
+    "19 poll 37 head 0 ready",
+    "20 poll 37 section 0 clear 0 counting",
+  ]
+}
+
+test "a reset waits for a lost answer, and can then be finished" {
+  var driver = cleared(at_power_up())
+  driver.begin_reset(0)
+  for number in 0..2 { driver.give(number, "a both b gone") }
+  driver.wait(12)
+  driver.give(0, "lost")
+  expect driver.finish_reset(0) fails :head_not_ready
+  driver.wait(1)
+  driver.finish_reset(0)
+  expect driver.status(0) == :clear
+}
+
+test "a wheel that may have passed during two lost answers isn't taken to have rolled back" {
+  var driver = cleared(at_power_up())
+  driver.give(0, "a lost lost gone")
+  driver.wait(13)
+  expect driver.lines_after(16)
+    == arrival + [
+      "19 poll 38 head 0 faulty(skipped_step) read 1000 1000",
+      "20 poll 38 section 0 disturbed 0 disturbed(head_failed(0))",
+    ]
+}
