@@ -1,7 +1,7 @@
 // Compares the driver with a plain version, which keeps every count in a log and looks at all of a
 // section's heads whenever it's asked.
 
-import axles { Channel, Driver, Heads, Reading, Status, Wiring }
+import axles { Allowance, Channel, Driver, Heads, Reading, Status, Wiring }
 import ./plain_record { PlainRecord }
 
 const spell = 3
@@ -24,12 +24,14 @@ type SectionNumber = Int where 0 <= it < 3
 // wheels.
 data PlainHead {
   quarter: Int = 0,
+  last_answered: Int = 0,
   last_uncovered: Int = 0,
   is_calibrated: Bool = false,
   is_tested: Bool = false,
   is_faulty: Bool = false,
   quiet: Int = 0,
   spoiled: Int = 0,
+  lost: Int = 0,
 }
 
 data Count { head: Int, inward: Int }
@@ -38,10 +40,15 @@ data Count { head: Int, inward: Int }
 data PlainSection { log: List<Count> = [], is_disturbed: Bool = true, is_resetting: Bool = false }
 
 data World {
-  driver: Driver = Driver.new(layout, spell, record_size) catch _ { panic("the layout is valid") },
+  driver: Driver,
+  allowance: Allowance,
   heads: List<PlainHead> = List.filled(4, PlainHead {}),
   sections: List<PlainSection> = List.filled(3, PlainSection {}),
   record: PlainRecord = PlainRecord.new(4, 3),
+}
+
+fn World.new(allowance: Allowance = 0) -> World {
+  World { driver: Driver.new(layout, spell, record_size, allowance), allowance }
 }
 
 data Levels { quarters: List<Int>, silent: Int?, given: List<Reading?> = [] }
@@ -63,7 +70,9 @@ fn inward(head: Int, section: Int) -> Int {
 
 fn heads_of(section: Int) -> List<Int> { [0, 1, 2, 3].filter(head => inward(head, section) != 0) }
 
-fn PlainHead.is_ready(self) -> Bool { @is_tested and not @is_faulty and @quarter.floor_mod(4) == 0 }
+fn PlainHead.is_ready(self) -> Bool {
+  @is_tested and not @is_faulty and @lost == 0 and @quarter.floor_mod(4) == 0
+}
 
 fn PlainSection.axles(self) -> Int { @log.sum(count => count.inward) }
 
@@ -121,14 +130,27 @@ fn World.count(edit self, head: Int, direction: Int) {
 }
 
 // Returns the direction of the axle that the head counts, or none if it fails.
-fn PlainHead.sample(edit self, moved: Int) -> Int? {
+fn PlainHead.sample(edit self, is_lost: Bool, allowance: Int) -> Int? {
+  if is_lost {
+    @lost += 1
+    return if @lost > allowance { none } else { 0 }
+  }
+
+  polls = 1 + replace(edit @lost, 0)
   is_uncovered = @quarter.floor_mod(4) == 0
   if not @is_calibrated {
-    (@is_calibrated, @last_uncovered) = (true, @quarter)
+    (@is_calibrated, @last_answered, @last_uncovered) = (true, @quarter, @quarter)
     return if is_uncovered { 0 } else { none }
   }
 
-  if moved.abs() == 2 { return none }
+  // Of all the places that the wheel could have reached, just one has to fit the answer.
+  var places = List<Int>()
+  for place in @last_answered - polls..=@last_answered + polls {
+    if (place - @quarter) % 4 == 0 { places.push(place) }
+  }
+
+  [only] = places else return none
+  (@quarter, @last_answered) = (only, only)
   if not is_uncovered {
     if spell <= @quiet < spell + 2 { @spoiled += 1 } else { @spoiled = 0 }
     (@is_tested, @quiet) = (false, 0)
@@ -155,8 +177,7 @@ fn World.poll_all(edit self, moves: [Int], silent: Int? = none) {
 
   for number in 0..layout.size {
     if @heads[number].is_faulty { continue }
-    direction = @heads[number].sample(moves[number])
-    if direction is some(counted) and silent != number {
+    if @heads[number].sample(silent == number, @allowance) is some(counted) {
       if counted != 0 { @count(number, counted) }
     } else {
       @heads[number].is_faulty = true
@@ -224,6 +245,7 @@ type Step =
   | nudge(HeadNumber, is_forward: Bool)
   | jump(HeadNumber)
   | silence(HeadNumber)
+  | move_unseen(HeadNumber, first: Move, second: Move?)
   | restart(HeadNumber)
   | tick
   | settle
@@ -240,6 +262,10 @@ fn World.run(edit self, steps: [Step]) {
       :nudge(head, is_forward) => @poll(head, if is_forward { 1 } else { -1 })
       :jump(head) => @poll(head, 2)
       :silence(head) => @poll(silent: head)
+      :move_unseen(head, first, second) => {
+        @poll(head, first, silent: head)
+        if second is some(moved) { @poll(head, moved, silent: head) }
+      }
       :restart(head) => {
         @driver.restart_head(head)
         @record.after_call(@driver, "restart {head} done")
@@ -277,19 +303,31 @@ const commissioning: List<Step> = [
 type Progress = Int where 0 <= it <= 13
 
 test "the commissioning steps clear every section" {
-  var world = World {}
+  var world = World.new()
   world.run(commissioning)
   for section in 0..3 { expect world.driver.status(section) == :clear }
 }
 
 test "the driver agrees with the plain version" (progress: Progress, steps: List<Step>) {
-  var world = World {}
-  world.run(commissioning[..progress])
-  world.run(steps)
+  for allowance in 0..=2 {
+    var world = World.new(allowance)
+    world.run(commissioning[..progress])
+    world.run(steps)
+  }
+}
+
+test "they agree on every four polls of one head, wherever its wheel goes and whichever are lost" {
+  var world = World.new(each(1, 2))
+  world.run(commissioning)
+  for _ in 0..4 {
+    world.poll(0, each(-1..=1), if each(true, false) { 0 } else { none })
+  }
+
+  world.run([:settle])
 }
 
 test "they agree on every run of five axles through a junction that's being reset" {
-  var world = World {}
+  var world = World.new()
   world.run([:settle, :begin_reset(1)])
   for _ in 0..5 {
     world.run([:pass(each(1..=3), each(true, false)), :settle, :finish_reset(1)])
@@ -298,7 +336,7 @@ test "they agree on every run of five axles through a junction that's being rese
 
 // It takes six counts for a train to reach past the far head and then back out.
 test "they agree on every run of five axles after two have entered a section that's being reset" {
-  var world = World {}
+  var world = World.new()
   world.run([:settle, :begin_reset(0), :pass(0, true), :pass(0, true)])
   for _ in 0..5 {
     world.run([:pass(each(0, 1), each(true, false)), :settle, :finish_reset(0)])
