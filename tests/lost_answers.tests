@@ -1,6 +1,7 @@
 // Checks what a bench sees when its heads lose answers.
 
 import axles { Allowance, Channel, Driver, Heads, Reading, Wiring }
+import ../rig { Head, Rig, Sensor }
 
 // Each head has a word for where its wheel is, or "lost". With "shorted", its a reads 4095.
 data Scripted { words: List<Text> }
@@ -184,4 +185,39 @@ test "a wheel that may have passed during two lost answers isn't taken to have r
       "19 poll 38 head 0 faulty(skipped_step) read 1000 1000",
       "20 poll 38 section 0 disturbed 0 disturbed(head_failed(0))",
     ]
+}
+
+// A rig whose link loses two answers before each that it lets through, or just before pulsed ones.
+data Lossy { rig: Rig, is_only_for_pulses: Bool, lost: Int = 0 }
+
+Lossy is Heads {
+  fn sample(edit self, number: Size, pulse: Channel?) -> Reading? {
+    if @lost < 2 and (pulse is not none or not @is_only_for_pulses) {
+      @lost += 1
+      return none
+    }
+
+    @lost = 0
+    with Heads = edit @rig { Heads.sample(number, pulse) }
+  }
+}
+
+test "a head follows drift over its whole range, however many answers it loses" {
+  (quiet_spell, is_only_for_pulses) = each((5000, false), (10, false), (10, true))
+  var driver = Driver.new([Wiring {}], quiet_spell, allowance: 2)
+  var link = Lossy { rig: Rig.new(1), is_only_for_pulses }
+  for drift in 0..=900 {
+    link.rig.head(0) = Head {
+      a: Sensor { rest: i16(550 + drift) },
+      b: Sensor { rest: i16(1450 - drift) },
+    }
+
+    for _ in 0..1024 {
+      with Heads = edit link { driver.poll() }
+    }
+
+    if drift >= 15 {
+      expect driver.condition(0) == if link.lost == 0 { :ready } else { :untested }
+    }
+  }
 }

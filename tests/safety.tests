@@ -1,6 +1,6 @@
 // Checks the driver's reports against where a simulated train really is.
 
-import axles { Channel, Driver, Wiring }
+import axles { Allowance, Channel, Driver, Wiring }
 import ../rig { Mount, Rig, Train }
 
 const spell = 30
@@ -19,11 +19,12 @@ const route: List<Mount> = [
   Mount { head: 2, at: 2000, is_reversed: true },
 ]
 
-data Line { rig: Rig, driver: Driver, front: Int }
+// Every head loses its answer in the polls that `losses` marks, over and over.
+data Line { rig: Rig, driver: Driver, front: Int, losses: List<Bool> = [false] }
 
 // Both sections are clear, and the train stands short of them.
-fn clear_line(seed: Int = 0) -> Line {
-  var rig = Rig.new(3, seed), driver = Driver.new(layout, quiet_spell: spell)
+fn clear_line(seed: Int = 0, allowance: Allowance = 0) -> Line {
+  var rig = Rig.new(3, seed), driver = Driver.new(layout, quiet_spell: spell, allowance: allowance)
   train = rig.add_train(Train { route, axles: axle_places, front: 3700 })
   rig.wait(edit driver, spell + 4)
   for section in 0..2 { driver.begin_reset(section) }
@@ -40,6 +41,8 @@ fn Line.axles_between(self, from: Int, to: Int) -> Int {
 fn Line.poll(edit self, distance: Int) {
   @front += distance
   @rig.move(0, distance)
+  is_lost = @losses[@driver.poll_count() % @losses.size]
+  for head in 0..3 { @rig.head(head).is_connected = not is_lost }
   @rig.wait(edit @driver, 1)
   for section in 0..2 {
     if @axles_between(1000 * section, 1000 * section + 1000) > 0 {
@@ -159,4 +162,68 @@ test "a wheel can't pass the self-test for a sensor that's too weak to see it" {
   line.roll_to(69, 41)
   line.wait(each(1, 5 * spell))
   line.roll_to(-200, 1)
+}
+
+// Some lost answers, and then one that comes, and `more` after it.
+data Gap { lost: Allowance, more: Pause }
+
+fn lossy_line(seed: Int, allowance: Allowance, gaps: [Gap]) -> Line {
+  losses = gaps.flat_map(
+    gap => List.filled(min(gap.lost, allowance), true) + List.filled(1 + gap.more, false)
+  )
+  Line { ..clear_line(seed, allowance), losses }
+}
+
+test "a train is never lost with its heads' answers, and its sections end up clear or disturbed" (
+  seed: Int,
+  gaps: [Gap; 4],
+  moves: [Move; 4],
+) {
+  var line = lossy_line(seed, 2, gaps)
+  line.shunt(moves)
+  line.roll_to(3700, 70)
+  line.losses = [false]
+  line.wait(spell + 3)
+  for section in 0..2 { expect line.driver.status(section) != :occupied }
+}
+
+test "single lost answers never disturb a train at half the top speed" (
+  seed: Int,
+  gaps: [Gap; 4],
+  moves: [Move; 4],
+) {
+  var line = lossy_line(seed, 1, gaps)
+  line.shunt(moves.map(move => Move { ..move, speed: move.speed.ceil_div(2) }))
+  line.roll_to(3700, 35)
+  line.losses = [false]
+  line.wait(spell + 3)
+  for section in 0..2 { expect line.driver.status(section) == :clear }
+}
+
+// A wheel covers the good sensor for 165 mm, in which there has to be an answer.
+test "lost answers don't hide a train from a head with one good sensor, at README.md's speeds" (
+  gaps: [Gap; 4],
+  head: HeadNumber,
+  channel: Channel,
+  gain_percent: Gain,
+  moves: [Move; 3],
+) {
+  for (allowance, top_speed) in [(1, 70), (2, 55)] {
+    var line = lossy_line(0, allowance, gaps)
+    line.weaken(head, channel, gain_percent)
+    line.shunt(moves.map(move => Move { ..move, speed: min(move.speed, top_speed) }))
+  }
+}
+
+test "a faster wheel can pass that sensor in two lost answers, until the next test finds the other" {
+  var line = clear_line(allowance: 2)
+  line.weaken(0, :b, 0)
+  line.roll_to(-150, 70)
+  line.rig.head(0).is_connected = false
+  line.rig.roll(edit line.driver, 0, 140, speed: 70)
+  line.rig.head(0).is_connected = true
+  line.rig.roll(edit line.driver, 0, 70, speed: 70)
+  expect line.driver.status(0) == :clear
+  line.rig.wait(edit line.driver, spell + 3)
+  expect line.driver.status(0) == :disturbed
 }
