@@ -3,6 +3,7 @@
 // After each quiet spell, a test gives the sensors turns of one sample each, a first. A sensor is
 // pulsed in each of its turns until it has passed. All of that waits while answers are being lost.
 
+import hint
 import ./passage { Passage, advance, is_real_step }
 import ./sensor { Lost, Problem, Sensor }
 
@@ -188,15 +189,9 @@ fn Head.decode(edit self, reading: Reading?, pulsed: Channel?, quiet_spell: Quie
     return :nothing
   }
 
-  (a_before, b_before) = (@a, @b)
-  read_channel(edit @a, :a, levels.a, pulsed, lost)
-  read_channel(edit @b, :b, levels.b, pulsed, lost)
+  if lost == 0 { @read_sensors(levels, pulsed, 0) } else { @read_after_loss(levels, pulsed, lost) }
   (next, outcome) = advance(@passage, @a.is_covered, @b.is_covered)
   if outcome is :skipped { fail :skipped_step }
-  if is_ambiguous(Int(next != @passage), lost) { fail :skipped_step }
-
-  most_steps = Int(@a.may_have_changed(a_before)) + Int(@b.may_have_changed(b_before))
-  if is_ambiguous(most_steps, lost) { fail :masked_by_drift }
 
   if next is not :idle {
     (surely_a, surely_b) = (@a.is_surely_covered(), @b.is_surely_covered())
@@ -214,6 +209,26 @@ fn Head.decode(edit self, reading: Reading?, pulsed: Channel?, quiet_spell: Quie
   }
 }
 
+// This is inlined, so that a head which has lost nothing doesn't pay for the sums on `lost`.
+inline fn Head.read_sensors(edit self, levels: Reading, pulsed: Channel?, lost: Lost) fails Fault {
+  read_channel(edit @a, :a, levels.a, pulsed, lost)
+  read_channel(edit @b, :b, levels.b, pulsed, lost)
+}
+
+// Fails if there's any doubt about where the wheel went meanwhile.
+fn Head.read_after_loss(edit self, levels: Reading, pulsed: Channel?, lost: Lost) fails Fault {
+  hint.no_inline()
+
+  (a, b) = (@a, @b)
+  @read_sensors(levels, pulsed, lost)
+
+  seen_steps = Int(@a.is_covered != a.is_covered) + Int(@b.is_covered != b.is_covered)
+  if is_ambiguous(seen_steps, lost) { fail :skipped_step }
+
+  most_steps = Int(@a.may_have_changed(a)) + Int(@b.may_have_changed(b))
+  if is_ambiguous(most_steps, lost) { fail :masked_by_drift }
+}
+
 // A passage has four steps, so some steps one way end just like the rest of the four the other way.
 // They can only be told apart if there was no time for the rest, at a step a poll.
 fn is_ambiguous(steps: Size, lost: Lost) -> Bool { 4 - steps <= 1 + lost }
@@ -224,8 +239,13 @@ fn Head.calibrate(edit self, levels: Reading) fails Fault {
   @health = :untested
 }
 
-fn read_channel(edit sensor: Sensor, channel: Channel, level: u16, pulsed: Channel?, lost: Lost)
-    fails Fault {
+inline fn read_channel(
+  edit sensor: Sensor,
+  channel: Channel,
+  level: u16,
+  pulsed: Channel?,
+  lost: Lost,
+) fails Fault {
   {
     if pulsed == channel { sensor.read_pulsed(level, lost) } else { sensor.read(level, lost) }
   } catch problem {

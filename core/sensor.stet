@@ -135,7 +135,7 @@ pub fn Sensor.resting_at(level: u16) -> Sensor fails Problem {
 }
 
 // Takes a level that was read with the test coil off, after `lost` polls with no answer.
-pub fn Sensor.read(edit self, level: u16, lost: Lost = 0) fails Problem {
+pub inline fn Sensor.read(edit self, level: u16, lost: Lost = 0) fails Problem {
   // However far the thresholds have moved, they never hide a wheel.
   claim if succeeds and level >= 1900 { @is_covered }
 
@@ -232,12 +232,12 @@ fn Sensor.remember(edit self, level: u16, lost: Lost) {
   @ceiling = min(@ceiling + 1 + lost, highest_rest_for(level))
 }
 
-// Moves toward the last level by some fractions, or as far as the nearest fraction of that count.
+// Moves toward the last level by a fraction for each step, but never past it.
 fn Sensor.move_baseline(edit self, steps: Size) fails Problem {
-  target = Int(@last_level) * fractions
-  nearest = @baseline.clamp(target, target + fractions - 1)
-  moved = nearest.clamp(@baseline - steps, @baseline + steps)
-  @baseline = Baseline.of(moved) else fail :rest_out_of_range
+  for _ in 0..steps {
+    step = (Int(@last_level) - @baseline / fractions).sign()
+    @baseline = Baseline.of(@baseline + step) else fail :rest_out_of_range
+  }
 }
 
 // Follows the last level, which had no pulse. If that may have a wheel in it, it only shows that
