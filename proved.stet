@@ -355,7 +355,7 @@ pub fn stick(
       unit.is_calibrated()
         and sensor.last_level == stuck
         and if stuck >= sensor.rest() + 400 {
-          unit.pulse != channel and (not unit.is_ready() or done == 1)
+          unit.pulse != channel and (not unit.is_tested() or done == 1)
         } else if unit.turn > 0 and sensor.trial is :passed {
           done + left <= 21 - Int(channel is :b)
         } else {
@@ -367,7 +367,7 @@ pub fn stick(
 
           is_its_turn = 0 < unit.turn < 21 and (unit.turn % 2 == 1) == (channel is :a)
           (unit.pulse == channel) == is_its_turn
-            and (not unit.is_ready() or done + to_pulse <= quiet_spell + 22)
+            and (not unit.is_tested() or done + to_pulse <= quiet_spell + 22)
         }
     }
 
@@ -408,7 +408,7 @@ pub fn enfeeble(
         and if unit.turn > 0 and may_pass {
           done + left <= 21
         } else {
-          not unit.is_ready() or done + left <= quiet_spell + 42
+          not unit.is_tested() or done + left <= quiet_spell + 42
         }
     }
 

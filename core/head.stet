@@ -211,14 +211,17 @@ fn Head.decode(edit self, reading: Reading?, pulsed: Channel?, quiet_spell: Quie
 
 // This is inlined, so that a head which has lost nothing doesn't pay for the sums on `lost`.
 inline fn Head.read_sensors(edit self, levels: Reading, pulsed: Channel?, lost: Lost) fails Fault {
+  proved require pulsed != :b or @turn % 2 == 0
+
   read_channel(edit @a, :a, levels.a, pulsed, lost)
   read_channel(edit @b, :b, levels.b, pulsed, lost)
 }
 
 // Fails if there's any doubt about where the wheel went meanwhile.
 fn Head.read_after_loss(edit self, levels: Reading, pulsed: Channel?, lost: Lost) fails Fault {
-  hint.no_inline()
+  proved require pulsed != :b or @turn % 2 == 0
 
+  hint.no_inline()
   (a, b) = (@a, @b)
   @read_sensors(levels, pulsed, lost)
 
