@@ -1,7 +1,54 @@
 // Rules that are about a run of samples, and not one call. Each drives a real Head.
 
-import ./core/head { Channel, Condition, Fault, Head, QuietSpell, Reading }
+import ./core/head { Allowance, Channel, Condition, Fault, Head, QuietSpell, Reading }
 import ./core/sensor { Sensor }
+
+// What the link to a head has done. `run` is the number of answers lost since the last one came.
+pub data Link { answers: Size = 0, run: Size = 0, longest_run: Size = 0 }
+
+fn Link.carry(edit self, reading: Reading, is_lost: Bool) -> Reading? {
+  if is_lost {
+    @run += 1
+  } else {
+    @run = 0
+    @answers += 1
+  }
+
+  @longest_run = max(@longest_run, @run)
+  if is_lost { none } else { reading }
+}
+
+// A head that isn't faulty has never lost too many, and knows how many it has just lost.
+spec fn Link.agrees_with(self, unit: Head, allowance: Int) -> Bool {
+  unit.condition() is :faulty(_) or unit.lost == @run and @run <= @longest_run <= allowance
+}
+
+// A new head waits for its first answer.
+spec fn Link.accounts_for_start_of(self, unit: Head) -> Bool {
+  unit.condition() is :faulty(_) or if @answers == 0 { unit.is_new() } else { unit.is_calibrated() }
+}
+
+// Has a head lose some answers in a row, at any point in its life.
+pub fn fall_silent(
+  start: Head,
+  polls: Size,
+  quiet_spell: QuietSpell,
+  allowance: Allowance,
+) -> Condition {
+  claim if polls > allowance { result is :faulty(_) }
+
+  // No section is clear on the word of a head that can't see a wheel arrive.
+  claim if polls > 0 { result is not :ready }
+
+  var unit = start
+  for done in 0..polls {
+    invariant unit.condition() is :faulty(_) or done == 0 or done <= unit.lost <= allowance
+
+    _ = unit.step(none, quiet_spell, allowance)
+  }
+
+  unit.condition()
+}
 
 // A working sensor, with room for far more noise and far weaker wheels than the rig has.
 pub type Rest = Int where 600 <= it <= 1400
@@ -145,27 +192,58 @@ fn level(rest: Rest, response: Response, is_covered: Bool, is_pulsed: Bool) -> u
 pub type PulseHeight = Int where 0 <= it <= 600
 
 pub data IdleResponse { noise: Noise, pulse: PulseHeight }
-pub data IdleSample { a: IdleResponse, b: IdleResponse }
+pub data IdleSample { a: IdleResponse, b: IdleResponse, is_lost: Bool = false }
 
-pub data Idling { has_been_ready: Bool, condition: Condition }
+pub data Idling { has_been_ready: Bool, link: Link, condition: Condition }
 
 // Starts a head that no wheel comes near, and whose sensors may weaken or recover at any time.
-pub fn idle(rest_a: Rest, rest_b: Rest, quiet_spell: QuietSpell, samples: [IdleSample]) -> Idling {
+pub fn idle(
+  rest_a: Rest,
+  rest_b: Rest,
+  quiet_spell: QuietSpell,
+  samples: [IdleSample],
+  allowance: Allowance = 0,
+) -> Idling {
+  // With full pulses, it's faulty just when it has lost more answers in a row than it may.
+  claim if samples.all(sample => sample.has_full_pulses()) {
+    (result.condition is :faulty(_)) == (result.link.longest_run > allowance)
+  }
+
   // Neither noise nor a weak pulse turns a clear section into an occupied one.
-  claim if result.has_been_ready { result.condition is :ready | :faulty(_) }
+  claim if result.has_been_ready and result.link.run == 0 {
+    result.condition is :ready | :faulty(_)
+  }
 
   // Every test ends in a verdict, so no section is left occupied without a reason.
-  claim if samples.size >= quiet_spell + 22 { result.condition is :ready | :faulty(_) }
+  claim if samples.count(sample => not sample.is_lost) >= quiet_spell + 22
+      and result.link.run == 0 {
+    result.condition is :ready | :faulty(_)
+  }
 
-  var unit = Head.new(), has_been_ready = false
+  var unit = Head.new(), has_been_ready = false, link = Link {}
   for done, sample in samples {
-    invariant if done == 0 { unit == Head.new() }
-    invariant if done > 0 and unit.condition() is not :faulty(_) {
+    invariant link.agrees_with(unit, allowance) and link.accounts_for_start_of(unit)
+    invariant link.answers == samples[..done].count(seen => not seen.is_lost)
+    invariant if has_been_ready { unit.is_tested() or unit.condition() is :faulty(_) }
+    invariant if samples[..done].all(seen => seen.has_full_pulses())
+        and link.longest_run <= allowance {
+      unit.condition() is not :faulty(_)
+        and is_passing(unit, :a, rest_a, Strain { loudest_noise: 100 })
+        and is_passing(unit, :b, rest_b, Strain { loudest_noise: 100 })
+        and if link.answers > 0 {
+          unit.a.floor >= (rest_a - 300) * 1024 - 3 * unit.turn
+            and unit.b.floor >= (rest_b - 300) * 1024 - 3 * unit.turn
+        }
+    }
+
+    invariant if link.answers > 0 and unit.condition() is not :faulty(_) {
       unit.is_calibrated()
         and unit.passage is :idle
+        and unit.is_in_step()
         and (unit.a.rest() - rest_a).abs() <= 100
         and (unit.b.rest() - rest_b).abs() <= 100
-        and (unit.is_ready() or done + unit.samples_to_test_end(quiet_spell) <= quiet_spell + 22)
+        and (unit.is_tested()
+          or link.answers + unit.samples_to_test_end(quiet_spell) <= quiet_spell + 22)
     }
 
     reading = Reading {
@@ -173,12 +251,14 @@ pub fn idle(rest_a: Rest, rest_b: Rest, quiet_spell: QuietSpell, samples: [IdleS
       b: idle_level(rest_b, sample.b, unit.pulse == :b),
     }
 
-    _ = unit.step(reading, quiet_spell)
+    _ = unit.step(link.carry(reading, sample.is_lost), quiet_spell, allowance)
     if unit.is_ready() { has_been_ready = true }
   }
 
-  Idling { has_been_ready, condition: unit.condition() }
+  Idling { has_been_ready, link, condition: unit.condition() }
 }
+
+spec fn IdleSample.has_full_pulses(self) -> Bool { @a.pulse == 600 and @b.pulse == 600 }
 
 fn idle_level(rest: Rest, response: IdleResponse, is_pulsed: Bool) -> u16 {
   u16(rest + response.noise + response.pulse * Int(is_pulsed))

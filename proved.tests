@@ -103,3 +103,18 @@ test "a working head that fails after a long stand reads just like a weak one th
   expect weak.condition() == :faulty(:sensor(:a, :no_response))
   expect walk(1400, 1000, 2, working).condition == weak.condition()
 }
+
+test "an idle head that loses two answers in three is ready if it may, and is otherwise faulty" {
+  allowance = each(0..=2)
+  response = IdleResponse { noise: 0, pulse: 600 }
+  lossy = List.filled_by(72, at => IdleSample { a: response, b: response, is_lost: at % 3 < 2 })
+  idling = idle(1000, 1000, 2, lossy, allowance)
+  expect idling.link == Link { answers: 24, run: 0, longest_run: 2 }
+  expect idling.condition == if allowance == 2 { :ready } else { :faulty(:no_answer) }
+}
+
+test "a silent head lasts for just its allowance" {
+  allowance = each(0..=2)
+  expect fall_silent(Head.new(), allowance, 2, allowance) == :untested
+  expect fall_silent(Head.new(), allowance + 1, 2, allowance) == :faulty(:no_answer)
+}

@@ -289,6 +289,9 @@ fn Head.abandon_test(edit self, pulsed: Channel?) fails Fault {
   if @spoiled_tests >= spoiled_test_limit { fail :crosstalk }
 }
 
+// It has yet to answer.
+pub spec fn Head.is_new(self) -> Bool { self == Head { lost: @lost } }
+
 pub spec fn Head.is_calibrated(self) -> Bool { @health is not :uncalibrated }
 
 // It has passed a test since its last wheel, so it's ready unless its latest answer was lost.
@@ -297,6 +300,12 @@ pub spec fn Head.is_tested(self) -> Bool { @health is :sound }
 // The most answers with no wheel that it can take to finish the next test.
 pub spec fn Head.samples_to_test_end(self, quiet_spell: Int) -> Int {
   if @turn == 0 { max(quiet_spell - @quiet_samples, 1) + 21 } else { 22 - @turn }
+}
+
+// The wheel is where the covered sensors show it.
+pub spec fn Head.is_in_step(self) -> Bool {
+  quarter = @passage.quarters().floor_mod(4)
+  @a.is_covered == (quarter is 1 | 2) and @b.is_covered == (quarter is 2 | 3)
 }
 
 pub spec fn Event.axles(self) -> Int { Int(self is :forward) - Int(self is :backward) }
