@@ -23,6 +23,10 @@ spec fn Link.agrees_with(self, unit: Head, allowance: Int) -> Bool {
   unit.condition() is :faulty(_) or unit.lost == @run and @run <= @longest_run <= allowance
 }
 
+spec fn Link.excuses(self, fault: Fault, allowance: Int) -> Bool {
+  fault is :no_answer and @longest_run > allowance
+}
+
 // A new head waits for its first answer.
 spec fn Link.accounts_for_start_of(self, unit: Head) -> Bool {
   unit.condition() is :faulty(_) or if @answers == 0 { unit.is_new() } else { unit.is_calibrated() }
@@ -64,60 +68,81 @@ pub table Move | quarters: Int {
   on           | 1
 }
 
-pub data Sample { move: Move, a: Response, b: Response }
+pub data Sample { move: Move, a: Response, b: Response, is_lost: Bool = false }
 
 // What the wheels did that could make a working head look faulty.
 pub data Strain {
   interruptions: Size = 0,       // The pulses that met a wheel.
-  brief_touches: Size = 0,       // The times that one was gone again after a single sample.
+  brief_touches: Size = 0,       // The times that one was gone again after a single answer.
   longest_stay: Size = 0,        // The most samples in a row that had one.
   has_weak_wheel: Bool = false,  // A sensor read 1600 or less under one.
   // The most samples with a wheel or a pulse since the head was last ready.
   longest_wait: Size = 0,
   loudest_noise: Size = 0,
+  // One had moved two quarters after a lost answer, or had moved at all after two.
+  has_unseen_move: Bool = false,
 }
 
-pub data Walk { position: Int, counted: Int, strain: Strain, condition: Condition }
+pub data Walk { position: Int, counted: Int, strain: Strain, link: Link, condition: Condition }
 
 // Starts a head, and rolls an endless train to and fro over it. A position is a quarter of a
 // wheel's passage: 0 is short of the head, 1 is on a, 2 is on both, 3 is on b, and 4 is past it,
 // which is also short of the head for the next wheel.
-pub fn walk(rest_a: Rest, rest_b: Rest, quiet_spell: QuietSpell, samples: [Sample]) -> Walk {
+pub fn walk(
+  rest_a: Rest,
+  rest_b: Rest,
+  quiet_spell: QuietSpell,
+  samples: [Sample],
+  allowance: Allowance = 0,
+) -> Walk {
   spec is_between_wheels = result.position.floor_mod(4) == 0
 
-  claim if result.condition is :faulty(fault) { result.strain.excuses(fault, rest_a, rest_b) }
+  claim if result.condition is :faulty(fault) {
+    result.strain.excuses(fault, rest_a, rest_b) or result.link.excuses(fault, allowance)
+  }
 
-  // Otherwise it's covered just when a wheel is over it, and between wheels, its count is the
-  // number that are really past it.
-  claim if result.condition is not :faulty(_) {
+  // Otherwise, at each answer, it's covered just when a wheel is over it, and between wheels, its
+  // count is the number that are really past it.
+  claim if result.condition is not :faulty(_) and result.link.run == 0 {
     (result.condition is not :covered) == is_between_wheels
       and if is_between_wheels { result.position == 4 * result.counted }
   }
 
   var unit = Head.new(), position = 0, counted = 0, stay = 0, wait = 0, strain = Strain {}
+  var link = Link {}, answered_at = 0, has_just_arrived = false
   _ = unit.step(Reading { a: u16(rest_a), b: u16(rest_b) }, quiet_spell)
   for sample in samples {
+    invariant link.agrees_with(unit, allowance) and (position - answered_at).abs() <= link.run
     invariant unit.is_calibrated() and unit.spoiled_tests <= strain.interruptions
     invariant (unit.a.rest() - rest_a).abs() <= 100 and (unit.b.rest() - rest_b).abs() <= 100
-    invariant 0 <= stay <= strain.longest_stay and (stay == 0) == (position.floor_mod(4) == 0)
+    invariant 0 <= stay <= strain.longest_stay and (stay == 0) == (answered_at.floor_mod(4) == 0)
     invariant 0 <= wait <= strain.longest_wait and strain.loudest_noise <= 100
-    invariant if unit.condition() is :faulty(fault) {
-      strain.excuses(fault, rest_a, rest_b)
-    } else {
-      position == 4 * counted + unit.passage.quarters()
-        and unit.spoiled_tests <= strain.brief_touches + Int(stay == 1)
-        and unit.a.ceiling <= (rest_a + 201) * 1024 + stay + Int(unit.pulse != :a)
-        and unit.b.ceiling <= (rest_b + 201) * 1024 + stay + Int(unit.pulse != :b)
+    invariant if has_just_arrived { stay > 0 }
+    invariant if unit.condition() is not :faulty(_) {
+      answered_at == 4 * counted + unit.passage.quarters()
+        and unit.is_in_step()
+        and unit.spoiled_tests <= strain.brief_touches + Int(has_just_arrived)
+    }
+
+    invariant if unit.condition() is not :faulty(_) {
+      unit.a.ceiling <= (rest_a + 201) * 1024 + stay + 3 * Int(unit.pulse != :a)
+        and unit.b.ceiling <= (rest_b + 201) * 1024 + stay + 3 * Int(unit.pulse != :b)
+        and shows_real_wheel(unit.a, rest_a, stay, strain)
+        and shows_real_wheel(unit.b, rest_b, stay, strain)
     }
 
     invariant if unit.condition() is not :faulty(_) and strain.longest_wait < 100_000 {
-      slack = if unit.is_ready() and unit.turn == 0 { 0 } else { wait }
+      slack = if unit.is_tested() and unit.turn == 0 { 0 } else { wait }
       unit.a.floor >= (rest_a - 300) * 1024 - slack
         and unit.b.floor >= (rest_b - 300) * 1024 - slack
     }
 
     invariant if unit.condition() is not :faulty(_) {
       is_passing(unit, :a, rest_a, strain) and is_passing(unit, :b, rest_b, strain)
+    }
+
+    invariant if unit.condition() is :faulty(fault) {
+      strain.excuses(fault, rest_a, rest_b) or link.excuses(fault, allowance)
     }
 
     position += sample.move.quarters
@@ -127,26 +152,35 @@ pub fn walk(rest_a: Rest, rest_b: Rest, quiet_spell: QuietSpell, samples: [Sampl
       b: level(rest_b, sample.b, quarter is 2 | 3, unit.pulse == :b),
     }
 
-    if quarter == 0 and stay == 1 { strain.brief_touches += 1 }
-    stay = if quarter == 0 { 0 } else { stay + 1 }
-    strain.longest_stay = max(strain.longest_stay, stay)
-    if quarter != 0 and unit.pulse is not none { strain.interruptions += 1 }
     if unit.is_ready() and unit.turn == 0 { wait = 0 }
-    if quarter != 0 or unit.pulse is not none { wait += 1 }
-    strain.longest_wait = max(strain.longest_wait, wait)
-    strain.loudest_noise =
-      max(strain.loudest_noise, max(sample.a.noise.abs(), sample.b.noise.abs()))
-    if quarter is 1 | 2 and reading.a <= 1600 { strain.has_weak_wheel = true }
-    if quarter is 2 | 3 and reading.b <= 1600 { strain.has_weak_wheel = true }
 
-    match unit.step(reading, quiet_spell) {
+    // A poll that had no answer is taken to be like the next one that has.
+    polls = 1 + link.run
+    answer = link.carry(reading, sample.is_lost)
+    if answer is not none {
+      if (position - answered_at).abs() + polls >= 4 { strain.has_unseen_move = true }
+      answered_at = position
+      if quarter == 0 and has_just_arrived { strain.brief_touches += 1 }
+      has_just_arrived = quarter != 0 and stay == 0
+      stay = if quarter == 0 { 0 } else { stay + polls }
+      strain.longest_stay = max(strain.longest_stay, stay)
+      if quarter != 0 and unit.pulse is not none { strain.interruptions += 1 }
+      if quarter != 0 or unit.pulse is not none { wait += polls }
+      strain.longest_wait = max(strain.longest_wait, wait)
+      strain.loudest_noise =
+        max(strain.loudest_noise, max(sample.a.noise.abs(), sample.b.noise.abs()))
+      if quarter is 1 | 2 and reading.a <= 1600 { strain.has_weak_wheel = true }
+      if quarter is 2 | 3 and reading.b <= 1600 { strain.has_weak_wheel = true }
+    }
+
+    match unit.step(answer, quiet_spell, allowance) {
       :forward => counted += 1
       :backward => counted -= 1
       :nothing | :failed => {}
     }
   }
 
-  Walk { position, counted, strain, condition: unit.condition() }
+  Walk { position, counted, strain, link, condition: unit.condition() }
 }
 
 // A working head is only given up on if wheels come and go with its pulses, as crosstalk does, if
@@ -157,7 +191,8 @@ spec fn Strain.excuses(self, fault: Fault, rest_a: Int, rest_b: Int) -> Bool {
     :masked_by_drift => @has_weak_wheel and @longest_stay >= 200_000
     :sensor(:a, :no_response) => @may_hide_strength(rest_a)
     :sensor(:b, :no_response) => @may_hide_strength(rest_b)
-    :no_answer | :sensor(_, _) | :skipped_step => false
+    :skipped_step => @has_unseen_move
+    :no_answer | :sensor(_, _) => false
   }
 }
 
@@ -165,6 +200,13 @@ spec fn Strain.excuses(self, fault: Fault, rest_a: Int, rest_b: Int) -> Bool {
 // proved.tests has the wheel that would hide if it didn't.
 spec fn Strain.may_hide_strength(self, rest: Int) -> Bool {
   @longest_wait >= 100_000 and rest + 6 * @loudest_noise > 1500
+}
+
+// A working sensor that's covered has read a wheel, and only a wheel's first answer has a pulse.
+spec fn shows_real_wheel(sensor: Sensor, rest: Int, stay: Int, strain: Strain) -> Bool {
+  if not sensor.is_covered { return true }
+  if sensor.was_pulsed { return sensor.last_level >= rest + 1100 and stay <= 3 }
+  sensor.last_level >= rest + 500 and (sensor.last_level > 1600 or strain.has_weak_wheel)
 }
 
 // In a test, a working sensor has passed by its first pulse, or is about to.

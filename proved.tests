@@ -28,6 +28,7 @@ test "a walk counts a wheel that rocks on its way over, and not one that rolls b
         longest_wait: 8,
         loudest_noise: 100,
       },
+      link: Link { answers: 11 },
       condition: :untested,
     }
 }
@@ -117,4 +118,13 @@ test "a silent head lasts for just its allowance" {
   allowance = each(0..=2)
   expect fall_silent(Head.new(), allowance, 2, allowance) == :untested
   expect fall_silent(Head.new(), allowance + 1, 2, allowance) == :faulty(:no_answer)
+}
+
+test "a walk counts a wheel over one lost answer, but can't if it moves on over two" {
+  var passage = samples([:on, :stay, :on, :on, :on])
+  passage[1].is_lost = true
+  expect walk(1000, 1000, 9, passage, 2).counted == 1
+  passage[2].is_lost = true
+  unseen = walk(1000, 1000, 9, passage, 2)
+  expect unseen.strain.has_unseen_move and unseen.condition == :faulty(:skipped_step)
 }
