@@ -321,41 +321,60 @@ pub data DriftingResponse {
   pulse: FairPulseHeight,
 }
 
-pub data DriftingSample { move: Move, a: DriftingResponse, b: DriftingResponse }
+pub data DriftingSample {
+  move: Move,
+  a: DriftingResponse,
+  b: DriftingResponse,
+  is_lost: Bool = false,
+}
 
 pub data DriftingWalk { position: Int, counted: Int, condition: Condition }
 
 // Does what `walk` does, while each sensor drifts anywhere in its range, with or without a wheel
-// over it. The first sample calibrates the head.
+// over it. The first answer calibrates the head.
 pub fn walk_with_drift(
   start_a: FineRest,
   start_b: FineRest,
   quiet_spell: QuietSpell,
   samples: [DriftingSample],
+  allowance: Allowance = 0,
 ) -> DriftingWalk {
   // A head that lets its sections clear has no wheel over it, and has missed and invented none.
   claim if result.condition is :ready { result.position == 4 * result.counted }
 
   var unit = Head.new(), position = 0, counted = 0, rest_a = start_a, rest_b = start_b
-  for done, sample in samples {
-    invariant if done == 0 { unit == Head.new() and position == 0 and counted == 0 }
-    invariant if done > 0 and unit.condition() is not :faulty(_) {
+  var link = Link {}
+
+  // The wheel's position and the resting levels, as they were at the last answer.
+  spec var answered_at = 0
+  spec var last_a = Int(start_a)
+  spec var last_b = Int(start_b)
+  for sample in samples {
+    invariant link.agrees_with(unit, allowance) and link.accounts_for_start_of(unit)
+    invariant if link.answers == 0 { position == 0 and answered_at == 0 and counted == 0 }
+    invariant (position - answered_at).abs() <= link.run
+    invariant (rest_a - last_a).abs() <= link.run and (rest_b - last_b).abs() <= link.run
+    invariant if link.answers > 0 and unit.condition() is not :faulty(_) {
       unit.is_calibrated()
         and (unit.turn == 0 or not unit.a.is_covered and not unit.b.is_covered)
-        and sees_wheels(unit.a, rest_a)
-        and sees_wheels(unit.b, rest_b)
+        and sees_wheels(unit.a, last_a)
+        and sees_wheels(unit.b, last_b)
+    }
+
+    invariant if link.answers > 0 and unit.condition() is not :faulty(_) {
+      unit.is_in_step()
+        and has_read(unit.a, last_a, answered_at.floor_mod(4) is 1 | 2)
+        and has_read(unit.b, last_b, answered_at.floor_mod(4) is 2 | 3)
     }
 
     // Drift may keep a sensor covered, which puts the head's idea of the wheel out by a quarter.
-    invariant if done > 0 and unit.condition() is not :faulty(_) {
+    invariant if link.answers > 0 and unit.condition() is not :faulty(_) {
       believed = 4 * counted + unit.passage.quarters()
-      rest_a <= unit.a.ceiling
-        and rest_b <= unit.b.ceiling
-        and (position == believed
-          or (position - believed).abs() == 1 and covered(position) < covered(believed))
+      answered_at == believed
+        or (answered_at - believed).abs() == 1 and covered(answered_at) < covered(believed)
     }
 
-    if done > 0 { position += sample.move.quarters }
+    if link.answers > 0 { position += sample.move.quarters }
     rest_a = drifted(rest_a, sample.a.drift)
     rest_b = drifted(rest_b, sample.b.drift)
     quarter = position.floor_mod(4)
@@ -364,10 +383,18 @@ pub fn walk_with_drift(
       b: drifting_level(rest_b, sample.b, quarter is 2 | 3, unit.pulse == :b),
     }
 
-    match unit.step(reading, quiet_spell) {
+    match unit.step(link.carry(reading, sample.is_lost), quiet_spell, allowance) {
       :forward => counted += 1
       :backward => counted -= 1
       :nothing | :failed => {}
+    }
+
+    if not sample.is_lost {
+      // A head only carries on if the wheel has really taken no more than one step.
+      prove if unit.condition() is not :faulty(_) { (position - answered_at).abs() <= 1 }
+      spec answered_at = position
+      spec last_a = rest_a
+      spec last_b = rest_b
     }
   }
 
@@ -383,6 +410,13 @@ spec fn has_true_floor(sensor: Sensor, rest: Int) -> Bool {
 // its baseline were too high to see one arrive.
 spec fn sees_wheels(sensor: Sensor, rest: Int) -> Bool {
   has_true_floor(sensor, rest) and (sensor.is_covered or sensor.rest() <= rest / 1024 + 501)
+}
+
+// A wheel's level is far above any that the sensor gives without one, and those are in doubt.
+spec fn has_read(sensor: Sensor, rest: Int, has_wheel: Bool) -> Bool {
+  signal = sensor.last_level - 600 * Int(sensor.was_pulsed) - rest / 1024
+  rest <= sensor.ceiling
+    and if has_wheel { sensor.is_covered and signal >= 950 } else { signal <= 100 }
 }
 
 // How many sensors a wheel covers at a position.
