@@ -438,7 +438,7 @@ fn drifting_level(
 // What a wheel adds beyond 2.6 times a pulse, which is 1560 at full gain.
 pub type Surplus = Int where 0 <= it <= 340
 
-pub data StandingSample { drift: Drift, noise: Noise, earlier_pulse: PulseHeight, other: u16 }
+pub data StandingSample { drift: Drift, noise: Noise, earlier_pulse: PulseHeight, other: u16? }
 pub data Stand { was_seen: Bool, condition: Condition }
 
 // Starts a head, and in a later sample stops a wheel for good on one sensor, which drifts all the
@@ -451,6 +451,7 @@ pub fn stand(
   surplus: Surplus,
   samples: [StandingSample],
   quiet_spell: QuietSpell,
+  allowance: Allowance = 0,
 ) -> Stand {
   // Once a head has seen the wheel, it never passes a test, however weak the sensor is.
   claim if result.was_seen { result.condition is not :ready }
@@ -458,16 +459,18 @@ pub fn stand(
   wheel = pulse * 13 / 5 + surplus
   var unit = Head.new(), rest = start, was_seen = false
   for done, sample in samples {
-    invariant if done == 0 { unit == Head.new() }
-    invariant if was_seen { done > arrival and not unit.is_ready() }
+    invariant unit.is_new() or unit.is_calibrated()
+    invariant if was_seen {
+      done > arrival and unit.is_calibrated() and not unit.is_tested()
+    }
 
     // A pulse that's under 199 never passes, even with the help of noise and drift.
-    invariant if done > 0 and unit.condition() is not :faulty(_) {
+    invariant if unit.is_calibrated() and unit.condition() is not :faulty(_) {
       sensor = if channel is :a { unit.a } else { unit.b }
-      unit.is_calibrated()
-        and (if done <= arrival or was_seen and pulse >= 199 { has_true_floor(sensor, rest) })
+      last_rest = rest + unit.lost  // This is the most that it can have been at the last answer.
+      (if done <= arrival or was_seen and pulse >= 199 { has_true_floor(sensor, last_rest) })
         and if was_seen {
-          sensor.last_level <= rest / 1024 + 100 + wheel + pulse
+          sensor.last_level <= last_rest / 1024 + 100 + wheel + pulse
             and (unit.turn == 0 or sensor.trial is not :passed)
         }
     }
@@ -483,8 +486,14 @@ pub fn stand(
       wheel + pulse * is_pulsed
     }
 
-    _ = unit.step(reading_with(channel, u16(resting + signal), sample.other), quiet_spell)
-    if done == arrival and unit.condition() is :covered { was_seen = true }
+    _ = unit.step(
+      reading_with(channel, u16(resting + signal), sample.other),
+      quiet_spell,
+      allowance,
+    )
+    if done == arrival and sample.other is not none and unit.condition() is :covered {
+      was_seen = true
+    }
   }
 
   Stand { was_seen, condition: unit.condition() }
@@ -496,24 +505,28 @@ pub fn stick(
   start: Head,
   channel: Channel,
   stuck: u16,
-  others: [u16],
+  others: [u16?],
   quiet_spell: QuietSpell,
+  allowance: Allowance = 0,
 ) -> Condition {
   // No section can be clear on such a head's word for longer than one round of tests.
-  claim if others.size >= quiet_spell + 22 { result is not :ready }
+  claim if others.count(other => other is not none) >= quiet_spell + 22 { result is not :ready }
 
   var unit = start
+  spec var answers = 0
   for done, other in others {
+    invariant answers == others[..done].count(seen => seen is not none)
+
     // A low level fails the sensor's next pulse, and a high one looks like a wheel without a pulse.
-    invariant if done > 0 and unit.condition() is not :faulty(_) {
+    invariant if answers > 0 and unit.condition() is not :faulty(_) {
       sensor = if channel is :a { unit.a } else { unit.b }
       left = unit.samples_to_test_end(quiet_spell)
       unit.is_calibrated()
         and sensor.last_level == stuck
         and if stuck >= sensor.rest() + 400 {
-          unit.pulse != channel and (not unit.is_tested() or done == 1)
+          unit.pulse != channel and (not unit.is_tested() or answers == 1)
         } else if unit.turn > 0 and sensor.trial is :passed {
-          done + left <= 21 - Int(channel is :b)
+          answers + left <= 21 - Int(channel is :b)
         } else {
           to_pulse = if unit.turn == 0 {
             left - 20 + Int(channel is :b)
@@ -523,11 +536,12 @@ pub fn stick(
 
           is_its_turn = 0 < unit.turn < 21 and (unit.turn % 2 == 1) == (channel is :a)
           (unit.pulse == channel) == is_its_turn
-            and (not unit.is_tested() or done + to_pulse <= quiet_spell + 22)
+            and (not unit.is_tested() or answers + to_pulse <= quiet_spell + 22)
         }
     }
 
-    _ = unit.step(reading_with(channel, stuck, other), quiet_spell)
+    _ = unit.step(reading_with(channel, stuck, other), quiet_spell, allowance)
+    spec answers += Int(other is not none)
   }
 
   unit.condition()
@@ -538,7 +552,7 @@ pub type Swing = u16 where it < 400
 pub type Floor = u16 where it <= 4095
 
 // A wheel moves the sensor's floor by `shift`, up if it's arriving and down if it's leaving.
-pub data FeebleSample { swing: Swing, shift: u16, other: u16 }
+pub data FeebleSample { swing: Swing, shift: u16, other: u16? }
 
 // Does what `stick` does, to a sensor that still responds a little to wheels, pulses and noise.
 pub fn enfeeble(
@@ -548,34 +562,44 @@ pub fn enfeeble(
   is_arriving: Bool,
   samples: [FeebleSample],
   quiet_spell: QuietSpell,
+  allowance: Allowance = 0,
 ) -> Condition {
   // Such a sensor never passes for a working one, whenever and however fast the wheel moves.
-  claim if samples.size >= quiet_spell + 42 { result is not :ready }
+  claim if samples.count(sample => sample.other is not none) >= quiet_spell + 42 {
+    result is not :ready
+  }
 
   var unit = start, floor = first_floor
+  spec var answers = 0
   for done, sample in samples {
+    invariant floor <= 4095
+    invariant answers == samples[..done].count(seen => seen.other is not none)
+
     // It can only pass a test that was under way when it failed.
-    invariant if done > 0 and unit.condition() is not :faulty(_) {
+    invariant if answers > 0 and unit.condition() is not :faulty(_) {
       sensor = if channel is :a { unit.a } else { unit.b }
       left = unit.samples_to_test_end(quiet_spell)
       may_pass = sensor.trial is :passed or sensor.trial is :risen and not is_arriving
       unit.is_calibrated()
-        and floor <= sensor.last_level < floor + 400
+        and (if is_arriving { sensor.last_level < floor + 400 } else { sensor.last_level >= floor })
         and if unit.turn > 0 and may_pass {
-          done + left <= 21
+          answers + left <= 21
         } else {
-          not unit.is_tested() or done + left <= quiet_spell + 42
+          not unit.is_tested() or answers + left <= quiet_spell + 42
         }
     }
 
     shift = if is_arriving { Int(sample.shift) } else { -Int(sample.shift) }
     floor = u16((floor + shift).clamp(0, 4095))
-    _ = unit.step(reading_with(channel, floor + sample.swing, sample.other), quiet_spell)
+    _ = unit.step(reading_with(channel, floor + sample.swing, sample.other), quiet_spell, allowance)
+    spec answers += Int(sample.other is not none)
   }
 
   unit.condition()
 }
 
-fn reading_with(channel: Channel, broken: u16, other: u16) -> Reading {
+// The other sensor has no level if the answer is lost.
+fn reading_with(channel: Channel, broken: u16, other_level: u16?) -> Reading? {
+  other = try other_level
   if channel is :a { Reading { a: broken, b: other } } else { Reading { a: other, b: broken } }
 }

@@ -48,6 +48,8 @@ test "a sensor that sticks just after its test is found by the next one, and no 
 
   expect stick(unit, :b, 1000, [1000, 1000, 1600], 2) == :ready
   expect stick(unit, :b, 1000, [1000, 1000, 1600, 1000], 2) == :faulty(:sensor(:b, :no_response))
+  expect stick(unit, :b, 1000, [1000, 1000, 1600, none, none, 1000], 2, allowance: 2)
+    == :faulty(:sensor(:b, :no_response))
 }
 
 test "an idle head is ready if its pulses are strong enough, and is otherwise faulty" {
