@@ -13,7 +13,7 @@ const tries = 20
 const allowed_ratio = 5
 
 // The shortest stages only take a few of the clock's ticks.
-const allowance = 20us
+const clock_slack = 20us
 
 type Shape = line | junction
 
@@ -24,6 +24,7 @@ type Stage =
   | sweeping
   | testing
   | finishing_resets
+  | losing_answers
   | asking
   | counting
   | rocking
@@ -73,12 +74,13 @@ fn run(edit driver: Driver, stage: Stage) {
     :finishing_resets => for at in 0..heads {
       driver.finish_reset(at % sections) catch :not_begun {}
     }
+    :losing_answers => feed(edit driver, [none, none, 0])
     :asking => for at in 0..heads {
       if driver.status(at % sections) is not :clear { panic("the reset has cleared each section") }
     }
     :rocking => feed(edit driver, [1, 2, 1, 0])
     :backing_out => feed(edit driver, [3, 2, 1, 0])
-    :failing | :faulty => feed(edit driver, [none])
+    :failing | :faulty => feed(edit driver, [none, none, none])
     :restarting => for at in 0..heads { driver.restart_head(at) }
     :reading => {
       newest = driver.entries_after(0).dropped + heads
@@ -95,8 +97,10 @@ fn run(edit driver: Driver, stage: Stage) {
 // Takes `large` heads through each stage, in layouts of one size, and keeps each stage's best time.
 fn time(edit best: Map<Stage, Duration>, shape: Shape, head_count: Size) {
   layout = List.filled_by(head_count, number => wiring(shape, number, head_count))
-  var drivers =
-    List.filled(large / head_count, Driver.new(layout, quiet_spell: 2, record_size: head_count))
+  var drivers = List.filled(
+    large / head_count,
+    Driver.new(layout, quiet_spell: 2, record_size: head_count, allowance: 2),
+  )
   for stage in Stage.all {
     start = Clock.monotonic()
     for edit driver in drivers { run(edit driver, stage) }
@@ -116,7 +120,7 @@ fn main() -> u8 {
 
     for stage in Stage.all {
       Console.print("{shape.name}, {stage.name}: {on_small[stage]} small, {on_large[stage]} large")
-      if on_large[stage] > on_small[stage] * allowed_ratio + allowance {
+      if on_large[stage] > on_small[stage] * allowed_ratio + clock_slack {
         Log.line("{stage.name} takes longer on a large {shape.name}")
         has_grown = true
       }
