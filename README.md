@@ -33,7 +33,7 @@ For a longer story, with a junction, a rocking wheel and a dead sensor, run `ste
 
 | Call | What it does |
 |-|-|
-| `Driver.new(layout, quiet_spell, record_size)` | Takes the sections behind and ahead of each head. A junction is a section that three or more heads name. |
+| `Driver.new(layout, quiet_spell, record_size, allowance)` | Takes the sections behind and ahead of each head. A junction is a section that three or more heads name. |
 | `poll()` | Samples every head once. |
 | `status(section)`, `axles(section)` | Clear, occupied or disturbed, and the count. |
 | `mode(section)` | Why it's disturbed, or how far its reset has got. |
@@ -47,6 +47,21 @@ For a longer story, with a junction, a rocking wheel and a dead sensor, run `ste
 2. Make sure that the section is empty, and call `begin_reset`.
 3. Run a train in by one head and wholly out by another, or back out if the section has only one head. If its axles leave by two different heads, begin again.
 4. When the whole train has left and the heads are ready again, call `finish_reset`.
+
+### Riding out lost answers
+By default, one lost answer makes a head `faulty(no_answer)`. To let each head lose one or two in a row, as often as it likes, give the driver an *allowance*:
+
+```stet
+var driver = Driver.new(layout, allowance: 2)
+```
+
+The allowance is 0, 1 or 2. Any other is a compile error, or a panic if it's only known at run time, so check a number from outside with `Allowance.of(n)`. Any answer ends a head's run, and so does restarting it.
+
+A lost answer within the allowance disturbs no section and ends no reset. The head's calibration, quiet spell and test wait for its next answer, and a lost pulse is sent again. So where this page counts the polls of a quiet spell or a test, it means those that the head answered. Drift is reckoned over all polls.
+
+The driver never guesses what a wheel did meanwhile:
+- **A ready head is `untested` until its next answer,** since a wheel may have arrived. For those one or two polls a clear section is occupied, and a reset can't be begun or finished. The record shows both changes.
+- **A wheel may take one step over one lost answer, and none over two.** Otherwise the head is `faulty(skipped_step)`: "a, lost, lost, gone" could be a wheel that rolled back, or one that passed. So on the rig, single losses are ridden out at up to 35 mm a poll, but a double one under a moving wheel can be a fault at any speed. If drift may be hiding such a step, the fault is `masked_by_drift`.
 
 ### Following the record
 Each reader keeps the number of the last entry that it has seen, starting from 0. Reading changes nothing, so a display and a log can each go at their own pace. Add this to the program above, with `var seen = 0` in `main`, and call `follow(driver, edit seen)` whenever you like:
@@ -91,6 +106,7 @@ A head is untested after every wheel, so **a section clears `quiet_spell + 2` po
 
 ### Limits
 - If both sensors of a quiet head stop responding, nothing shows until its next test. Any other failure that mends itself between two tests, or a wheel that passes wholly between two polls, may not be noticed at all.
+- If one sensor of a quiet head stops responding, a wheel at over 55 mm a poll can cross the other during two lost answers. That too only shows at the next test.
 - A head may be covered for any length of time, and isn't tested meanwhile. So a sensor that jumps high can hide a train if it later recovers.
 - A wheel that lands on a nearly dead sensor in the very poll of its pulse, and jumps back in the next, can pass one test for it.
 - Crosstalk that outlasts its pulse can't be told from a rocking wheel, so it may leave its sections occupied, and not disturbed.
@@ -109,11 +125,17 @@ A head is untested after every wheel, so **a section clears `quiet_spell + 2` po
 **Counting**
 - In each poll, every head is sampled once, with the pulse that it asked for, and takes one step on its own reading. An axle that it counts goes into its total for that direction, and each section's count changes by exactly what its heads count in and out.
 - Whatever its levels, a head that's calibrated and isn't faulty follows a wheel a step at a time, by which sensors are covered. It counts an axle just when the wheel leaves by the side that it didn't come from, and in that direction.
-- However wheels rock over a working head, a step at a time, it's covered just when a wheel is over it, and between wheels its count is the number that really passed. It only becomes faulty if wheels interrupt three of its tests and twice touch it for just one poll, if one stays on it for 200,000 polls and a sensor reads 1600 or less under a wheel, or if wheels and pulses take up 100,000 polls before it's ready again and a sensor's resting level plus six times the head's noise is over 1500.
+- However wheels rock over a working head, a step at a time, each answer leaves it covered just when a wheel is over it, and between wheels its count is then the number that really passed. It only becomes faulty if it loses too many answers in a row, if a wheel has moved two steps over one lost answer or at all over two, if wheels interrupt three of its tests and twice touch it for just one answer, if one stays on it for 200,000 polls and a sensor reads 1600 or less under a wheel, or if wheels and pulses take up 100,000 polls before it's ready again and a sensor's resting level plus six times the head's noise is over 1500.
 - However sensors with 75% of their gain or more drift, even under a standing or rocking wheel, a head that's ready has no wheel over it, and its count is the number that really passed. It may become faulty instead.
 - At any gain, a head that's covered as a wheel stops on one of its sensors is never ready while that wheel stands there, however the sensor drifts.
 - Restarting a head keeps its totals, disturbs the sections beside it, and changes no other head or section. A reset changes no head.
 - The driver's work for a sample allocates nothing, its entries included.
+
+**Lost answers**
+- A head that loses more answers in a row than its allowance is faulty. The allowance is the one that `Driver.new` was given, or 0.
+- A lost answer within the allowance counts no axle, is no fault, and changes nothing in its head but the length of the run. Any answer ends the run.
+- A working head that no wheel comes near is faulty just when it has lost too many in a row.
+- The rules on a working head, drift and a weak or broken sensor hold with any allowance, whichever answers are lost.
 
 **The record**
 - Replaying every entry from power-up gives exactly the statuses, counts, modes, conditions and totals that the driver reports after each poll or call. It also gives each `status_since`.
@@ -122,15 +144,15 @@ A head is untested after every wheel, so **a section clears `quiet_spell + 2` po
 
 **Sensors and the self-test**
 - A head isn't ready if it didn't answer, or if it read 1900 or more (2500 under a pulse), however far its thresholds have moved.
-- A sensor is covered and released at just the levels given above, once 600 is subtracted for any pulse. A sample moves its baseline toward the level by 1/1,024 of a count, but not under its own pulse, or if the sensor is covered or the level is 150 or more above it.
-- A test begins after `quiet_spell` polls with no wheel or test, and follows the steps given above. Only a test that both sensors pass makes a head ready, and only a wheel or a fault undoes that. The quiet spell is the one that `Driver.new` was given, or 5,000.
-- A head that no wheel comes near is ready or faulty `quiet_spell + 22` polls after it starts, however weak its pulses are, and once it has been ready, it's never covered or untested. That's for a working head's resting levels and noise.
+- A sensor is covered and released at just the levels given above, once 600 is subtracted for any pulse. A sample moves its baseline toward the level by 1/1,024 of a count, and by as much again for each answer lost since the sensor's last level with no pulse. It never passes the level, and doesn't move under its own pulse, or if the sensor is covered or the level is 150 or more above it.
+- A test begins after `quiet_spell` polls with no wheel or test, and follows the steps given above. Only a test that both sensors pass makes a head ready, and only a wheel or a fault undoes that, apart from the polls whose answers are lost. The quiet spell is the one that `Driver.new` was given, or 5,000.
+- A head that no wheel comes near is ready or faulty `quiet_spell + 22` polls after it starts, however weak its pulses are, and once it has been ready, it's never covered or untested. That's in the polls that it answers, and for a working head's resting levels and noise.
 - If either sensor sticks at any level, its head isn't ready `quiet_spell + 22` polls later, or at any time after that while it's stuck.
 - If either sensor's levels all lie within 399 of each other, its head isn't ready from `quiet_spell + 42` polls on, whatever a wheel adds to them that stands, arrives or leaves, at any speed.
 - No pulse is sent while a head is covered, and no axle is counted in a pulsed sample.
 
 ### Where the proofs stop
-- A *working head* has sensors that rest at 600 to 1400 and stay within 100 of that, to which a wheel adds 600 to 1900, and a pulse adds 600. A wheel's gradual edges are only tested against where the wheel really is.
+- A *working head* has sensors that rest at 600 to 1400 and stay within 100 of that, to which a wheel adds 600 to 1900, and a pulse adds 600. In the 200,000 and 100,000 polls above, a lost answer counts as the next one that came. A wheel's gradual edges are only tested against where the wheel really is.
 - The rules on drift are for sensors that rest anywhere from 500 to 1500, move by up to one count in 1,024 polls and have noise of up to 100. In the first, a wheel adds 1200 to 1900 and a pulse 450 to 600. In the second, a wheel adds a steady amount, which is at least 2.6 times what a pulse does. Weaker wheels are only tested, such as one on the very middle of the rig's head, and so is one that creeps on as slowly as drift.
 - The rules for a working head, drift and a weak or broken sensor are proved of one head's run of samples, in proved.stet. It's a separate claim that each poll takes every head through one such step.
 - A sweep is judged on counts. If it pushes out a forgotten wagon, of any length, the section shows as swept and empty once as many axles have left as the sweep has, while some are still inside. Only the operator's `finish_reset` says that it has left.
@@ -139,9 +161,10 @@ A head is untested after every wheel, so **a section clears `quiet_spell + 2` po
 ## What's only tested
 - That a head keeps counting through a long drift, that crosstalk is found, and that each fault and disturbance is given the right name.
 - That a reset isn't ended without a reason, and that a sweep that backs out can try again.
-- That the driver agrees with a plain version on generated steps, resets included (tests/model.tests).
+- That the driver agrees with a plain version on generated steps, resets and lost answers included (tests/model.tests).
+- That a head with no wheel follows drift of 900 while it loses two answers in three, or two before each pulse (tests/lost_answers.tests).
 - The order of a poll's or a call's entries, that each call has one, that no entry repeats a state or shows one from the middle of a poll, a fault's levels, the lines, and the record's default size (tests/record.tests). All but the last are also compared with a plain record that asks about everything after each poll and call (tests/plain_record.tests).
-- That a section with an axle in it is never clear while a train shunts over noisy heads, even if one sensor weakens or dies (tests/safety.tests).
+- That a section with an axle in it is never clear while a train shunts over noisy heads, even if answers are lost, or one sensor weakens or dies, within the limits above. Nor do single lost answers disturb a section at 35 mm a poll (tests/safety.tests).
 - That a head on the rig is right or faulty after drift under a standing wheel, and that a long stand alone, or with drift of 100, doesn't make it faulty (test/standing_wheel.stet).
 - That a weak head on the rig is right or faulty after drift under a wheel (test/weak_drift.stet), that a sensor with 90% gain and noise of 100 passes test after test, and that a head which rests at 1450 survives a long stand, unless its baseline follows a wheel's edge out of range (test/weak_sensors.stet).
 - That a sensor which weakens under a standing wheel fails its test, and that a working one can give the same levels, which is why it may fail after a long stand (proved.tests, test/weak_sensors.stet).
