@@ -3,7 +3,6 @@
 // After each quiet spell, a test gives the sensors turns of one sample each, a first. A sensor is
 // pulsed in each of its turns until it has passed. All of that waits while answers are being lost.
 
-import hint
 import ./passage { Passage, advance, is_real_step }
 import ./sensor { Lost, Problem, Sensor }
 
@@ -221,7 +220,6 @@ inline fn Head.read_sensors(edit self, levels: Reading, pulsed: Channel?, lost: 
 fn Head.read_after_loss(edit self, levels: Reading, pulsed: Channel?, lost: Lost) fails Fault {
   proved require pulsed != :b or @turn % 2 == 0
 
-  hint.no_inline()
   (a, b) = (@a, @b)
   @read_sensors(levels, pulsed, lost)
 
