@@ -115,6 +115,8 @@ A head is untested after every wheel, so **a section clears `quiet_spell + 2` po
 - A baseline starts at its sensor's first level. So noise in that one sample can make a slightly weak sensor fail its first tests.
 
 ## What's proved
+These rules rest on the assumptions under "Where the proofs stop", which also says what a *working head* is.
+
 **Sections**
 - A layout is only refused if a head has the same section on both sides, or its section numbers have a gap.
 - A section is clear exactly when it isn't disturbed, its count is zero and all of its heads are ready. It's disturbed if more axles leave it than came in.
@@ -125,17 +127,22 @@ A head is untested after every wheel, so **a section clears `quiet_spell + 2` po
 **Counting**
 - In each poll, every head is sampled once, with the pulse that it asked for, and takes one step on its own reading. An axle that it counts goes into its total for that direction, and each section's count changes by exactly what its heads count in and out.
 - Whatever its levels, a head that's calibrated and isn't faulty follows a wheel a step at a time, by which sensors are covered. It counts an axle just when the wheel leaves by the side that it didn't come from, and in that direction.
-- However wheels rock over a working head, a step at a time, each answer leaves it covered just when a wheel is over it, and between wheels its count is then the number that really passed. It only becomes faulty if it loses too many answers in a row, if a wheel has moved two steps over one lost answer or at all over two, if wheels interrupt three of its tests and twice touch it for just one answer, if one stays on it for 200,000 polls and a sensor reads 1600 or less under a wheel, or if wheels and pulses take up 100,000 polls before it's ready again and a sensor's resting level plus six times the head's noise is over 1500.
-- However sensors with 75% of their gain or more drift, even under a standing or rocking wheel, a head that's ready has no wheel over it, and its count is the number that really passed. It may become faulty instead.
-- At any gain, a head that's covered as a wheel stops on one of its sensors is never ready while that wheel stands there, however the sensor drifts.
+- However wheels rock over a working head, each answer leaves it covered just when a wheel is over it. Between wheels, its count is the number that really passed. That holds until it becomes faulty, which takes one of these:
+  - It loses too many answers in a row.
+  - A wheel moves two steps over one lost answer, or any step over two.
+  - Wheels have interrupted three of its tests, and have twice touched it for just one answer.
+  - A wheel has stayed on it for 200,000 polls, and a sensor has read 1600 or less under a wheel.
+  - Wheels and pulses have taken up 100,000 polls before it was ready again, and a sensor's resting level plus six times the head's noise is over 1500.
+- However sensors with 75% of their gain or more drift, even under a standing or rocking wheel, a head that's ready has no wheel over it, and its count is the number that really passed. It may become faulty instead, or stay covered with no wheel there.
+- If a head sees the first wheel to reach one of its sensors, it's never ready while that wheel stands there, however weak the sensor is and however it drifts. For later wheels, that's only proved at 75% gain or more.
 - Restarting a head keeps its totals, disturbs the sections beside it, and changes no other head or section. A reset changes no head.
 - The driver's work for a sample allocates nothing, its entries included.
 
 **Lost answers**
 - A head that loses more answers in a row than its allowance is faulty. The allowance is the one that `Driver.new` was given, or 0.
-- A lost answer within the allowance counts no axle, is no fault, and changes nothing in its head but the length of the run. Any answer ends the run.
-- A working head that no wheel comes near is faulty just when it has lost too many in a row.
-- The rules on a working head, drift and a weak or broken sensor hold with any allowance, whichever answers are lost.
+- A lost answer within the allowance counts no axle, is no fault, and leaves the head to carry on from where it was. The head isn't ready meanwhile. Any answer ends the run.
+- A working head that no wheel has come near since it started is faulty just when it has lost too many in a row. That isn't proved of a head that drifts, and can be false once a wheel has stood on one (REVIEWS.md, bug 2).
+- The rules on a working head, drift and a weak or broken sensor hold with any allowance, whichever answers are lost. Their deadlines count only the polls that the head answers, so with an allowance of 2 they can take three times as long.
 
 **The record**
 - Replaying every entry from power-up gives exactly the statuses, counts, modes, conditions and totals that the driver reports after each poll or call. It also gives each `status_since`.
@@ -144,15 +151,17 @@ A head is untested after every wheel, so **a section clears `quiet_spell + 2` po
 
 **Sensors and the self-test**
 - A head isn't ready if it didn't answer, or if it read 1900 or more (2500 under a pulse), however far its thresholds have moved.
-- A sensor is covered and released at just the levels given above, once 600 is subtracted for any pulse. A sample moves its baseline toward the level by 1/1,024 of a count, and by as much again for each answer lost since the sensor's last level with no pulse. It never passes the level, and doesn't move under its own pulse, or if the sensor is covered or the level is 150 or more above it.
+- A sensor is covered and released at just the levels given above, once 600 is subtracted for any pulse.
+- A sample moves a baseline toward the level by 1/1,024 of a count, and as much again for each lost answer, but never past the level. The baseline holds still under its own pulse, under a wheel, and if the level is 150 or more above it. That it keeps up with drift isn't proved, and with a short quiet spell it may not (REVIEWS.md, bug 3).
 - A test begins after `quiet_spell` polls with no wheel or test, and follows the steps given above. Only a test that both sensors pass makes a head ready, and only a wheel or a fault undoes that, apart from the polls whose answers are lost. The quiet spell is the one that `Driver.new` was given, or 5,000.
-- A head that no wheel comes near is ready or faulty `quiet_spell + 22` polls after it starts, however weak its pulses are, and once it has been ready, it's never covered or untested. That's in the polls that it answers, and for a working head's resting levels and noise.
+- Take a head that no wheel comes near, and that's working except for pulses of any weakness. It's ready or faulty `quiet_spell + 22` polls after it starts. Once it has been ready, no answer leaves it covered or untested.
 - If either sensor sticks at any level, its head isn't ready `quiet_spell + 22` polls later, or at any time after that while it's stuck.
-- If either sensor's levels all lie within 399 of each other, its head isn't ready from `quiet_spell + 42` polls on, whatever a wheel adds to them that stands, arrives or leaves, at any speed.
+- If a sensor is so weak that pulses and noise move its level by under 400, its head isn't ready from `quiet_spell + 42` polls on. That holds while a wheel stands on it, or only arrives, or only leaves, at any speed. A wheel that arrives and then leaves can pass a test for it, even without turning round if an answer is lost (REVIEWS.md, bug 1).
 - No pulse is sent while a head is covered, and no axle is counted in a pulsed sample.
 
 ### Where the proofs stop
-- A *working head* has sensors that rest at 600 to 1400 and stay within 100 of that, to which a wheel adds 600 to 1900, and a pulse adds 600. In the 200,000 and 100,000 polls above, a lost answer counts as the next one that came. A wheel's gradual edges are only tested against where the wheel really is.
+- A *working head* has sensors that rest at 600 to 1400, and stay within 100 of that, noise and drift together. A wheel adds 600 to 1900, and a pulse adds 600. In the 200,000 and 100,000 polls above, a lost answer counts as the next one that came.
+- In the rules on a working head and on drift, a wheel is either on a sensor or off it. Its gradual edges are only tested, and a wheel that lingers at one can make even a working head faulty. Where those rules give a count, the head starts with no wheel over it, and a wheel takes at most one step a poll, answered or not.
 - The rules on drift are for sensors that rest anywhere from 500 to 1500, move by up to one count in 1,024 polls and have noise of up to 100. In the first, a wheel adds 1200 to 1900 and a pulse 450 to 600. In the second, a wheel adds a steady amount, which is at least 2.6 times what a pulse does. Weaker wheels are only tested, such as one on the very middle of the rig's head, and so is one that creeps on as slowly as drift.
 - The rules for a working head, drift and a weak or broken sensor are proved of one head's run of samples, in proved.stet. It's a separate claim that each poll takes every head through one such step.
 - A sweep is judged on counts. If it pushes out a forgotten wagon, of any length, the section shows as swept and empty once as many axles have left as the sweep has, while some are still inside. Only the operator's `finish_reset` says that it has left.
@@ -160,7 +169,7 @@ A head is untested after every wheel, so **a section clears `quiet_spell + 2` po
 
 ## What's only tested
 - That a head keeps counting through a long drift, that crosstalk is found, and that each fault and disturbance is given the right name.
-- That a reset isn't ended without a reason, and that a sweep that backs out can try again.
+- That no section is disturbed and no reset ended without a reason, as by a lost answer within the allowance, and that a sweep that backs out can try again.
 - That the driver agrees with a plain version on generated steps, resets and lost answers included (tests/model.tests).
 - That a head with no wheel follows drift of 900 while it loses two answers in three, or two before each pulse (tests/lost_answers.tests).
 - The order of a poll's or a call's entries, that each call has one, that no entry repeats a state or shows one from the middle of a poll, a fault's levels, the lines, and the record's default size (tests/record.tests). All but the last are also compared with a plain record that asks about everything after each poll and call (tests/plain_record.tests).
