@@ -1,7 +1,7 @@
 // One section between two heads 20 m apart, with the default quiet spell, and a two-axle wagon.
 // The tests and the script on weak sensors share it.
 
-import axles { Channel, Driver, Heads, Reading, Status, Wiring }
+import axles { Allowance, Channel, Driver, Heads, Reading, Status, Wiring }
 import ../rig { Head, Mount, Rig, Sensor, Train }
 
 const wagon = 0  // It's the rig's only train.
@@ -11,8 +11,9 @@ pub data Bench { rig: Rig, driver: Driver }
 
 // The section is clear, head 0 has just passed a test, and the wagon stands 1 m short of it. Head
 // 0's sensors have been like `sensor` since power-up.
-pub fn Bench.new(seed: Int = 0, sensor: Sensor = Sensor {}) -> Bench {
-  var rig = Rig.new(2, seed), driver = Driver.new([Wiring { ahead: 0 }, Wiring { behind: 0 }])
+pub fn Bench.new(seed: Int = 0, sensor: Sensor = Sensor {}, allowance: Allowance = 0) -> Bench {
+  var rig = Rig.new(2, seed)
+  var driver = Driver.new([Wiring { ahead: 0 }, Wiring { behind: 0 }], allowance: allowance)
   rig.head(0) = Head { a: sensor, b: sensor }
   _ = rig.add_train(Train { route, axles: [0, 3000], front: 24_000 })
   rig.wait(edit driver, 6000)
@@ -26,6 +27,14 @@ pub fn Bench.new(seed: Int = 0, sensor: Sensor = Sensor {}) -> Bench {
 pub fn Bench.weaken(edit self, gain_percent: u8) {
   @rig.head(0).a.gain_percent = gain_percent
   @rig.head(0).b.gain_percent = gain_percent
+}
+
+// Moves the wagon and polls once, in which head 0 may lose its answer.
+pub fn Bench.poll(edit self, distance: Int = 0, is_lost: Bool = false) {
+  @rig.move(wagon, distance)
+  @rig.head(0).is_connected = not is_lost
+  @rig.wait(edit @driver, 1)
+  @rig.head(0).is_connected = true
 }
 
 // Polls with the wagon still, and returns how many of the polls left the section with a status.

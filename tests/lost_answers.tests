@@ -221,3 +221,16 @@ test "a head follows drift over its whole range, however many answers it loses" 
     }
   }
 }
+
+test "a noisy head that loses answers in every test is soon ready, and stays so" {
+  period = each(2, 3)
+  var driver = Driver.new([Wiring {}], 10, allowance: 2), rig = Rig.new(1), has_been_ready = false
+  rig.head(0) = Head { a: Sensor { noise: 100 }, b: Sensor { noise: 100 } }
+  for done in 0..100_000 {
+    rig.head(0).is_connected = done % period == 0
+    rig.wait(edit driver, 1)
+    if driver.condition(0) is :ready { has_been_ready = true }
+    if driver.poll_count() == 160 { expect has_been_ready }
+    if has_been_ready and done % period == 0 { expect driver.condition(0) == :ready }
+  }
+}

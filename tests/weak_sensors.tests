@@ -1,7 +1,7 @@
 // Checks what a section reports when a sensor of one of its heads is too weak to pass its test.
 
 import ./bench { Bench }
-import ../rig { Sensor }
+import ../rig { Head, Sensor }
 
 test "a sensor whose pulses reach the threshold, but rise too little, disturbs its section" {
   var bench = Bench.new()
@@ -44,4 +44,15 @@ test "a wheel that leaves a working sensor's edge just as it's pulsed is no faul
   expect bench.count_to_jolt(:occupied, :a, -63) == 0
   expect bench.count(:clear, 20_000) == 20_000
   expect bench.driver.condition(0) == :ready
+}
+
+test "a wagon that rolls through a test doesn't pass it for nearly dead sensors, if an answer is lost" {
+  var bench = Bench.new(allowance: 1)
+  nearly_dead = Sensor { gain_percent: 20, noise: 0 }
+  bench.rig.head(0) = Head { a: nearly_dead, b: nearly_dead }
+  _ = bench.count(:clear, 4999)
+  bench.rig.move(0, 1000 - 210)
+  for poll in 1..=53 { bench.poll(70, is_lost: poll == 3) }
+  expect bench.driver.condition(0) is :faulty(:sensor(_, :no_response))
+  expect bench.driver.mode(0) == :disturbed(:head_failed(0))
 }
