@@ -598,6 +598,74 @@ pub fn enfeeble(
   unit.condition()
 }
 
+// `field` is all that the wheels add to the sensor.
+pub data TrafficSample { swing: Swing, field: Floor, other: u16? }
+
+// The wheels at one sensor, in the polls that had an answer. Each raises the field and lowers it.
+pub data Traffic {
+  field: Floor = 0,
+  is_arriving: Bool = false,
+  wheels: Size = 0,          // Those that have begun to leave.
+  since_wheel: Size = 7,     // The polls since the last of those was at its nearest.
+  is_crowded: Bool = false,  // One came within six polls of that.
+}
+
+fn Traffic.observe(edit self, field: Floor, polls: Size) {
+  @since_wheel += polls
+  if field > @field {
+    @is_arriving = true
+    if @since_wheel <= 6 { @is_crowded = true }
+  } else if field < @field and @is_arriving {
+    (@is_arriving, @since_wheel) = (false, polls)
+    @wheels += 1
+  }
+
+  @field = field
+}
+
+pub data Trial { has_passed: Bool, has_lost: Bool, traffic: Traffic }
+
+// Runs a head to the end of its next test, while any wheels come and go at a nearly dead sensor.
+pub fn test_under_traffic(
+  start: Head,
+  channel: Channel,
+  rest: Floor,
+  samples: [TrafficSample],
+  quiet_spell: QuietSpell,
+  allowance: Allowance,
+) -> Trial {
+  require start.turn == 0
+
+  // If the test loses an answer, no wheel can pass it for the sensor, and nor can two.
+  claim if result.has_passed and result.has_lost { result.traffic.wheels >= 3 }
+
+  // Nor can a train of any length, unless its wheels follow each other as fast as pulses do.
+  claim if result.has_passed and result.has_lost and samples.all(sample => sample.swing < 300) {
+    result.traffic.is_crowded
+  }
+
+  var unit = start, traffic = Traffic {}, has_lost = false, polls: Size = 0
+  for sample in samples {
+    is_testing = unit.turn > 0
+    reading = reading_with(channel, rest + sample.field + sample.swing, sample.other)
+    polls += 1
+    if reading is none {
+      has_lost = true
+    } else {
+      traffic.observe(sample.field, replace(edit polls, 0))
+    }
+
+    if not is_testing { (has_lost, traffic.wheels) = (false, 0) }
+
+    _ = unit.step(reading, quiet_spell, allowance)
+    if is_testing and unit.turn == 0 and unit.is_ready() {
+      return Trial { has_passed: true, has_lost, traffic }
+    }
+  }
+
+  Trial { has_passed: false, has_lost, traffic }
+}
+
 // The other sensor has no level if the answer is lost.
 fn reading_with(channel: Channel, broken: u16, other_level: u16?) -> Reading? {
   other = try other_level
