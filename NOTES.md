@@ -17,6 +17,7 @@
 10. The record never shows a state that the bench couldn't have seen by asking.
 11. A head that loses more answers in a row than its allowance is faulty.
 12. Lost answers within the allowance never make a working head faulty when no wheel is near it.
+13. Lost answers never let a train that rolls steadily past get a nearly dead sensor through its self-test, within README.md's limit on how close its axles are.
 
 ## Other rules
 - Every section is disturbed at power-up, since a train may already stand in it.
@@ -27,6 +28,7 @@
 - A section is disturbed if more axles leave it than came in. It keeps the first cause of a disturbance, and goes on counting.
 - The allowance is 0, 1 or 2, and 0 by default. Each head has its own run of lost answers, which any answer or a restart ends.
 - A lost answer within the allowance disturbs no section and ends no reset. The head's calibration, quiet spell and test all wait for its next answer, and a pulse whose answer was lost is sent again.
+- A test has lost an answer if that was in any poll from its first pulse to its end. A ready head stays ready in the second round, and each extra pulse has to reach the threshold like any other.
 - Drift goes on while answers are lost, so the next answer makes up for those polls.
 - A head is `faulty(skipped_step)` if either sensor has changed after two lost answers, since one step can't be told from three the other way.
 - After lost answers, a covered sensor that drift could account for may have gained or lost a wheel if its level has moved by over 200. The head is `faulty(masked_by_drift)` if such a change would have been a skipped step.

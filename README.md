@@ -59,6 +59,8 @@ The allowance is 0, 1 or 2. Any other is a compile error, or a panic if it's onl
 
 A lost answer within the allowance disturbs no section and ends no reset. The head's calibration, quiet spell and test wait for its next answer, and a lost pulse is sent again. So where this page counts the polls of a quiet spell or a test, it means those that the head answered. Drift is reckoned over all polls.
 
+**A test that loses an answer has a second round,** since a wheel that came and went unseen would look just like a pulse. Once both sensors have passed, they're pulsed in turn again, b first, until each has had three good pulses in all. A pulse that rises by under 300 starts that sensor's three again. The round takes 5 answers, and if 20 aren't enough, the head is faulty with `no_response`.
+
 The driver never guesses what a wheel did meanwhile:
 - **A ready head is `untested` until its next answer,** since a wheel may have arrived. For those one or two polls a clear section is occupied, and a reset can't be begun or finished. The record shows both changes.
 - **A wheel may take one step over one lost answer, and none over two.** Otherwise the head is `faulty(skipped_step)`: "a, lost, lost, gone" could be a wheel that rolled back, or one that passed. So on the rig, single losses are ridden out at up to 35 mm a poll, but a double one under a moving wheel can be a fault at any speed. If drift may be hiding such a step, the fault is `masked_by_drift`.
@@ -98,17 +100,18 @@ Each has two overlapping sensors, a and b, that give 12-bit levels. A wheel that
 | Resting level | 500 to 1500, noise included. The baseline follows drift of up to one count in 1,024 polls, or somewhat less with noise above 75, and holds still under a wheel. |
 | A wheel | Adds about 1600. A sensor is covered at 400 over its baseline, and released below 250. |
 | A long stand | Each sensor has a *floor*, the lowest that it could now read with no wheel. That's about 200 under its baseline, falls as fast as drift may while a wheel could be on it, down to 500, and comes back when the head passes a test. The thresholds are measured from no more than 751 above the floor, so after a long stand they can be as low as 1651 and 1501. |
-| The self-test | After each `quiet_spell` polls with no wheel (5,000 by default), a and then b get a pulse of about 600 for one poll. Each has to reach the threshold for a wheel, or the head is faulty. A sensor passes by a pulse that is 400 above both the poll before it and the poll after. Until it has, it's pulsed every other poll, and after ten pulses the head is faulty. A ready head stays ready meanwhile. So a test takes 3 polls, or up to 21. |
+| The self-test | After each `quiet_spell` polls with no wheel (5,000 by default), a and then b get a pulse of about 600 for one poll. Each has to reach the threshold for a wheel, or the head is faulty. A sensor passes by a pulse that is 400 above both the poll before it and the poll after. Until it has, it's pulsed every other poll, and after ten pulses the head is faulty. A ready head stays ready meanwhile. So a test takes 3 polls, or up to 21, unless it loses an answer. |
 | A stricter test | Where a weak sensor could be hiding a wheel, 400 isn't enough. A pulse has to add 530 to a level above 1500, and to any level, 200 plus two fifths of its height above the floor. |
 | Polling | Each of a wheel's three steps has to be sampled. On the rig that allows 70 mm a poll, and 360 km/h is 10 mm a poll at 10,000 polls a second. |
 
-A head is untested after every wheel, so **a section clears `quiet_spell + 2` polls after its last wheel has left**, or up to 18 polls later if pulses have to be repeated. A quiet head is tested every `quiet_spell + 3` polls, or up to 18 more.
+A head is untested after every wheel, so **a section clears `quiet_spell + 2` polls after its last wheel has left**, or up to 18 polls later if pulses have to be repeated. A quiet head is tested every `quiet_spell + 3` polls, or up to 18 more. A lost answer in the test adds its second round to those.
 
 ### Limits
 - If both sensors of a quiet head stop responding, nothing shows until its next test. Any other failure that mends itself between two tests, or a wheel that passes wholly between two polls, may not be noticed at all.
 - If one sensor of a quiet head stops responding, a wheel at over 55 mm a poll can cross the other during two lost answers. That too only shows at the next test.
 - A head may be covered for any length of time, and isn't tested meanwhile. So a sensor that jumps high can hide a train if it later recovers.
-- A wheel that lands on a nearly dead sensor in the very poll of its pulse, and jumps back in the next, can pass one test for it.
+- A wheel that lands on a nearly dead sensor in the very poll of its pulse, and jumps back in the next, can pass one test for it. With noise near 100, so can one that rolls past at close to 70 mm a poll, in a test that loses no answer.
+- A test that loses an answer can only be passed for a nearly dead sensor by three wheels or more, each of which is on it for a pulse, and further off for the answers before and after. A train that keeps time with the pulses like that gives the very levels of a working sensor. On the rig, its axles have to be under 620 mm apart. They can be further apart only if pulses and noise move the sensor's level by 300 or more, and it rests so far above its baseline that a pulse reaches the threshold with no wheel's help.
 - Crosstalk that outlasts its pulse can't be told from a rocking wheel, so it may leave its sections occupied, and not disturbed.
 - A wheel that lingers at a sensor's edge can cause a false fault, most of all if the sensor is weak or rests near 1500.
 - After a long stand, a working sensor that rests high can fail its next test, if noise shrinks all ten pulses. A sensor that has drifted down and weakened under a wheel can give exactly the same levels, so passing it would hide that wheel.
@@ -142,7 +145,8 @@ These rules rest on the assumptions under "Where the proofs stop", which also sa
 - A head that loses more answers in a row than its allowance is faulty. The allowance is the one that `Driver.new` was given, or 0.
 - A lost answer within the allowance counts no axle, is no fault, and leaves the head to carry on from where it was. The head isn't ready meanwhile. Any answer ends the run.
 - A working head that no wheel has come near since it started is faulty just when it has lost too many in a row. That isn't proved of a head that drifts, and can be false once a wheel has stood on one (REVIEWS.md, bug 2).
-- The rules on a working head, drift and a weak or broken sensor hold with any allowance, whichever answers are lost. Their deadlines count only the polls that the head answers, so with an allowance of 2 they can take three times as long.
+- The rules on a working head, drift and a weak or broken sensor hold with any allowance, whichever answers are lost. Their deadlines count only the polls that the head answers, so with an allowance of 2 they can take three times as long. A test has a second round just if its first has lost an answer.
+- Take a sensor so weak that pulses and noise move its level by under 400. However wheels move, it takes three of them to get it through a test that loses an answer. If that's under 300, one of them also has to reach it within six polls of when the one before was nearest.
 
 **The record**
 - Replaying every entry from power-up gives exactly the statuses, counts, modes, conditions and totals that the driver reports after each poll or call. It also gives each `status_since`.
@@ -154,9 +158,9 @@ These rules rest on the assumptions under "Where the proofs stop", which also sa
 - A sensor is covered and released at just the levels given above, once 600 is subtracted for any pulse.
 - A sample moves a baseline toward the level by 1/1,024 of a count, and as much again for each lost answer, but never past the level. The baseline holds still under its own pulse, under a wheel, and if the level is 150 or more above it. That it keeps up with drift isn't proved, and with a short quiet spell it may not (REVIEWS.md, bug 3).
 - A test begins after `quiet_spell` polls with no wheel or test, and follows the steps given above. Only a test that both sensors pass makes a head ready, and only a wheel or a fault undoes that, apart from the polls whose answers are lost. The quiet spell is the one that `Driver.new` was given, or 5,000.
-- Take a head that no wheel comes near, and that's working except for pulses of any weakness. It's ready or faulty `quiet_spell + 22` polls after it starts. Once it has been ready, no answer leaves it covered or untested.
+- Take a head that no wheel comes near, and that's working except for pulses of any weakness. It's ready or faulty `quiet_spell + 22` polls after it starts, or 20 later if it has lost an answer. Once it has been ready, no answer leaves it covered or untested.
 - If either sensor sticks at any level, its head isn't ready `quiet_spell + 22` polls later, or at any time after that while it's stuck.
-- If a sensor is so weak that pulses and noise move its level by under 400, its head isn't ready from `quiet_spell + 42` polls on. That holds while a wheel stands on it, or only arrives, or only leaves, at any speed. A wheel that arrives and then leaves can pass a test for it, even without turning round if an answer is lost (REVIEWS.md, bug 1).
+- If a sensor is so weak that pulses and noise move its level by under 400, its head isn't ready from `quiet_spell + 42` polls on. That holds while a wheel stands on it, or only arrives, or only leaves, at any speed. A wheel that arrives and then leaves can pass a test for it, if that test loses no answer.
 - No pulse is sent while a head is covered, and no axle is counted in a pulsed sample.
 
 ### Where the proofs stop
@@ -172,6 +176,7 @@ These rules rest on the assumptions under "Where the proofs stop", which also sa
 - That no section is disturbed and no reset ended without a reason, as by a lost answer within the allowance, and that a sweep that backs out can try again.
 - That the driver agrees with a plain version on generated steps, resets and lost answers included (tests/model.tests).
 - That a head with no wheel follows drift of 900 while it loses two answers in three, or two before each pulse (tests/lost_answers.tests).
+- That no train with axles 620 mm apart or more rolls a nearly dead sensor through a test that loses answers, on the rig (test/lossy_self_test.stet).
 - The order of a poll's or a call's entries, that each call has one, that no entry repeats a state or shows one from the middle of a poll, a fault's levels, the lines, and the record's default size (tests/record.tests). All but the last are also compared with a plain record that asks about everything after each poll and call (tests/plain_record.tests).
 - That a section with an axle in it is never clear while a train shunts over noisy heads, even if answers are lost, or one sensor weakens or dies, within the limits above. Nor do single lost answers disturb a section at 35 mm a poll (tests/safety.tests).
 - That a head on the rig is right or faulty after drift under a standing wheel, and that a long stand alone, or with drift of 100, doesn't make it faulty (test/standing_wheel.stet).

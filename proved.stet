@@ -27,6 +27,11 @@ spec fn Link.excuses(self, fault: Fault, allowance: Int) -> Bool {
   fault is :no_answer and @longest_run > allowance
 }
 
+// The most answers that its losses can have added to a test.
+spec fn Link.delay(self) -> Int {
+  if @longest_run > 0 { 20 } else { 0 }
+}
+
 // A new head waits for its first answer.
 spec fn Link.accounts_for_start_of(self, unit: Head) -> Bool {
   unit.condition() is :faulty(_) or if @answers == 0 { unit.is_new() } else { unit.is_calibrated() }
@@ -209,21 +214,30 @@ spec fn shows_real_wheel(sensor: Sensor, rest: Int, stay: Int, strain: Strain) -
   sensor.last_level >= rest + 500 and (sensor.last_level > 1600 or strain.has_weak_wheel)
 }
 
-// In a test, a working sensor has passed by its first pulse, or is about to.
+// In a test, every pulse of a working sensor is good. A second round takes two more.
 spec fn is_passing(unit: Head, channel: Channel, rest: Int, strain: Strain) -> Bool {
   if unit.turn == 0 or strain.may_hide_strength(rest) { return true }
 
   sensor = if channel is :a { unit.a } else { unit.b }
-  first_turn = 1 + Int(channel is :b)
-  if unit.turn <= first_turn {
-    (unit.pulse == channel) == (unit.turn == first_turn)
-      and sensor.trial is :due
-      and sensor.last_level <= rest + strain.loudest_noise
-  } else if unit.turn == first_turn + 1 {
-    sensor.trial is :risen and sensor.last_level >= rest + 600 - strain.loudest_noise
+  (needed, turns_done) = if unit.turn <= 21 {
+    (1, unit.turn - 1 - Int(channel is :b))
   } else {
-    sensor.trial is :passed and unit.pulse != channel
+    (3, unit.turn - 20 - Int(channel is :a))
   }
+
+  if sensor.needed_pulses != needed { return false }
+  if turns_done >= 2 * needed {
+    return sensor.trial is :passed and sensor.good_pulses == needed and unit.pulse != channel
+  }
+
+  is_first_turn = unit.turn is 1 | 22
+  sensor.good_pulses == (turns_done + Int(is_first_turn)) / 2
+    and (unit.pulse == channel) == (turns_done % 2 == 0)
+    and if turns_done % 2 == 0 or is_first_turn {
+      sensor.trial is :due and sensor.last_level <= rest + strain.loudest_noise
+    } else {
+      sensor.trial is :risen and sensor.last_level >= rest + 600 - strain.loudest_noise
+    }
 }
 
 fn level(rest: Rest, response: Response, is_covered: Bool, is_pulsed: Bool) -> u16 {
@@ -257,7 +271,7 @@ pub fn idle(
   }
 
   // Every test ends in a verdict, so no section is left occupied without a reason.
-  claim if samples.count(sample => not sample.is_lost) >= quiet_spell + 22
+  claim if samples.count(sample => not sample.is_lost) >= quiet_spell + 22 + result.link.delay()
       and result.link.run == 0 {
     result.condition is :ready | :faulty(_)
   }
@@ -284,8 +298,10 @@ pub fn idle(
         and unit.is_in_step()
         and (unit.a.rest() - rest_a).abs() <= 100
         and (unit.b.rest() - rest_b).abs() <= 100
+        and (link.longest_run > 0 or not unit.has_gap and unit.turn <= 21)
         and (unit.is_tested()
-          or link.answers + unit.samples_to_test_end(quiet_spell) <= quiet_spell + 22)
+          or link.answers + unit.samples_to_round_end(quiet_spell)
+            <= quiet_spell + 22 + 20 * Int(unit.turn > 21))
     }
 
     reading = Reading {
@@ -520,7 +536,7 @@ pub fn stick(
     // A low level fails the sensor's next pulse, and a high one looks like a wheel without a pulse.
     invariant if answers > 0 and unit.condition() is not :faulty(_) {
       sensor = if channel is :a { unit.a } else { unit.b }
-      left = unit.samples_to_test_end(quiet_spell)
+      left = unit.samples_to_round_end(quiet_spell)
       unit.is_calibrated()
         and sensor.last_level == stuck
         and if stuck >= sensor.rest() + 400 {
@@ -531,10 +547,10 @@ pub fn stick(
           to_pulse = if unit.turn == 0 {
             left - 20 + Int(channel is :b)
           } else {
-            2 - Int(unit.pulse == channel or unit.turn == 21)
+            2 - Int(unit.pulse == channel or unit.turn is 21 | 41)
           }
 
-          is_its_turn = 0 < unit.turn < 21 and (unit.turn % 2 == 1) == (channel is :a)
+          is_its_turn = unit.turn is not 0 | 21 | 41 and (unit.turn % 2 == 1) == (channel is :a)
           (unit.pulse == channel) == is_its_turn
             and (not unit.is_tested() or answers + to_pulse <= quiet_spell + 22)
         }
@@ -578,7 +594,7 @@ pub fn enfeeble(
     // It can only pass a test that was under way when it failed.
     invariant if answers > 0 and unit.condition() is not :faulty(_) {
       sensor = if channel is :a { unit.a } else { unit.b }
-      left = unit.samples_to_test_end(quiet_spell)
+      left = unit.samples_to_round_end(quiet_spell)
       may_pass = sensor.trial is :passed or sensor.trial is :risen and not is_arriving
       unit.is_calibrated()
         and (if is_arriving { sensor.last_level < floor + 400 } else { sensor.last_level >= floor })
@@ -645,7 +661,38 @@ pub fn test_under_traffic(
   }
 
   var unit = start, traffic = Traffic {}, has_lost = false, polls: Size = 0
-  for sample in samples {
+  for done, sample in samples {
+    invariant if unit.turn > 0 and unit.condition() is not :faulty(_) {
+      sensor = if channel is :a { unit.a } else { unit.b }
+      is_its_turn = unit.turn is not 21 | 41 and (unit.turn % 2 == 1) == (channel is :a)
+      (unit.pulse == channel) == (is_its_turn and sensor.trial is not :passed)
+        and (sensor.trial is not :risen or not is_its_turn)
+        and (unit.turn > 21 or sensor.needed_pulses == 1)
+    }
+
+    invariant if unit.turn > 0 and unit.condition() is not :faulty(_) {
+      sensor = if channel is :a { unit.a } else { unit.b }
+      has_faint_pulses = samples[..done].all(seen => seen.swing < 300)
+      polls == unit.lost
+        and (if has_lost { unit.has_gap or unit.lost > 0 })
+        and rest + traffic.field
+          <= sensor.last_level
+          < rest + traffic.field + if has_faint_pulses { 300 } else { 400 }
+        and (unit.turn <= 21 or sensor.needed_pulses == 3)
+        and (sensor.trial is not :passed or sensor.good_pulses >= sensor.needed_pulses)
+        and (sensor.trial is not :risen or traffic.is_arriving)
+        and sensor.good_pulses <= traffic.wheels
+        and if has_faint_pulses and not traffic.is_crowded {
+          sensor.good_pulses <= 1
+              and (unit.turn > 21 or sensor.good_pulses == 0 or sensor.trial is :passed)
+            or unit.turn > 21
+              and sensor.good_pulses == 2
+              and sensor.trial is :due
+              and traffic.since_wheel <= 3
+              and (unit.pulse == channel or unit.turn == 41)
+        }
+    }
+
     is_testing = unit.turn > 0
     reading = reading_with(channel, rest + sample.field + sample.swing, sample.other)
     polls += 1

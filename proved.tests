@@ -130,3 +130,25 @@ test "a walk counts a wheel over one lost answer, but can't if it moves on over 
   unseen = walk(1000, 1000, 9, passage, 2)
   expect unseen.strain.has_unseen_move and unseen.condition == :faulty(:skipped_step)
 }
+
+test "wheels that keep time with a lossy test's pulses give the levels of a working sensor" {
+  // Sensor a is pulsed in answers 3, 7 and 9, and b in 4, 6 and 8.
+  var samples = List<TrafficSample>()
+  for answer in 1..=10 {
+    if answer == 3 {
+      samples.push(TrafficSample { swing: 0, field: 0, other: none })
+    }
+
+    samples.push(
+      if answer is 3 | 7 | 9 {
+        TrafficSample { swing: 120, field: 320, other: 1000 }
+      } else {
+        TrafficSample { swing: 0, field: 0, other: if answer is 4 | 6 | 8 { 1600 } else { 1000 } }
+      }
+    )
+  }
+
+  trial = test_under_traffic(Head.new(), :a, 1000, samples, 1, 1)
+  expect trial.has_passed and trial.has_lost
+  expect trial.traffic.wheels == 3 and trial.traffic.is_crowded
+}

@@ -1,7 +1,8 @@
 // Turns the readings of one counting head into axles and faults, and tests it between trains.
 //
 // After each quiet spell, a test gives the sensors turns of one sample each, a first. A sensor is
-// pulsed in each of its turns until it has passed. All of that waits while answers are being lost.
+// pulsed in each of its turns until it has passed. All of that waits while answers are being lost,
+// and a test that has lost one is extended by a second round, b first, which asks for more pulses.
 
 import ./passage { Passage, advance, is_real_step }
 import ./sensor { Lost, Problem, Sensor }
@@ -13,7 +14,10 @@ const spoiled_test_limit = 3
 // One more, with no pulse, sees the last pulse end.
 const last_turn = 21
 
-type Turn = Int where 0 <= it <= last_turn
+// A second round's turns are numbered on from `last_turn`, however soon the first round ended.
+const last_extra_turn = last_turn + 20
+
+type Turn = Int where 0 <= it <= last_extra_turn
 
 // The number of samples for which a head has to be uncovered before each test.
 pub type QuietSpell = Int where it >= 1
@@ -53,6 +57,9 @@ pub type Head {
   // The next sample's place in its test, from 1. It's 0 between tests.
   pub readonly turn: Turn = 0,
   pub readonly spoiled_tests: Size = 0,
+
+  // Whether an answer has come after a lost one, in the test that's under way.
+  pub readonly has_gap: Bool = false,
 
   // The sensor whose test coil has to be on for the next sample.
   pub readonly pulse: Channel? = none,
@@ -135,31 +142,34 @@ pub fn Head.step(
       and @b.follows(old @b, levels.b, old @pulse == :b, old @lost)
   }
 
-  // A wheel starts the wait for a test again, and every other sample brings the test's end nearer.
+  // A wheel starts the wait for a test again, and every other sample brings a round's end nearer.
   // Only a test that both sensors pass makes a head ready, and only a wheel or a fault undoes it.
+  // A test has a second round just if its first has lost an answer.
   claim if is_decoded and @condition() is not :faulty(_) {
-    left = @samples_to_test_end(quiet_spell)
+    left = @samples_to_round_end(quiet_spell)
+    has_gap = old @turn > 0 and (old @has_gap or old @lost > 0)
     if @condition() is :covered {
       left == quiet_spell + 21
-    } else if old @turn > 0 and @a.trial is :passed and @b.trial is :passed {
-      left == quiet_spell + 21 and @is_ready()
+    } else if old @turn > 0 and (old self).is_passed_by(reading) {
+      if has_gap and old @turn <= 21 {
+        @turn == 22 and @is_ready() == (old self).is_tested()
+      } else {
+        left == quiet_spell + 21 and @is_ready()
+      }
     } else {
-      left == (old self).samples_to_test_end(quiet_spell) - 1
+      left == (old self).samples_to_round_end(quiet_spell) - 1
         and @is_ready() == (old self).is_tested()
+        and @has_gap == has_gap
     }
   }
 
   // Each sensor has to pass each test afresh, on its own levels, and is pulsed until it has.
   claim if is_decoded and @condition() is not :faulty(_) {
-    (@pulse == :a) == (@turn < 21 and @turn % 2 == 1 and @a.trial is not :passed)
+    (@pulse == :a) == (@turn is not 21 | 41 and @turn % 2 == 1 and @a.trial is not :passed)
       and (@pulse == :b) == (@turn > 0 and @turn % 2 == 0 and @b.trial is not :passed)
-      and if @turn == 1 {
-        @a.trial is :due and @b.trial is :due
-      } else {
-        reading is some(levels)
-          and @a.trial == (old @a).trial_after(levels.a, old @pulse == :a)
-          and @b.trial == (old @b).trial_after(levels.b, old @pulse == :b)
-      }
+      and reading is some(levels)
+      and @a.is_tried_in(@turn, old @a, levels.a, old @pulse == :a)
+      and @b.is_tried_in(@turn, old @b, levels.b, old @pulse == :b)
   }
 
   if @health is :faulty(_) { return :nothing }
@@ -199,7 +209,7 @@ fn Head.decode(edit self, reading: Reading?, pulsed: Channel?, quiet_spell: Quie
   }
 
   @passage = next
-  if next is :idle { @continue_test(quiet_spell) } else { @abandon_test(pulsed) }
+  if next is :idle { @continue_test(quiet_spell, lost) } else { @abandon_test(pulsed) }
 
   match outcome {
     :forward => :forward
@@ -255,10 +265,11 @@ inline fn read_channel(
 }
 
 // Moves the test on after a sample that had no wheel.
-fn Head.continue_test(edit self, quiet_spell: QuietSpell) fails Fault {
+fn Head.continue_test(edit self, quiet_spell: QuietSpell, lost: Lost) fails Fault {
   require @passage is :idle, @pulse is none
   proved require @is_calibrated()
 
+  @has_gap = @turn > 0 and (@has_gap or lost > 0)
   if @turn == 0 {
     @quiet_samples += 1
     if @quiet_samples < quiet_spell { return }
@@ -267,18 +278,24 @@ fn Head.continue_test(edit self, quiet_spell: QuietSpell) fails Fault {
   } else if @a.trial is :passed and @b.trial is :passed {
     @a.end_test()
     @b.end_test()
-    (@health, @turn, @quiet_samples, @spoiled_tests) = (:sound, 0, 0, 0)
-    return
-  }
+    if not @has_gap or @turn > last_turn {
+      (@health, @turn, @quiet_samples, @spoiled_tests) = (:sound, 0, 0, 0)
+      return
+    }
 
-  if @turn == last_turn {
+    @a.extend_test()
+    @b.extend_test()
+    @turn = last_turn
+  } else if @is_last_turn() {
     fail :sensor(if @a.trial is :passed { :b } else { :a }, :no_response)
   }
 
   @turn += 1
   (channel, trial) = if @turn % 2 == 1 { (Channel.a, @a.trial) } else { (Channel.b, @b.trial) }
-  if trial is not :passed and @turn < last_turn { @pulse = channel }
+  if trial is not :passed and not @is_last_turn() { @pulse = channel }
 }
+
+fn Head.is_last_turn(self) -> Bool { @turn == last_turn or @turn == last_extra_turn }
 
 // Crosstalk ends with its pulse, so a wheel that's there with no pulse is a real one.
 fn Head.abandon_test(edit self, pulsed: Channel?) fails Fault {
@@ -295,9 +312,17 @@ pub spec fn Head.is_calibrated(self) -> Bool { @health is not :uncalibrated }
 // It has passed a test since its last wheel, so it's ready unless its latest answer was lost.
 pub spec fn Head.is_tested(self) -> Bool { @health is :sound }
 
-// The most answers with no wheel that it can take to finish the next test.
-pub spec fn Head.samples_to_test_end(self, quiet_spell: Int) -> Int {
-  if @turn == 0 { max(quiet_spell - @quiet_samples, 1) + 21 } else { 22 - @turn }
+// The most answers with no wheel that it can take to finish the next round of a test.
+pub spec fn Head.samples_to_round_end(self, quiet_spell: Int) -> Int {
+  if @turn == 0 { return max(quiet_spell - @quiet_samples, 1) + 21 }
+  if @turn <= 21 { 22 - @turn } else { 42 - @turn }
+}
+
+// Whether both sensors have passed their round, once they've taken a reading.
+spec fn Head.is_passed_by(self, reading: Reading?) -> Bool {
+  levels = reading else return false
+  @a.trial_after(levels.a, @pulse == :a) is :passed
+    and @b.trial_after(levels.b, @pulse == :b) is :passed
 }
 
 // The wheel is where the covered sensors show it.

@@ -219,7 +219,59 @@ test "a pulse whose answer is lost is sent again" {
   var head = Head.new()
   head.wait_for_pulse(channel)
   expect head.feed("x x", 2) == [] and head.pulse == channel
-  expect head.feed("- x x - x x -", 2) == [] and head.condition() == :ready
+  expect head.feed("- x x - x x - - - - - -", 2) == [] and head.condition() == :ready
+}
+
+test "a test that loses any answer has a second round, and the next test doesn't" {
+  lost_at = each(0..3)
+  var head = Head.new(), pulses = List<Channel?>()
+  head.wait_for_pulse(:a)
+  while head.condition() is :untested {
+    if pulses.size == lost_at { _ = head.sample("x", 1) }
+    pulses.push(head.pulse)
+    expect head.sample("-", 1) == :nothing
+  }
+
+  expect pulses == [:a, :b, none, :b, :a, :b, :a, none]
+  head.wait_for_pulse(:a)
+  expect head.feed("- - -") == [] and head.turn == 0
+}
+
+// Runs a test that loses its first answer, while a wheel's edge adds 250 to both sensors. Sensor
+// b's pulses rise by each of the heights, and then by the last again. Returns the answers it took.
+fn Head.lossy_test(edit self, heights: [u16]) -> Int {
+  var answers = 0, pulses = 0
+  while @turn == 0 { _ = @step(Reading { a: 1250, b: 1250 }, spell) }
+  _ = @sample("x", 1)
+  while @turn > 0 and @condition() is not :faulty(_) {
+    height = if @pulse == :b { heights[min(pulses, heights.size - 1)] } else { 0 }
+    pulses += Int(@pulse == :b)
+    _ = @step(Reading { a: 1250 + 400 * u16(@pulse == :a), b: 1250 + height }, spell)
+    answers += 1
+  }
+
+  answers
+}
+
+test "such a test takes three good pulses with no faint one between, in up to 20 more answers" {
+  cases: List<(List<u16>, Int, Condition)> = [
+    ([400], 8, :ready),
+    ([400, 300, 400, 399, 400], 11, :ready),
+    ([400, 400, 299, 400], 13, :ready),
+    ([400, 400, 399], 23, :faulty(:sensor(:b, :no_response))),
+    (
+      [400, 299, 400, 400, 299, 400, 400, 299, 400, 400, 299],
+      23,
+      :faulty(:sensor(:b, :no_response)),
+    ),
+    ([399], 21, :faulty(:sensor(:b, :no_response))),
+  ]
+
+  for (heights, answers, condition) in cases {
+    var head = ready_head()
+    expect head.lossy_test(heights) == answers
+    expect head.condition() == condition
+  }
 }
 
 test "a wheel may take one step over one lost answer, or stand still over two" {

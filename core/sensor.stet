@@ -33,6 +33,10 @@ const least_wheel = 500
 // A sensor whose pulses add this much sees a wheel however high its baseline is.
 const strong_pulse = 530
 
+// Unless a wheel is at its edge, a pulse adds this much to any sensor that always reaches the
+// threshold, whatever the noise.
+const faint_pulse = cover_threshold - most_noise
+
 // The baseline moves by one of these fractions of a count for each poll.
 const fractions = 1024
 
@@ -71,6 +75,10 @@ pub type Sensor {
   pub readonly is_covered: Bool = false,
   pub readonly trial: Trial = :due,
 
+  // The good pulses that it takes to pass, and those that this test has had since a faint one.
+  pub readonly needed_pulses: Size = 1,
+  pub readonly good_pulses: Size = 0,
+
   // The answers lost just before the last level, if that had a pulse. The baseline holds still
   // under a pulse, so it takes their steps at the next level.
   pub readonly owed_steps: Lost = 0,
@@ -98,14 +106,43 @@ spec fn Sensor.least_step(self, level: Int) -> Int {
   max(if level > 1500 { 530 } else { 400 }, 200 + (2 * (level - @floor / 1024)).ceil_div(5))
 }
 
-// A sensor passes by a pulse that's far enough above the levels before and after it.
+// A pulse is good if it's far enough above the levels before and after it.
+spec fn Sensor.ends_good_pulse(self, level: Int) -> Bool {
+  @trial is :risen and @last_level - level >= @least_step(level)
+}
+
+spec fn Sensor.good_pulses_after(self, level: Int, is_pulsed: Bool) -> Int {
+  if not is_pulsed { return @good_pulses + Int(@ends_good_pulse(level)) }
+  if level - @last_level < 300 { 0 } else { @good_pulses }
+}
+
+// A sensor passes by the last of the good pulses that it needs.
 pub spec fn Sensor.trial_after(self, level: Int, is_pulsed: Bool) -> Trial {
   if is_pulsed {
     return if level - @last_level >= @least_step(@last_level) { :risen } else { :due }
   }
 
   if @trial is not :risen { return @trial }
-  if @last_level - level >= @least_step(level) { :passed } else { :due }
+  if @ends_good_pulse(level) and @good_pulses + 1 >= @needed_pulses { :passed } else { :due }
+}
+
+// The sensor's test has moved on by one level, to a turn. Turns 1 and 22 begin its two rounds.
+pub spec fn Sensor.is_tried_in(
+  self,
+  turn: Int,
+  before: Sensor,
+  level: Int,
+  is_pulsed: Bool,
+) -> Bool {
+  (@trial, @needed_pulses, @good_pulses) == match turn {
+    1 => (Trial.due, 1, 0)
+    22 => (Trial.due, 3, before.good_pulses_after(level, is_pulsed))
+    else => (
+      before.trial_after(level, is_pulsed),
+      before.needed_pulses,
+      before.good_pulses_after(level, is_pulsed),
+    )
+  }
 }
 
 // The sensor has accepted one level, and its baseline has taken at most the one move for that.
@@ -159,7 +196,9 @@ pub inline fn Sensor.read(edit self, level: u16, lost: Lost = 0) fails Problem {
   if signal <= loss_threshold { fail :signal_lost }
 
   if @trial is :risen {
-    @trial = if @is_proved_by(@last_level, level) { :passed } else { :due }
+    is_good = @is_proved_by(@last_level, level)
+    if is_good { @good_pulses += 1 }
+    @trial = if is_good and @good_pulses >= @needed_pulses { :passed } else { :due }
   }
 
   @detect(level)
@@ -185,13 +224,18 @@ pub fn Sensor.read_pulsed(edit self, level: u16, lost: Lost = 0) fails Problem {
   if signal < cover_threshold { fail :no_response }
 
   @trial = if @is_proved_by(level, @last_level) { :risen } else { :due }
+  if Int(level) - @last_level < faint_pulse { @good_pulses = 0 }
   @detect(Int(level) - pulse_height)
   @remember(level, lost)
   @floor = max(@floor - 1 - lost, lowest_rest * fractions)
   (@was_pulsed, @owed_steps) = (true, lost)
 }
 
-pub fn Sensor.begin_test(edit self) { @trial = :due }
+pub fn Sensor.begin_test(edit self) { (@trial, @needed_pulses, @good_pulses) = (:due, 1, 0) }
+
+// A wheel that came and went during lost answers looks just like a pulse. But each good pulse takes
+// another wheel, and one that has no wheel is faint, so a train would have to keep time with them.
+pub fn Sensor.extend_test(edit self) { (@trial, @needed_pulses) = (:due, 3) }
 
 // A head that passes its test has no wheel on it.
 pub fn Sensor.end_test(edit self) { @floor = @floor_at_rest() }

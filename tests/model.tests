@@ -30,6 +30,7 @@ data PlainHead {
   is_tested: Bool = false,
   is_faulty: Bool = false,
   quiet: Int = 0,
+  has_lost_in_test: Bool = false,
   spoiled: Int = 0,
   lost: Int = 0,
 }
@@ -133,6 +134,7 @@ fn World.count(edit self, head: Int, direction: Int) {
 fn PlainHead.sample(edit self, is_lost: Bool, allowance: Int) -> Int? {
   if is_lost {
     @lost += 1
+    if @quiet >= spell { @has_lost_in_test = true }
     return if @lost > allowance { none } else { 0 }
   }
 
@@ -151,16 +153,20 @@ fn PlainHead.sample(edit self, is_lost: Bool, allowance: Int) -> Int? {
 
   [only] = places else return none
   (@quarter, @last_answered) = (only, only)
+  test = if @has_lost_in_test { "ab-baba-" } else { "ab-" }  // These are its pulses.
   if not is_uncovered {
-    if spell <= @quiet < spell + 2 { @spoiled += 1 } else { @spoiled = 0 }
-    (@is_tested, @quiet) = (false, 0)
+    if @quiet >= spell and test[@quiet - spell] != '-' { @spoiled += 1 } else { @spoiled = 0 }
+    (@is_tested, @quiet, @has_lost_in_test) = (false, 0, false)
     return if @spoiled == 3 { none } else { 0 }
   }
 
   direction = (@quarter - @last_uncovered) / 4
   @last_uncovered = @quarter
   @quiet += 1
-  if @quiet == spell + 3 { (@is_tested, @quiet, @spoiled) = (true, 0, 0) }
+  if @quiet == spell + test.size {
+    (@is_tested, @quiet, @spoiled, @has_lost_in_test) = (true, 0, 0, false)
+  }
+
   direction
 }
 
