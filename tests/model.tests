@@ -37,8 +37,12 @@ data PlainHead {
 
 data Count { head: Int, inward: Int }
 
-// `log` has the counts since the last reset began.
-data PlainSection { log: List<Count> = [], is_disturbed: Bool = true, is_resetting: Bool = false }
+// `log` has the counts since the last reset began, with those of each poll together.
+data PlainSection {
+  log: List<List<Count>> = [],
+  is_disturbed: Bool = true,
+  is_resetting: Bool = false,
+}
 
 data World {
   driver: Driver,
@@ -75,7 +79,7 @@ fn PlainHead.is_ready(self) -> Bool {
   @is_tested and not @is_faulty and @lost == 0 and @quarter.floor_mod(4) == 0
 }
 
-fn PlainSection.axles(self) -> Int { @log.sum(count => count.inward) }
+fn PlainSection.axles(self) -> Int { @log.sum(counts => counts.sum(count => count.inward)) }
 
 fn inflow(counts: [Count], head: Int) -> Int {
   counts.sum(count => if count.head == head { count.inward } else { 0 })
@@ -86,10 +90,11 @@ type Verdict = waiting | swept | spoiled
 // Looks at each visit in turn, from when the section is entered until it's empty again.
 fn PlainSection.verdict(self, heads: [Int]) -> Verdict {
   var visit = List<Count>(), length = 0
-  for count in @log {
-    visit.push(count)
+  for counts in @log {
+    visit.extend(counts)
     flows = heads.map(head => inflow(visit, head))
-    if flows.count(flow => flow > 0) > 1 or flows.count(flow => flow < 0) > 1 { return :spoiled }
+    has_second_train = heads.any(head => head != visit[0].head and inflow(visit, head) > 0)
+    if has_second_train or flows.count(flow => flow < 0) > 1 { return :spoiled }
 
     length = max(length, inflow(visit, visit[0].head))
     if flows.sum() != 0 { continue }
@@ -119,14 +124,17 @@ fn World.disturb_beside(edit self, head: Int) {
   }
 }
 
-fn World.count(edit self, head: Int, direction: Int) {
+// Takes the direction of the axle that each head has counted in a poll, or 0.
+fn World.count(edit self, directions: [Int]) {
   for number, edit section in @sections {
-    if inward(head, number) == 0 { continue }
-    section.log.push(Count { head, inward: direction * inward(head, number) })
+    counts = heads_of(number)
+      .map(head => Count { head, inward: directions[head] * inward(head, number) })
+      .filter(count => count.inward != 0)
+    if counts.is_empty() { continue }
+    is_negative = counts.count(count => count.inward < 0) > section.axles()
+    section.log.push(counts)
     is_spoiled = section.is_resetting and section.verdict(heads_of(number)) is :spoiled
-    if section.axles() < 0 or is_spoiled {
-      (section.is_disturbed, section.is_resetting) = (true, false)
-    }
+    if is_negative or is_spoiled { (section.is_disturbed, section.is_resetting) = (true, false) }
   }
 }
 
@@ -181,16 +189,18 @@ fn World.poll_all(edit self, moves: [Int], silent: Int? = none) {
   with Heads = edit levels { @driver.poll() }
   @record.after_poll(@driver, levels.given)
 
+  var directions = List.filled(layout.size, 0)
   for number in 0..layout.size {
     if @heads[number].is_faulty { continue }
     if @heads[number].sample(silent == number, @allowance) is some(counted) {
-      if counted != 0 { @count(number, counted) }
+      directions[number] = counted
     } else {
       @heads[number].is_faulty = true
       @disturb_beside(number)
     }
   }
 
+  @count(directions)
   @compare()
 }
 
@@ -346,5 +356,14 @@ test "they agree on every run of five axles after two have entered a section tha
   world.run([:settle, :begin_reset(0), :pass(0, true), :pass(0, true)])
   for _ in 0..5 {
     world.run([:pass(each(0, 1), each(true, false)), :settle, :finish_reset(0)])
+  }
+}
+
+test "they agree on whatever a junction's heads count together, twice over, during its sweep" {
+  var world = World.new()
+  world.run([:settle, :begin_reset(1)])
+  for _ in 0..each(1, 2) { world.run([:pass(1, true)]) }
+  for _ in 0..2 {
+    world.run([:pass_together([0, each(-1..=1), each(-1..=1), each(-1..=1)])])
   }
 }

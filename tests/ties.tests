@@ -1,6 +1,6 @@
 // Checks what a section makes of axles that its heads count in the same poll.
 
-import axles { Driver, Wiring }
+import axles { Channel, Driver, Heads, Mode, Reading, Wiring }
 import ../rig { Head, Mount, Rig, Sensor, Train }
 
 // One section, which is awaiting its sweep, and is entered by head `entry`.
@@ -51,4 +51,78 @@ test "an axle can't leave an empty section, even as another comes in" {
   rig.roll(edit driver, rig.add_train(Train { route, axles: [0], front: -1000 }), 2000)
   expect driver.mode(0) == :disturbed(:negative_count(1 - entry))
   expect driver.axles(0) == 0
+}
+
+// What happens at one of a junction's legs, in the same four polls as at the others.
+type Traffic = nothing | axle_in | axle_out | fault
+
+// A driver for the junction, whose head `number` is on leg `legs[number]`.
+data Numbered { legs: [Size; 3], driver: Driver }
+
+// Ideal heads, in one of those polls.
+data Junction { traffic: List<Traffic>, poll: Int }
+
+Junction is Heads {
+  fn sample(self, number: Size, pulse: Channel?) -> Reading? {
+    quarter = match @traffic[number] {
+      :nothing => 0
+      :axle_in => @poll
+      :axle_out => 4 - @poll
+      :fault => if @poll == 4 { return none } else { 0 }
+    }
+
+    a = 1000 + 1600 * Int(quarter is 1 | 2) + 600 * Int(pulse == :a)
+    b = 1000 + 1600 * Int(quarter is 2 | 3) + 600 * Int(pulse == :b)
+    Reading { a: u16(a), b: u16(b) }
+  }
+}
+
+fn Numbered.carry(edit self, by_leg: [Traffic]) {
+  traffic = @legs.map(leg => by_leg[leg])
+  for poll in 1..=4 {
+    with Heads = Junction { traffic, poll } { @driver.poll() }
+  }
+}
+
+// The mode, with a leg in place of a sweep's head, and one cause in place of any.
+fn Numbered.stage(self) -> Mode {
+  match @driver.mode(0) {
+    :sweeping(head) => :sweeping(@legs[head])
+    :disturbed(_) => :disturbed(:power_up)
+    mode => mode
+  }
+}
+
+// Tries everything that can happen next on every numbering, for as long as the reset lasts.
+fn compare_numberings(before: [Numbered], steps: Int) {
+  for code in 1..64 {
+    by_leg = [1, 4, 16].map(unit => Traffic.all[code / unit % 4])
+    var after = copy before
+    for edit numbered in after { numbered.carry(by_leg) }
+    first = after[0]
+    for other in after {
+      expect other.stage() == first.stage()
+      expect other.driver.status(0) == first.driver.status(0)
+      expect other.driver.axles(0) == first.driver.axles(0)
+    }
+
+    if by_leg.count(traffic => traffic is :axle_out) > before[0].driver.axles(0) {
+      expect first.stage() is :disturbed(_)
+    }
+
+    if steps > 1 and first.stage() is not :disturbed(_) { compare_numberings(after, steps - 1) }
+  }
+}
+
+test "a junction's reset goes the same way however its heads are numbered" {
+  set_time_limit(120s)
+  numberings: List<[Size; 3]> = [[0, 1, 2], [0, 2, 1], [1, 0, 2], [1, 2, 0], [2, 0, 1], [2, 1, 0]]
+  driver = Driver.new(List.filled(3, Wiring { ahead: 0 }), quiet_spell: 4, record_size: 1)
+  var junctions = numberings.map(legs => Numbered { legs, driver })
+  for edit junction in junctions {
+    for _ in 0..2 { junction.carry([:nothing, :nothing, :nothing]) }
+    junction.driver.begin_reset(0)
+  }
+
+  compare_numberings(junctions, 5)
 }
