@@ -18,6 +18,7 @@
 11. A head that loses more answers in a row than its allowance is faulty.
 12. Lost answers within the allowance never make a working head faulty when no wheel is near it.
 13. Lost answers never let a train that rolls steadily past get a nearly dead sensor through its self-test, within README.md's limit on how close its axles are.
+14. A section's status and count, and how far its reset has got, never depend on how its heads are numbered, given the same readings.
 
 ## Other rules
 - Every section is disturbed at power-up, since a train may already stand in it.
@@ -25,7 +26,7 @@
 - One route sweeps a junction, and `finish_reset` takes no number of axles. The other legs, the far end of a dead end and the sweep's having left all rest on the operator's word.
 - A head may be covered for any length of time, since trains stop on heads.
 - A wheel that lingers at a sensor's edge may cause a false fault. One that leaves a working sensor's edge just as it's pulsed doesn't.
-- A section is disturbed if more axles leave it than came in. It keeps the first cause of a disturbance, and goes on counting.
+- A section keeps the first cause of a disturbance, and goes on counting. Among the causes of one poll, which it names, and which head, may go by number.
 - The allowance is 0, 1 or 2, and 0 by default. Each head has its own run of lost answers, which any answer or a restart ends.
 - A lost answer within the allowance disturbs no section and ends no reset. The head's calibration, quiet spell and test all wait for its next answer, and a pulse whose answer was lost is sent again.
 - A test has lost an answer if that was in any poll from its first pulse to its end. A ready head stays ready in the second round, and each extra pulse has to reach the threshold like any other.
@@ -42,6 +43,7 @@
 - A head is faulty if drift could account for a covered sensor's level, and the other sensor changes or is in the same doubt, since wheels could then pass uncounted. Drift can't account for a level above 1600, or for a rise that's faster than one count in 1,024 polls.
 - A reset may be begun on any section whose heads are ready, even one that's occupied, since that's how a miscount is mended.
 - A fault, a restart or a negative count ends a reset. So does a second train that comes in by another head before the sweep has wholly crossed, and so does a sweep whose axles leave by two different heads. A sweep that wholly backs out can try again, even if part of it had passed the far head.
-- A sweep is over when the count is back at zero, so where a section fits between two of a train's axles, the ones ahead of that gap are the sweep. The section then stays swept while other trains pass.
+- At a junction, a sweep isn't split if its only axle beyond one leg comes back in the same poll as another leaves by a different one.
+- A swept section stays swept while other trains pass.
 - A layout's section numbers have no gaps, and no head has the same section on both sides.
 - A status that changes in a poll, and is changed back by a call before the next, dates from that poll. One that changes and changes back within a poll keeps its date.

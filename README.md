@@ -48,6 +48,12 @@ For a longer story, with a junction, a rocking wheel and a dead sensor, run `ste
 3. Run a train in by one head and wholly out by another, or back out if the section has only one head. If its axles leave by two different heads, begin again.
 4. When the whole train has left and the heads are ready again, call `finish_reset`.
 
+Axles that are counted in the same poll are simultaneous, so the heads' numbers make no difference. If one comes in as another leaves, the section wasn't empty in between. If more leave in a poll than the section held before it, it's disturbed by a negative count, whatever came in.
+
+Counts in different polls are taken in their order, and a sweep is over once a poll ends with the count at zero. So **sweep with a train whose gaps between axles are well short of the section's length.** If a gap is within about a poll's travel of that length, or three polls' with lost answers, then noise and timing decide whether the section is empty between those two axles:
+- If it is on the way in, the axles ahead of the gap are the whole sweep. The section is `swept`, even if the train then backs out.
+- If it only is as the train backs out, the reset ends as `split_sweep`, and has to be begun again.
+
 ### Riding out lost answers
 By default, one lost answer makes a head `faulty(no_answer)`. To let each head lose one or two in a row, as often as it likes, give the driver an *allowance*:
 
@@ -122,10 +128,10 @@ These rules rest on the assumptions under "Where the proofs stop", which also sa
 
 **Sections**
 - A layout is only refused if a head has the same section on both sides, or its section numbers have a gap.
-- A section is clear exactly when it isn't disturbed, its count is zero and all of its heads are ready. It's disturbed if more axles leave it than came in.
+- A section is clear exactly when it isn't disturbed, its count is zero and all of its heads are ready. It's disturbed if more axles leave it in a poll than it held before that poll, whatever came in.
 - Every section starts disturbed, and is disturbed while one of its heads is faulty. Nothing but `finish_reset` ends a disturbance, and only for that section, once it's marked as swept, with a count of zero and its heads ready. It's never refused then.
 - Nothing but `begin_reset` begins a reset, and it's refused just when one of the section's heads isn't ready.
-- A section is marked as swept just when, in a reset, a train that came in by one head has wholly left by one other head, or has backed out of a section with one head.
+- A section is marked as swept just when, at the end of a poll in a reset, all the axles that came in by one head have left by one other head, or have backed out of a section with one head. Where the section fits between two axles, that's only the front of the train.
 
 **Counting**
 - In each poll, every head is sampled once, with the pulse that it asked for, and takes one step on its own reading. An axle that it counts goes into its total for that direction, and each section's count changes by exactly what its heads count in and out.
@@ -174,6 +180,7 @@ These rules rest on the assumptions under "Where the proofs stop", which also sa
 ## What's only tested
 - That a head keeps counting through a long drift, that crosstalk is found, and that each fault and disturbance is given the right name.
 - That no section is disturbed and no reset ended without a reason, as by a lost answer within the allowance, and that a sweep that backs out can try again.
+- That a section's status, count and stage of reset don't depend on how its heads are numbered (tests/ties.tests).
 - That the driver agrees with a plain version on generated steps, resets and lost answers included (tests/model.tests).
 - That a head with no wheel follows drift of 900 while it loses two answers in three, or two before each pulse (tests/lost_answers.tests).
 - That no train with axles 620 mm apart or more rolls a nearly dead sensor through a test that loses answers, on the rig (test/lossy_self_test.stet).

@@ -111,6 +111,11 @@ pub type Driver {
     if (old self).are_sections_recorded() { @are_sections_recorded() }
   }
 
+  // Each poll's counts are judged by its end, and apart from any other poll's.
+  claim every pub method {
+    if (old self).are_sections_settled() { @are_sections_settled() }
+  }
+
   // No entry is ever altered, and nothing empties the record or starts its numbers again.
   claim every pub method { @record.extends(old @record) }
   claim every pub method except [poll] { @poll_count() == (old self).poll_count() }
@@ -156,7 +161,10 @@ pub fn Driver.new(
   }
 
   claim if succeeds { result.record.ring.capacity() == record_size }
-  claim if succeeds { result.are_sections_recorded() }
+  claim if succeeds {
+    result.are_sections_recorded() and result.are_sections_settled()
+  }
+
   claim if succeeds {
     result.poll_count() == 0 and result.record.ring.history.size == 0
   }
@@ -272,18 +280,24 @@ pub fn Driver.poll(edit self) uses Heads {
   }
 
   // A section can only have changed if a head has made an entry.
-  if @record.ring.newest > newest { @note_sections() }
+  if @record.ring.newest > newest { @settle_sections() }
 }
 
 // This waits for the end of a poll, since one head can undo what another did to a section. There
 // are at most two sections for each head, so looking at them all is still constant work for a
 // sample.
-fn Driver.note_sections(edit self) {
+fn Driver.settle_sections(edit self) {
   claim @record.extends(old @record) and @record.polls == old @record.polls
-  claim @are_sections_recorded()
+  claim @are_sections_recorded() and @are_sections_settled()
+  claim @keeps_disturbances_of(old self)
+  claim @begins_no_reset_since(old self)
+  claim @keeps_balances_of(old self)
   claim never allocates
 
-  for number, section in @sections { @record.note_section(number, section) }
+  for number, edit section in @sections {
+    section.end_poll()
+    @record.note_section(number, section)
+  }
 }
 
 fn Driver.take_sample(edit self, number: Size, reading: Reading?) {
@@ -521,6 +535,10 @@ spec fn Driver.are_sections_recorded(self) -> Bool {
     replay.state(@record.ring.history, number)
       == SectionState { status: @status(number), axles: @axles(number), mode: @mode(number) }
   }
+}
+
+spec fn Driver.are_sections_settled(self) -> Bool {
+  every section in @sections { section.is_settled() }
 }
 
 spec fn Driver.begins_no_reset_since(self, before: Driver) -> Bool {

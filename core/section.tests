@@ -6,6 +6,7 @@ fn Section.pass(edit self, head: Size, change: Change, wheels: Int) {
     @update(head, :nothing, true, false)
     expect @status() != :clear
     @update(head, change, false, true)
+    @end_poll()
   }
 }
 
@@ -90,10 +91,20 @@ test "a train that backs out has only swept a dead end" {
 }
 
 // The mode after some counts, where "+0" is an axle in by head 0, and "-1" is one out by head 1.
+// Those of one poll are joined by commas.
 fn mode_after(head_count: Size, counts: Str) -> Mode {
   var section = resetting_section(head_count)
-  for count in counts.words() {
-    section.pass(Int(count[1] - '0'), if count[0] == '+' { :axle_in } else { :axle_out }, 1)
+  for poll in counts.words() {
+    for count in poll.split(',') {
+      section.update(
+        Int(count[1] - '0'),
+        if count[0] == '+' { :axle_in } else { :axle_out },
+        true,
+        true,
+      )
+    }
+
+    section.end_poll()
   }
 
   section.mode
@@ -123,6 +134,18 @@ test "a sweep that leaves by two heads ends the reset" {
 test "only the axles that have crossed may come back in by another head" {
   expect mode_after(2, "+0 +0 -1 +1 +1") == :disturbed(:second_train(1))
   expect mode_after(3, "+0 +0 -1 +2") == :disturbed(:second_train(2))
+}
+
+test "a section isn't empty between two counts of one poll, whichever is reported first" {
+  expect mode_after(2, each("+0 +0,-1", "+0 -1,+0")) == :sweeping(0)
+  expect mode_after(2, each("+0 +1,-0", "+0 -0,+1")) == :disturbed(:second_train(1))
+  expect mode_after(3, each("+0 +2,-1", "+0 -1,+2")) == :disturbed(:second_train(2))
+}
+
+test "a sweep isn't split if its only axle past one leg comes back as another leaves by the next" {
+  expect mode_after(3, each("+0 +0 -1 +1,-2 -2", "+0 +0 -1 -2,+1 -2")) == :swept
+  expect mode_after(3, each("+0 +0 +0 -1 -1 +1,-2", "+0 +0 +0 -1 -1 -2,+1"))
+    == :disturbed(:split_sweep(2))
 }
 
 test "a swept section stays swept while other trains pass, but has to be empty to finish" {
