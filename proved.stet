@@ -451,6 +451,50 @@ fn drifting_level(
   u16(rest / 1024 + response.noise + signal)
 }
 
+// The most noise with which README.md promises the full rate of drift.
+pub type QuietNoise = Int where -70 <= it <= 70
+
+pub data QuietResponse { drift: Drift, noise: QuietNoise }
+pub data QuietSample { a: QuietResponse, b: QuietResponse, is_lost: Bool = false }
+
+// Starts a head that no wheel comes near, while each sensor drifts anywhere in its range.
+pub fn idle_with_drift(
+  start_a: FineRest,
+  start_b: FineRest,
+  quiet_spell: QuietSpell,
+  samples: [QuietSample],
+  allowance: Allowance = 0,
+) -> Idling {
+  // Drift never makes it faulty, whatever the quiet spell, and whichever answers it may lose.
+  claim (result.condition is :faulty(_)) == (result.link.longest_run > allowance)
+
+  // Nor does drift ever look like a wheel, or undo a test.
+  claim result.condition is not :covered
+  claim if result.has_been_ready and result.link.run == 0 {
+    result.condition is :ready | :faulty(_)
+  }
+
+  var unit = Head.new(), has_been_ready = false, link = Link {}, rest_a = start_a, rest_b = start_b
+  for sample in samples {
+    rest_a = drifted(rest_a, sample.a.drift)
+    rest_b = drifted(rest_b, sample.b.drift)
+    reading = Reading {
+      a: resting_level(rest_a, sample.a.noise, unit.pulse == :a),
+      b: resting_level(rest_b, sample.b.noise, unit.pulse == :b),
+    }
+
+    _ = unit.step(link.carry(reading, sample.is_lost), quiet_spell, allowance)
+    if unit.is_ready() { has_been_ready = true }
+  }
+
+  Idling { has_been_ready, link, condition: unit.condition() }
+}
+
+// README.md's range for a resting level includes its noise.
+fn resting_level(rest: FineRest, noise: Noise, is_pulsed: Bool) -> u16 {
+  u16((rest / 1024 + noise).clamp(500, 1500) + 600 * Int(is_pulsed))
+}
+
 // What a wheel adds beyond 2.6 times a pulse, which is 1560 at full gain.
 pub type Surplus = Int where 0 <= it <= 340
 

@@ -20,6 +20,30 @@ fn stays_ready(case: Case) -> Bool {
     == ["1 poll {case.quiet_spell + 4} head 0 ready"]
 }
 
+// With more noise, README.md promises half the rate. Both sensors drift, in opposite directions,
+// while the head answers one poll in every `period`.
+fn keeps_up_at_half_rate(case: Case, period: Int) -> Bool {
+  var driver = Driver.new([Wiring {}], case.quiet_spell, allowance: 2), rig = Rig.new(1, case.seed)
+  var has_been_ready = false
+  for done in 0..(case.to - case.from).abs() * 2048 {
+    drift = done / 2048 * (case.to - case.from).sign()
+    rig.head(0) = Head {
+      a: Sensor { rest: i16(case.from + drift), noise: case.noise },
+      b: Sensor { rest: i16(case.to - drift), noise: case.noise },
+      is_connected: done % period == 0,
+    }
+
+    rig.wait(edit driver, 1)
+    if driver.condition(0) is :ready {
+      has_been_ready = true
+    } else if has_been_ready and done % period == 0 {
+      return false
+    }
+  }
+
+  has_been_ready
+}
+
 fn main() -> u8 {
   var failures = List<Case>()
   for (from, to) in [(575, 1425), (1425, 575)] {
@@ -29,6 +53,15 @@ fn main() -> u8 {
           case = Case { from, to, quiet_spell, noise: u8(noise), seed }
           if not stays_ready(case) { failures.push(case) }
         }
+      }
+    }
+  }
+
+  for quiet_spell in [1, 2, 10, 5000] {
+    for noise in [75, 90, 100] {
+      for period in 1..=3 {
+        case = Case { from: 600, to: 1400, quiet_spell, noise: u8(noise), seed: period }
+        if not keeps_up_at_half_rate(case, period) { failures.push(case) }
       }
     }
   }
