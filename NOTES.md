@@ -16,7 +16,7 @@
 9. No entry is ever altered, or lost without its reader being told.
 10. The record never shows a state that the bench couldn't have seen by asking.
 11. A head that loses more answers in a row than its allowance is faulty.
-12. Lost answers within the allowance never make a working head faulty when no wheel is near it.
+12. Drift and noise within README.md's limits never make a working head faulty when no wheel is near it, whatever the quiet spell, and whichever answers are lost within the allowance. The limits below on drift under a wheel still apply.
 13. Lost answers never let a train that rolls steadily past get a nearly dead sensor through its self-test, within README.md's limit on how close its axles are.
 14. A section's status and count, and how far its reset has got, never depend on how its heads are numbered, given the same readings.
 
@@ -30,7 +30,7 @@
 - The allowance is 0, 1 or 2, and 0 by default. Each head has its own run of lost answers, which any answer or a restart ends.
 - A lost answer within the allowance disturbs no section and ends no reset. The head's calibration, quiet spell and test all wait for its next answer, and a pulse whose answer was lost is sent again.
 - A test has lost an answer if that was in any poll from its first pulse to its end. A ready head stays ready in the second round, and each extra pulse has to reach the threshold like any other.
-- Drift goes on while answers are lost, so the next answer makes up for those polls.
+- Drift goes on while answers are lost or a sensor is pulsed, so its next plain answer makes up for those polls.
 - A head is `faulty(skipped_step)` if either sensor has changed after two lost answers, since one step can't be told from three the other way.
 - After lost answers, a covered sensor that drift could account for may have gained or lost a wheel if its level has moved by over 200. The head is `faulty(masked_by_drift)` if such a change would have been a skipped step.
 - A head is faulty if both sensors change from one answer to the next, or if a level is 4095 or more, or 400 or more below the baseline. So is one whose baseline would leave 500 to 1500, as when it starts under a wheel.

@@ -103,7 +103,7 @@ Each has two overlapping sensors, a and b, that give 12-bit levels. A wheel that
 
 | | |
 |-|-|
-| Resting level | 500 to 1500, noise included. The baseline follows drift of up to one count in 1,024 polls, or somewhat less with noise above 75, and holds still under a wheel. |
+| Resting level | 500 to 1500, noise included. The baseline follows drift of up to one count in 1,024 polls if noise is 70 or less, whatever the quiet spell. With noise of up to 100, it follows half that rate, so long as the noise is evenly spread, as the rig's is. It holds still under a wheel, and only makes up for that once the drift slows. |
 | A wheel | Adds about 1600. A sensor is covered at 400 over its baseline, and released below 250. |
 | A long stand | Each sensor has a *floor*, the lowest that it could now read with no wheel. That's about 200 under its baseline, falls as fast as drift may while a wheel could be on it, down to 500, and comes back when the head passes a test. The thresholds are measured from no more than 751 above the floor, so after a long stand they can be as low as 1651 and 1501. |
 | The self-test | After each `quiet_spell` polls with no wheel (5,000 by default), a and then b get a pulse of about 600 for one poll. Each has to reach the threshold for a wheel, or the head is faulty. A sensor passes by a pulse that is 400 above both the poll before it and the poll after. Until it has, it's pulsed every other poll, and after ten pulses the head is faulty. A ready head stays ready meanwhile. So a test takes 3 polls, or up to 21, unless it loses an answer. |
@@ -162,7 +162,8 @@ These rules rest on the assumptions under "Where the proofs stop", which also sa
 **Sensors and the self-test**
 - A head isn't ready if it didn't answer, or if it read 1900 or more (2500 under a pulse), however far its thresholds have moved.
 - A sensor is covered and released at just the levels given above, once 600 is subtracted for any pulse.
-- A sample moves a baseline toward the level by 1/1,024 of a count, and as much again for each lost answer, but never past the level. The baseline holds still under its own pulse, under a wheel, and if the level is 150 or more above it. That it keeps up with drift isn't proved, and with a short quiet spell it may not (REVIEWS.md, bug 3).
+- A sample moves a baseline toward the level by 1/1,024 of a count, and as much again for each lost answer or pulse just before it, but never past the level. The baseline holds still under its own pulse, under a wheel, and if the level is 150 or more above it.
+- Take a head with full pulses and noise of up to 70, that no wheel has come near since it started. However it drifts, it's never covered, and it's faulty just when it has lost too many answers in a row. Once it has been ready, no answer leaves it untested. That holds with any quiet spell.
 - A test begins after `quiet_spell` polls with no wheel or test, and follows the steps given above. Only a test that both sensors pass makes a head ready, and only a wheel or a fault undoes that, apart from the polls whose answers are lost. The quiet spell is the one that `Driver.new` was given, or 5,000.
 - Take a head that no wheel comes near, and that's working except for pulses of any weakness. It's ready or faulty `quiet_spell + 22` polls after it starts, or 20 later if it has lost an answer. Once it has been ready, no answer leaves it covered or untested.
 - If either sensor sticks at any level, its head isn't ready `quiet_spell + 22` polls later, or at any time after that while it's stuck.
@@ -172,7 +173,7 @@ These rules rest on the assumptions under "Where the proofs stop", which also sa
 ### Where the proofs stop
 - A *working head* has sensors that rest at 600 to 1400, and stay within 100 of that, noise and drift together. A wheel adds 600 to 1900, and a pulse adds 600. In the 200,000 and 100,000 polls above, a lost answer counts as the next one that came.
 - In the rules on a working head and on drift, a wheel is either on a sensor or off it. Its gradual edges are only tested, and a wheel that lingers at one can make even a working head faulty. Where those rules give a count, the head starts with no wheel over it, and a wheel takes at most one step a poll, answered or not.
-- The rules on drift are for sensors that rest anywhere from 500 to 1500, move by up to one count in 1,024 polls and have noise of up to 100. In the first, a wheel adds 1200 to 1900 and a pulse 450 to 600. In the second, a wheel adds a steady amount, which is at least 2.6 times what a pulse does. Weaker wheels are only tested, such as one on the very middle of the rig's head, and so is one that creeps on as slowly as drift.
+- The rules on drift are for sensors that rest anywhere from 500 to 1500, move by up to one count in 1,024 polls and have noise of up to 100, unless they say 70. In the first under "Counting", a wheel adds 1200 to 1900 and a pulse 450 to 600. In the second, a wheel adds a steady amount, which is at least 2.6 times what a pulse does. Weaker wheels are only tested, such as one on the very middle of the rig's head, and so is one that creeps on as slowly as drift.
 - The rules for a working head, drift and a weak or broken sensor are proved of one head's run of samples, in proved.stet. It's a separate claim that each poll takes every head through one such step.
 - A sweep is judged on counts. If it pushes out a forgotten wagon, of any length, the section shows as swept and empty once as many axles have left as the sweep has, while some are still inside. Only the operator's `finish_reset` says that it has left.
 - Nothing is proved about your own `Heads`, or about what happens between polls.
@@ -182,6 +183,7 @@ These rules rest on the assumptions under "Where the proofs stop", which also sa
 - That no section is disturbed and no reset ended without a reason, as by a lost answer within the allowance, and that a sweep that backs out can try again.
 - That a section's status, count and stage of reset don't depend on how its heads are numbered (tests/ties.tests).
 - That the driver agrees with a plain version on generated steps, resets and lost answers included (tests/model.tests).
+- That a head with noise of up to 100 follows drift at half the rate (test/idle_drift.stet). That's a matter of odds, since a long enough run of high noise would leave the baseline behind.
 - That a head with no wheel follows drift of 900 while it loses two answers in three, or two before each pulse (tests/lost_answers.tests).
 - That no train with axles 620 mm apart or more rolls a nearly dead sensor through a test that loses answers, on the rig (test/lossy_self_test.stet).
 - The order of a poll's or a call's entries, that each call has one, that no entry repeats a state or shows one from the middle of a poll, a fault's levels, the lines, and the record's default size (tests/record.tests). All but the last are also compared with a plain record that asks about everything after each poll and call (tests/plain_record.tests).

@@ -475,7 +475,19 @@ pub fn idle_with_drift(
   }
 
   var unit = Head.new(), has_been_ready = false, link = Link {}, rest_a = start_a, rest_b = start_b
+
+  // The resting levels, as they were at the last answer.
+  spec var last_a = Int(start_a)
+  spec var last_b = Int(start_b)
   for sample in samples {
+    invariant link.agrees_with(unit, allowance) and link.accounts_for_start_of(unit)
+    invariant (unit.condition() is :faulty(_)) == (link.longest_run > allowance)
+    invariant if has_been_ready { unit.is_tested() or unit.condition() is :faulty(_) }
+    invariant (rest_a - last_a).abs() <= link.run and (rest_b - last_b).abs() <= link.run
+    invariant if link.answers > 0 and unit.condition() is not :faulty(_) {
+      unit.passage is :idle and keeps_up(unit, :a, last_a) and keeps_up(unit, :b, last_b)
+    }
+
     rest_a = drifted(rest_a, sample.a.drift)
     rest_b = drifted(rest_b, sample.b.drift)
     reading = Reading {
@@ -485,9 +497,23 @@ pub fn idle_with_drift(
 
     _ = unit.step(link.carry(reading, sample.is_lost), quiet_spell, allowance)
     if unit.is_ready() { has_been_ready = true }
+    if not sample.is_lost {
+      spec last_a = rest_a
+      spec last_b = rest_b
+    }
   }
 
   Idling { has_been_ready, link, condition: unit.condition() }
+}
+
+// A baseline only lags by the noise, since beyond that every level moves it the right way.
+spec fn keeps_up(unit: Head, channel: Channel, rest: Int) -> Bool {
+  sensor = if channel is :a { unit.a } else { unit.b }
+  not sensor.is_covered
+    and (sensor.baseline - rest).abs() <= 71 * 1024 + sensor.owed_steps
+    and (unit.pulse != channel or sensor.owed_steps == 0 and sensor.last_level <= 1500)
+    and sensor.floor >= rest - 273 * 1024 - 6 * unit.turn
+    and is_passing(unit, channel, rest / 1024, Strain { loudest_noise: 70 })
 }
 
 // README.md's range for a resting level includes its noise.

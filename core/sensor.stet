@@ -43,6 +43,8 @@ const fractions = 1024
 // The answers that were lost in a row. With more than two, a whole wheel could pass unseen.
 pub type Lost = Int where 0 <= it <= 2
 
+type Owed = Int where 0 <= it <= 3
+
 // A level that was read, less any wheel or pulse.
 type Level = Int where -most_wheel <= it <= 65_535
 
@@ -61,7 +63,7 @@ pub type Problem =
 pub type Trial = due | risen | passed
 
 pub type Sensor {
-  baseline: Baseline,
+  pub readonly baseline: Baseline,
 
   // The highest that the sensor can now be resting at, in the baseline's units. Drift goes on while
   // the baseline holds still under a wheel, so this rises as fast as drift may.
@@ -79,9 +81,9 @@ pub type Sensor {
   pub readonly needed_pulses: Size = 1,
   pub readonly good_pulses: Size = 0,
 
-  // The answers lost just before the last level, if that had a pulse. The baseline holds still
+  // If the last level had a pulse, its poll and those lost just before it. The baseline holds still
   // under a pulse, so it takes their steps at the next level.
-  pub readonly owed_steps: Lost = 0,
+  pub readonly owed_steps: Owed = 0,
 }
 
 // The claims below spell out README.md's figures, so that a change to a constant breaks them.
@@ -92,8 +94,8 @@ pub spec fn Sensor.is_wheel(self, level: Int) -> Bool {
   level >= min(@rest(), @floor / 1024 + 751) + if @is_covered { 250 } else { 400 }
 }
 
-// The baseline moves toward a level by 1/1024 of a count, and as much again for each lost answer,
-// but never past it. It holds still from the edge of a wheel.
+// The baseline moves toward a level by 1/1024 of a count, and as much again for each poll since it
+// last could, but never past it. It holds still from the edge of a wheel.
 pub spec fn Sensor.baseline_after(self, level: Int, lost: Int) -> Int {
   steps = 1 + lost + @owed_steps
   if @is_wheel(level) { return @baseline }
@@ -149,7 +151,7 @@ pub spec fn Sensor.is_tried_in(
 pub spec fn Sensor.follows(self, before: Sensor, level: Int, is_pulsed: Bool, lost: Int) -> Bool {
   level < 4095
     and @last_level == level
-    and @owed_steps == (if is_pulsed { lost } else { 0 })
+    and @owed_steps == (if is_pulsed { 1 + lost } else { 0 })
     and if is_pulsed {
       level >= before.rest() + 400 and @baseline == before.baseline
     } else {
@@ -228,7 +230,7 @@ pub fn Sensor.read_pulsed(edit self, level: u16, lost: Lost = 0) fails Problem {
   @detect(Int(level) - pulse_height)
   @remember(level, lost)
   @floor = max(@floor - 1 - lost, lowest_rest * fractions)
-  (@was_pulsed, @owed_steps) = (true, lost)
+  (@was_pulsed, @owed_steps) = (true, 1 + lost)
 }
 
 pub fn Sensor.begin_test(edit self) { (@trial, @needed_pulses, @good_pulses) = (:due, 1, 0) }

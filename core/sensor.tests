@@ -134,12 +134,12 @@ test "a level after lost answers does what it would have done in each of those p
   expect lossy == steady
 }
 
-test "the baseline makes up for lost pulses once the pulse has ended" {
+test "the baseline makes up for a pulse, and for lost ones, once it has ended" {
   var sensor = Sensor.resting_at(1000)
   sensor.read_pulsed(1620, lost: 2)
   expect sensor.baseline == 1000 * 1024
   sensor.read(1020, lost: 1)
-  expect sensor.baseline == 1000 * 1024 + 4
-  sensor.read(1020)
   expect sensor.baseline == 1000 * 1024 + 5
+  sensor.read(1020)
+  expect sensor.baseline == 1000 * 1024 + 6
 }
