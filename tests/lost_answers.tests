@@ -1,6 +1,7 @@
 // Checks what a bench sees when its heads lose answers.
 
 import axles { Allowance, Channel, Driver, Heads, Reading, Wiring }
+import ./bench { Bench }
 import ../rig { Head, Rig, Sensor }
 
 // Each head has a word for where its wheel is, or "lost". With "shorted", its a reads 4095.
@@ -185,6 +186,22 @@ test "a wheel that may have passed during two lost answers isn't taken to have r
       "19 poll 38 head 0 faulty(skipped_step) read 1000 1000",
       "20 poll 38 section 0 disturbed 0 disturbed(head_failed(0))",
     ]
+}
+
+test "nor is one on the rig that really has rolled back" {
+  var bench = Bench.new(allowance: 2)
+  _ = bench.count_rolling(:clear, 940)
+  for poll in 1..=3 { bench.poll(-70, is_lost: poll < 3) }
+  expect bench.driver.condition(0) == :faulty(:skipped_step)
+  expect bench.driver.status(0) == :disturbed
+}
+
+test "a wheel's step over two lost answers is a fault, however slowly it crosses a sensor's edge" {
+  (start, direction) = each((850, 1), (880, -1))
+  var bench = Bench.new(allowance: 2)
+  _ = bench.count_rolling(:clear, start)
+  for poll in 1..=30 { bench.poll(direction, is_lost: poll % 3 != 0) }
+  expect bench.driver.condition(0) == :faulty(:skipped_step)
 }
 
 // A rig whose link loses two answers before each that it lets through, or just before pulsed ones.
