@@ -521,6 +521,62 @@ fn resting_level(rest: FineRest, noise: Noise, is_pulsed: Bool) -> u16 {
   u16((rest / 1024 + noise).clamp(500, 1500) + 600 * Int(is_pulsed))
 }
 
+// What a wheel adds to a sensor, anywhere from far off to squarely over it.
+pub type Field = u16 where it <= 1900
+
+pub data LeavingSample {
+  drift: Drift,
+  noise: Noise,
+  wheel: Field,
+  other_noise: Noise,
+  is_lost: Bool = false,
+}
+
+// `has_gone` is whether an answer has come since then, without making the head faulty.
+pub data Aftermath { has_gone: Bool, link: Link, condition: Condition }
+
+// Starts a head, and lets wheels do anything on one sensor until `departure`. That sensor drifts
+// anywhere in its range, before and after, while the other rests.
+pub fn drift_after_wheel(
+  channel: Channel,
+  start: FineRest,
+  other_rest: Rest,
+  departure: Size,
+  samples: [LeavingSample],
+  quiet_spell: QuietSpell,
+  allowance: Allowance = 0,
+) -> Aftermath {
+  // With no wheel near it, the head is never faulty for something that a wheel would have to do.
+  // A sensor may still have drifted too far from its baseline to pass.
+  claim if result.has_gone and result.condition is :faulty(fault) {
+    fault is :sensor(_, _) or result.link.excuses(fault, allowance)
+  }
+
+  var unit = Head.new(), link = Link {}, rest = start, has_gone = false
+  for done, sample in samples {
+    rest = drifted(rest, sample.drift)
+    wheel = if done < departure { sample.wheel } else { 0 }
+    drifting = resting_level(rest, sample.noise, unit.pulse == channel) + wheel
+    other = resting_level(
+      other_rest * 1024,
+      sample.other_noise,
+      unit.pulse is some(pulsed) and pulsed != channel,
+    )
+    reading = if channel is :a {
+      Reading { a: drifting, b: other }
+    } else {
+      Reading { a: other, b: drifting }
+    }
+
+    _ = unit.step(link.carry(reading, sample.is_lost), quiet_spell, allowance)
+    if done >= departure and not sample.is_lost and unit.condition() is not :faulty(_) {
+      has_gone = true
+    }
+  }
+
+  Aftermath { has_gone, link, condition: unit.condition() }
+}
+
 // What a wheel adds beyond 2.6 times a pulse, which is 1560 at full gain.
 pub type Surplus = Int where 0 <= it <= 340
 
