@@ -31,14 +31,14 @@
 - A lost answer within the allowance disturbs no section and ends no reset. The head's calibration, quiet spell and test all wait for its next answer, and a pulse whose answer was lost is sent again.
 - A test has lost an answer if that was in any poll from its first pulse to its end. A ready head stays ready in the second round, and each extra pulse has to reach the threshold like any other.
 - Drift goes on while answers are lost or a sensor is pulsed, so its next plain answer makes up for those polls.
-- A head is `faulty(skipped_step)` if either sensor has changed after two lost answers, since one step can't be told from three the other way.
+- A head is `faulty(skipped_step)` if either sensor has changed after two lost answers, since one step can't be told from three the other way. By rule 12, it isn't if there may have been no wheel at all: drift could account for the covered level, the level has moved by 201 or less, and the other sensor is uncovered. A wheel that has stood for some 50,000 polls or more, and then creeps over a sensor's outer edge, can give those levels too, and is followed without a fault.
 - After lost answers, a covered sensor that drift could account for may have gained or lost a wheel if its level has moved by over 200. The head is `faulty(masked_by_drift)` if such a change would have been a skipped step.
 - A head is faulty if both sensors change from one answer to the next, or if a level is 4095 or more, or 400 or more below the baseline. So is one whose baseline would leave 500 to 1500, as when it starts under a wheel.
-- A head is faulty if three of its tests are interrupted by what looks like a wheel, with no test passed between them, and no wheel seen in a sample that had no pulse.
+- A head is faulty if three of its tests are interrupted by what looks like a wheel, with no test passed between them, and no wheel seen in a sample that had no pulse. An interruption that drift could account for doesn't count.
 - A sensor that fails its test has the fault `no_response`, however it fell short. One with under about 70% of its gain fails, and one with under 90% may, if it's noisy or the stricter test applies.
 - A faulty head counts nothing until it's restarted. Restarting any head disturbs the sections on both sides, and keeps its totals.
-- If a sensor drifts down by about 200 or more while a wheel stands on it, its head becomes faulty once the wheel has gone.
-- A level that's 150 or more above the baseline is never followed. So a sensor that drifts up by that much under a wheel still counts, but follows no more drift until it has come back or its head is restarted.
+- If a sensor drifts down by about 200 or more while a wheel stands on it, its head becomes faulty once the wheel has gone. Noise comes off that figure, and so does any lag that the baseline already had, which under steady drift is as much as the noise again, plus what it missed under earlier wheels.
+- A level that's 150 or more above the baseline is never followed. So a sensor that drifts up by that much under a wheel still counts, but follows no more drift until it has come back or its head is restarted. If it goes on rising at the full rate, the baseline is left behind once that rise, its noise and its lag add up to 150.
 - If a sensor drifts up by 250 or more while a wheel stands on it, it stays covered after the wheel has gone, until it drifts back or its head is restarted.
 - A head is faulty if drift could account for a covered sensor's level, and the other sensor changes or is in the same doubt, since wheels could then pass uncounted. Drift can't account for a level above 1600, or for a rise that's faster than one count in 1,024 polls.
 - A reset may be begun on any section whose heads are ready, even one that's occupied, since that's how a miscount is mended.

@@ -69,7 +69,7 @@ A lost answer within the allowance disturbs no section and ends no reset. The he
 
 The driver never guesses what a wheel did meanwhile:
 - **A ready head is `untested` until its next answer,** since a wheel may have arrived. For those one or two polls a clear section is occupied, and a reset can't be begun or finished. The record shows both changes.
-- **A wheel may take one step over one lost answer, and none over two.** Otherwise the head is `faulty(skipped_step)`: "a, lost, lost, gone" could be a wheel that rolled back, or one that passed. So on the rig, single losses are ridden out at up to 35 mm a poll, but a double one under a moving wheel can be a fault at any speed. If drift may be hiding such a step, the fault is `masked_by_drift`.
+- **A wheel may take one step over one lost answer, and none over two.** Otherwise the head is `faulty(skipped_step)`: "a, lost, lost, gone" could be a wheel that rolled back, or one that passed. So on the rig, single losses are ridden out at up to 35 mm a poll, but a double one under a moving wheel can be a fault at any speed. If drift may be hiding such a step, the fault is `masked_by_drift`. But a change that drift and noise alone could have made isn't taken for a step.
 
 ### Following the record
 Each reader keeps the number of the last entry that it has seen, starting from 0. Reading changes nothing, so a display and a log can each go at their own pace. Add this to the program above, with `var seen = 0` in `main`, and call `follow(driver, edit seen)` whenever you like:
@@ -150,7 +150,8 @@ These rules rest on the assumptions under "Where the proofs stop", which also sa
 **Lost answers**
 - A head that loses more answers in a row than its allowance is faulty. The allowance is the one that `Driver.new` was given, or 0.
 - A lost answer within the allowance counts no axle, is no fault, and leaves the head to carry on from where it was. The head isn't ready meanwhile. Any answer ends the run.
-- A working head that no wheel has come near since it started is faulty just when it has lost too many in a row. That isn't proved of a head that drifts, and can be false once a wheel has stood on one (REVIEWS.md, bug 2).
+- A working head that no wheel has come near since it started is faulty just when it has lost too many in a row.
+- Take a head with full pulses, of which one sensor drifts in any way, and has had any wheels on it, while the other rests. If it survives its first answer after they've gone, it can then only become faulty by losing too many answers, or by a `sensor` fault. Such a fault is possible after drift under a wheel, as NOTES.md says.
 - The rules on a working head, drift and a weak or broken sensor hold with any allowance, whichever answers are lost. Their deadlines count only the polls that the head answers, so with an allowance of 2 they can take three times as long. A test has a second round just if its first has lost an answer.
 - Take a sensor so weak that pulses and noise move its level by under 400. However wheels move, it takes three of them to get it through a test that loses an answer. If that's under 300, one of them also has to reach it within six polls of when the one before was nearest.
 
@@ -189,6 +190,7 @@ These rules rest on the assumptions under "Where the proofs stop", which also sa
 - The order of a poll's or a call's entries, that each call has one, that no entry repeats a state or shows one from the middle of a poll, a fault's levels, the lines, and the record's default size (tests/record.tests). All but the last are also compared with a plain record that asks about everything after each poll and call (tests/plain_record.tests).
 - That a section with an axle in it is never clear while a train shunts over noisy heads, even if answers are lost, or one sensor weakens or dies, within the limits above. Nor do single lost answers disturb a section at 35 mm a poll (tests/safety.tests).
 - That a head on the rig is right or faulty after drift under a standing wheel, and that a long stand alone, or with drift of 100, doesn't make it faulty (test/standing_wheel.stet).
+- That a head ends up ready once a sensor that rose by 200 to 400 under a wheel has drifted back, whatever is lost meanwhile (test/drift_back.stet).
 - That a weak head on the rig is right or faulty after drift under a wheel (test/weak_drift.stet), that a sensor with 90% gain and noise of 100 passes test after test, and that a head which rests at 1450 survives a long stand, unless its baseline follows a wheel's edge out of range (test/weak_sensors.stet).
 - That a sensor which weakens under a standing wheel fails its test, and that a working one can give the same levels, which is why it may fail after a long stand (proved.tests, test/weak_sensors.stet).
 - Just how the floor moves. It's only proved to be low enough for the rules on drift, and high enough for the rule on a working head.

@@ -553,7 +553,26 @@ pub fn drift_after_wheel(
   }
 
   var unit = Head.new(), link = Link {}, rest = start, has_gone = false
+  spec var last_rest = Int(start)  // This is as it was at the last answer.
   for done, sample in samples {
+    invariant link.agrees_with(unit, allowance) and link.accounts_for_start_of(unit)
+    invariant (rest - last_rest).abs() <= link.run
+    invariant if has_gone { done > departure and link.answers > 0 }
+    invariant if has_gone and unit.condition() is :faulty(fault) {
+      fault is :sensor(_, _) or link.excuses(fault, allowance)
+    }
+
+    invariant if link.answers > 0 and unit.condition() is not :faulty(_) {
+      (sensor, resting) = if channel is :a { (unit.a, unit.b) } else { (unit.b, unit.a) }
+      unpulsed = sensor.last_level - 600 * Int(sensor.was_pulsed)
+      unit.is_in_step()
+        and unit.spoiled_tests < 3
+        and not resting.is_covered
+        and (resting.rest() - other_rest).abs() <= 100
+        and last_rest <= sensor.ceiling
+        and if has_gone { (unpulsed - last_rest / 1024).abs() <= 100 }
+    }
+
     rest = drifted(rest, sample.drift)
     wheel = if done < departure { sample.wheel } else { 0 }
     drifting = resting_level(rest, sample.noise, unit.pulse == channel) + wheel
@@ -569,6 +588,10 @@ pub fn drift_after_wheel(
     }
 
     _ = unit.step(link.carry(reading, sample.is_lost), quiet_spell, allowance)
+    if not sample.is_lost {
+      spec last_rest = rest
+    }
+
     if done >= departure and not sample.is_lost and unit.condition() is not :faulty(_) {
       has_gone = true
     }

@@ -232,6 +232,7 @@ fn Head.read_after_loss(edit self, levels: Reading, pulsed: Channel?, lost: Lost
 
   (a, b) = (@a, @b)
   @read_sensors(levels, pulsed, lost)
+  if @a.may_have_stayed_bare(a) and @b.may_have_stayed_bare(b) { return }
 
   seen_steps = Int(@a.is_covered != a.is_covered) + Int(@b.is_covered != b.is_covered)
   if is_ambiguous(seen_steps, lost) { fail :skipped_step }
@@ -297,10 +298,16 @@ fn Head.continue_test(edit self, quiet_spell: QuietSpell, lost: Lost) fails Faul
 
 fn Head.is_last_turn(self) -> Bool { @turn == last_turn or @turn == last_extra_turn }
 
-// Crosstalk ends with its pulse, so a wheel that's there with no pulse is a real one.
+// Crosstalk ends with its pulse, so a wheel that's there with no pulse is a real one. Nor is it
+// crosstalk if noise has covered a sensor that had drifted to its threshold.
 fn Head.abandon_test(edit self, pulsed: Channel?) fails Fault {
   @quiet_samples = 0
-  if pulsed is none { @spoiled_tests = 0 } else { @spoiled_tests += 1 }
+  if pulsed is none {
+    @spoiled_tests = 0
+  } else if not (@a.may_be_bare() and @b.may_be_bare()) {
+    @spoiled_tests += 1
+  }
+
   if @spoiled_tests >= spoiled_test_limit { fail :crosstalk }
 }
 

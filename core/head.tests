@@ -336,3 +336,11 @@ test "a sensor that drift keeps covered rides out lost answers while only noise 
     expect head.step(Reading { a: u16(a), b: 1000 }, spell, 2) == :nothing
   }
 }
+
+test "it's released over two lost answers by a step that noise could make, but not by a larger one" {
+  a: u16 = each(1249, 1248)
+  var head = masked_head()
+  expect head.feed("x x", 2) == []
+  _ = head.step(Reading { a, b: 1000 }, spell, 2)
+  expect head.condition() == if a == 1249 { :untested } else { :faulty(:skipped_step) }
+}

@@ -246,13 +246,27 @@ pub fn Sensor.end_test(edit self) { @floor = @floor_at_rest() }
 pub fn Sensor.is_surely_covered(self) -> Bool { @is_covered and not @may_rest_at(@last_level) }
 
 // Whether a wheel may have come or gone since the level before. That can happen to a sensor that
-// stays covered, if drift could account for the lower level, and the step is more than noise and a
-// count of drift.
+// stays covered, if its level has jumped, and drift could account for the lower one.
 pub fn Sensor.may_have_changed(self, before: Sensor) -> Bool {
   if not (@is_covered and before.is_covered) { return @is_covered != before.is_covered }
 
-  (earlier, later) = (before.unpulsed_level(), @unpulsed_level())
-  (later - earlier).abs() > noise_span + 1 and (before.may_rest_at(earlier) or @may_rest_at(later))
+  @has_jumped_from(before) and (before.may_be_bare() or @may_be_bare())
+}
+
+// Whether it may have been free of wheels, both now and at the level before. If it has drifted to
+// one of its thresholds, noise alone can cover or release it.
+pub fn Sensor.may_have_stayed_bare(self, before: Sensor) -> Bool {
+  if not (@is_covered or before.is_covered) { return true }
+
+  not @has_jumped_from(before) and before.may_be_bare() and @may_be_bare()
+}
+
+// Whether it's uncovered, or drift could account for its last level, less any pulse.
+pub fn Sensor.may_be_bare(self) -> Bool { not @is_covered or @may_rest_at(@unpulsed_level()) }
+
+// Whether the step is more than noise and a count of drift.
+fn Sensor.has_jumped_from(self, before: Sensor) -> Bool {
+  (@unpulsed_level() - before.unpulsed_level()).abs() > noise_span + 1
 }
 
 fn Sensor.may_rest_at(self, level: Level) -> Bool { level <= @ceiling / fractions + most_noise }
