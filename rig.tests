@@ -95,3 +95,53 @@ test "a broken head is found with no train, within three tests" {
   rig.wait(edit driver, 3 * (spell + 3))
   expect driver.condition(0) == :faulty(fault)
 }
+
+// These are close enough for several wheels to be over one head.
+type Distance = Int where -150 <= it <= 150
+type HeadNumber = Int where 0 <= it < 2
+
+type Step =
+  | add(mounts: [(HeadNumber, Distance, Bool); 2], axles: [Distance; 2])
+  | move(Size, Distance)
+
+test "a head's levels have every wheel of every train in them, wherever they've been" (
+  seed: Int,
+  steps: List<Step>,
+) {
+  var rig = Rig.new(2, seed), trains = List<Train>(), rng = random.new(seed)
+  for step in steps {
+    match step {
+      :add(mounts, axles) => {
+        route = mounts.map(((head, at, is_reversed)) => Mount { head, at, is_reversed })
+        trains.push(Train { route, axles: axles.map(axle => Int(axle)) })
+        expect rig.add_train(trains[trains.size - 1]) == trains.size - 1
+      }
+      :move(number, distance) => if not trains.is_empty() {
+        trains[number % trains.size].front += distance
+        rig.move(number % trains.size, distance)
+      }
+    }
+
+    for head in 0..2 {
+      a = plain_level(trains, head, -45, edit rng)
+      b = plain_level(trains, head, 45, edit rng)
+      reading = with Heads = edit rig { Heads.sample(head, none) }
+      expect reading == Reading { a, b }
+    }
+  }
+}
+
+// Adds up every wheel afresh, for a default sensor that's `offset` past the middle of a head.
+fn plain_level(trains: [Train], head: Int, offset: Int, edit rng: random.Rng) -> u16 {
+  var level = 1000 + rng.below(61) - 30
+  for train in trains {
+    for mount in train.route.filter(mount => mount.head == head) {
+      place = mount.at + if mount.is_reversed { -offset } else { offset }
+      level += train.axles.sum(
+        axle => 1600 * (100 - (train.front - axle - place).abs()).clamp(0, 60) / 60
+      )
+    }
+  }
+
+  u16(min(level, 4095))
+}

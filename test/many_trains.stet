@@ -1,9 +1,12 @@
-// Checks that trains which stand still on the rig don't slow down one that moves.
+// Checks that trains which stand still on the rig don't slow down one that moves, or any other call.
 
 import axles { Driver, Totals, Wiring }
 import ../rig { Mount, Rig, Train }
 
 const allowed_ratio = 3
+
+// The shortest tries only take a few of the clock's ticks.
+const clock_slack = 20us
 
 const layout: List<Wiring> = [
   Wiring { ahead: 0 },
@@ -40,7 +43,38 @@ fn time_passages(is_reused: Bool) -> Duration {
   Clock.monotonic() - start
 }
 
+type Call = add_train | move | roll | wait
+
+// The best of many short tries at a call, on a rig where some trains are already standing.
+fn time_call(call: Call, standing: Size) -> Duration {
+  var rig = Rig.new(4), driver = Driver.new(layout), times = List<Duration>()
+  for _ in 0..standing { _ = rig.add_train(Train { ..train(), front: 200_000 }) }
+  number = rig.add_train(train())
+  for _ in 0..20 {
+    var trial = copy rig
+    start = Clock.monotonic()
+    for _ in 0..100 {
+      match call {
+        :add_train => _ = trial.add_train(train())
+        :move => trial.move(number, 10)
+        :roll => trial.roll(edit driver, number, 2)
+        :wait => trial.wait(edit driver, 10)
+      }
+    }
+
+    times.push(Clock.monotonic() - start)
+  }
+
+  times.min() else panic("there were tries")
+}
+
 fn main() -> u8 {
+  for call in Call.all {
+    (alone, among_many) = (time_call(call, 0), time_call(call, 1000))
+    Console.print("{call.name}: {alone} alone, {among_many} among 1,000 trains")
+    if among_many > alone * allowed_ratio + clock_slack { return 1 }
+  }
+
   (with_one, with_many) = (time_passages(is_reused: true), time_passages(is_reused: false))
   Console.print("100 passages: {with_one} by one train, {with_many} by 100")
   u8(with_many > with_one * allowed_ratio)
