@@ -195,7 +195,7 @@ These rules rest on the assumptions under "Where the proofs stop", which also sa
 - That a sensor which weakens under a standing wheel fails its test, and that a working one can give the same levels, which is why it may fail after a long stand (proved.tests, test/weak_sensors.stet).
 - Just how the floor moves. It's only proved to be low enough for the rules on drift, and high enough for the rule on a working head.
 - That the work for a sample, a status, a reset or reading an entry is constant. test/constant_work.stet, which `stet test --scripts` runs, fails if any of those takes over five times as long with 2,000 heads and room for 2,000 entries as with 4 of each.
-- The rig itself.
+- The rig itself, and that trains which stand on it don't slow it down (test/many_trains.stet).
 
 A head or section number that's out of range is checked at run time, and panics.
 

@@ -48,7 +48,10 @@ pub data Train { route: List<Mount>, axles: List<Int>, front: Int = 0 }
 // What the wheels add to the sensors of one head.
 data Field { a: Int = 0, b: Int = 0 }
 
-pub type Rig { heads: List<Head>, fields: List<Field>, trains: List<Train>, rng: random.Rng }
+// A train, and its share of the field at each mount of its route.
+data Placed { train: Train, shares: List<Field> }
+
+pub type Rig { heads: List<Head>, fields: List<Field>, trains: List<Placed>, rng: random.Rng }
 
 // The same seed always gives the same noise.
 pub fn Rig.new(head_count: Size, seed: Int = 0) -> Rig {
@@ -70,8 +73,9 @@ pub fn Rig.head(self, number: Size) -> edit Head {
 pub fn Rig.add_train(edit self, take train: Train) -> Size {
   if train.route.any(mount => mount.head >= @heads.size) { panic("a route has an unknown head") }
 
-  @trains.push(train)
-  @update_fields()
+  shares = List.filled(train.route.size, Field {})
+  @trains.push(Placed { train, shares })
+  @update_fields(@trains.size - 1)
   @trains.size - 1
 }
 
@@ -80,8 +84,8 @@ pub fn Rig.add_train(edit self, take train: Train) -> Size {
 pub fn Rig.move(edit self, train: Size, distance: Int) {
   require train < @trains.size
 
-  @trains[train].front += distance
-  @update_fields()
+  @trains[train].train.front += distance
+  @update_fields(train)
 }
 
 // Rolls a train along, and polls the driver after each `speed` millimeters. At 10,000 polls a
@@ -127,19 +131,28 @@ fn Sensor.level(self, field: Int, is_pulsed: Bool, edit rng: random.Rng) -> u16 
   u16((Int(@rest) + signal * @gain_percent / 100 + noise).clamp(0, full_scale))
 }
 
-fn Rig.update_fields(edit self) {
-  @fields.fill(Field {})
-  for train in @trains {
-    for mount in train.route {
-      edit field = @fields[mount.head]
-      for axle in train.axles {
-        along_route = train.front - axle - mount.at
-        past_head = if mount.is_reversed { -along_route } else { along_route }
-        field.a += wheel_field(past_head + sensor_offset)
-        field.b += wheel_field(past_head - sensor_offset)
-      }
-    }
+// Replaces one train's share of each field, so the other trains cost nothing.
+fn Rig.update_fields(edit self, number: Size) {
+  edit placed = @trains[number]
+  for at, mount in placed.train.route {
+    share = placed.train.field_at(mount)
+    before = replace(edit placed.shares[at], share)
+    edit field = @fields[mount.head]
+    field.a += share.a - before.a
+    field.b += share.b - before.b
   }
+}
+
+fn Train.field_at(self, mount: Mount) -> Field {
+  var field = Field {}
+  for axle in @axles {
+    along_route = @front - axle - mount.at
+    past_head = if mount.is_reversed { -along_route } else { along_route }
+    field.a += wheel_field(past_head + sensor_offset)
+    field.b += wheel_field(past_head - sensor_offset)
+  }
+
+  field
 }
 
 fn wheel_field(distance: Int) -> Int {

@@ -1,4 +1,5 @@
-// Checks that trains which stand still on the rig don't slow down one that moves, or any other call.
+// Checks that trains which stand still on the rig don't slow down one that moves, or any other
+// call.
 
 import axles { Driver, Totals, Wiring }
 import ../rig { Mount, Rig, Train }
