@@ -1,8 +1,7 @@
 # Notes
 
 ## Open questions about the spec
-- Should a clear section stay clear while one of its heads has lost an answer? The ticket only says that it isn't disturbed. A wheel may have arrived unseen, so by rule 1 the head is `untested` and the section occupied until the next answer. That shows in the record, and a reset can't be begun or finished in those polls.
-- May a head carry on if its wheel has moved during two lost answers? The ticket says that it carries on, but "a, lost, lost, gone" is both a wheel that rolled back and one that passed. So by rule 2 it's faulty. Riding that out would take a lower limit on speed than README.md's.
+- Is a wheel's step over two lost answers still a fault where it looks just like drift? A wheel that has stood on one sensor for some 50,000 polls or more, and then creeps over its outer edge, gives the levels of an empty sensor that's drifting back. Rule 12 forbids a fault for those, so the head follows that step, and miscounts nothing.
 
 ## Rules that must always hold
 1. A section is clear only when its counts balance exactly, and all its heads are healthy and uncovered.
@@ -31,7 +30,7 @@
 - A lost answer within the allowance disturbs no section and ends no reset. The head's calibration, quiet spell and test all wait for its next answer, and a pulse whose answer was lost is sent again.
 - A test has lost an answer if that was in any poll from its first pulse to its end. A ready head stays ready in the second round, and each extra pulse has to reach the threshold like any other.
 - Drift goes on while answers are lost or a sensor is pulsed, so its next plain answer makes up for those polls.
-- A head is `faulty(skipped_step)` if either sensor has changed after two lost answers, since one step can't be told from three the other way. By rule 12, it isn't if there may have been no wheel at all: drift could account for the covered level, the level has moved by 201 or less, and the other sensor is uncovered. A wheel that has stood for some 50,000 polls or more, and then creeps over a sensor's outer edge, can give those levels too, and is followed without a fault.
+- A head is `faulty(skipped_step)` if either sensor has changed after two lost answers, since one step can't be told from three the other way. By rule 12, it isn't if there may have been no wheel at all: drift could account for the covered level, the level has moved by 201 or less, and the other sensor is uncovered.
 - After lost answers, a covered sensor that drift could account for may have gained or lost a wheel if its level has moved by over 200. The head is `faulty(masked_by_drift)` if such a change would have been a skipped step.
 - A head is faulty if both sensors change from one answer to the next, or if a level is 4095 or more, or 400 or more below the baseline. So is one whose baseline would leave 500 to 1500, as when it starts under a wheel.
 - A head is faulty if three of its tests are interrupted by what looks like a wheel, with no test passed between them, and no wheel seen in a sample that had no pulse. An interruption that drift could account for doesn't count.

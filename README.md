@@ -69,7 +69,7 @@ A lost answer within the allowance disturbs no section and ends no reset. The he
 
 The driver never guesses what a wheel did meanwhile:
 - **A ready head is `untested` until its next answer,** since a wheel may have arrived. For those one or two polls a clear section is occupied, and a reset can't be begun or finished. The record shows both changes.
-- **A wheel may take one step over one lost answer, and none over two.** Otherwise the head is `faulty(skipped_step)`: "a, lost, lost, gone" could be a wheel that rolled back, or one that passed. So on the rig, single losses are ridden out at up to 35 mm a poll, but a double one under a moving wheel can be a fault at any speed. If drift may be hiding such a step, the fault is `masked_by_drift`. But a change that drift and noise alone could have made isn't taken for a step.
+- **A wheel may take one step over one lost answer, and none over two.** Otherwise the head is `faulty(skipped_step)`: "a, lost, lost, gone" could be a wheel that rolled back, or one that passed. So on the rig, single losses are ridden out at up to 35 mm a poll, but a double one under a moving wheel can be a fault at any speed. If drift may be hiding such a step, the fault is `masked_by_drift`. But a change that drift and noise alone could have made, with no wheel on the head, isn't taken for a step.
 
 ### Following the record
 Each reader keeps the number of the last entry that it has seen, starting from 0. Reading changes nothing, so a display and a log can each go at their own pace. Add this to the program above, with `var seen = 0` in `main`, and call `follow(driver, edit seen)` whenever you like:
@@ -117,9 +117,9 @@ A head is untested after every wheel, so **a section clears `quiet_spell + 2` po
 - If one sensor of a quiet head stops responding, a wheel at over 55 mm a poll can cross the other during two lost answers. That too only shows at the next test.
 - A head may be covered for any length of time, and isn't tested meanwhile. So a sensor that jumps high can hide a train if it later recovers.
 - A wheel that lands on a nearly dead sensor in the very poll of its pulse, and jumps back in the next, can pass one test for it. With noise near 100, so can one that rolls past at close to 70 mm a poll, in a test that loses no answer.
-- A test that loses an answer can only be passed for a nearly dead sensor by three wheels or more, each of which is on it for a pulse, and further off for the answers before and after. A train that keeps time with the pulses like that gives the very levels of a working sensor. On the rig, its axles have to be under 620 mm apart. They can be further apart only if pulses and noise move the sensor's level by 300 or more, and it rests so far above its baseline that a pulse reaches the threshold with no wheel's help.
+- A test that loses an answer can only be passed for a nearly dead sensor by three wheels or more, each of which is on it for a pulse, and further off for the answers before and after. A train that keeps time with the pulses like that gives the very levels of a working sensor. On the rig, at up to 70 mm a poll, its axles have to be under 620 mm apart. They can be further apart only if pulses and noise move the sensor's level by 300 or more, and it rests so far above its baseline that a pulse reaches the threshold with no wheel's help.
 - Crosstalk that outlasts its pulse can't be told from a rocking wheel, so it may leave its sections occupied, and not disturbed.
-- A wheel that lingers at a sensor's edge can cause a false fault, most of all if the sensor is weak or rests near 1500.
+- A wheel that lingers at a sensor's edge can cause a false fault, most of all if the sensor is weak or rests near 1500. At 1499 or 1500, so can one that rolls steadily past.
 - After a long stand, a working sensor that rests high can fail its next test, if noise shrinks all ten pulses. A sensor that has drifted down and weakened under a wheel can give exactly the same levels, so passing it would hide that wheel.
 - A baseline starts at its sensor's first level. So noise in that one sample can make a slightly weak sensor fail its first tests.
 
