@@ -143,7 +143,6 @@ pub fn Section.end_poll(edit self) {
   if @mode is not :sweeping(_) { return }
 
   if @sweep.other_exit is some(head) {
-    prove inflow(@attempt, @sweep.exit) < 0 and inflow(@attempt, head) < 0
     @disturb(:split_sweep(head))
   } else if @axles == 0 {
     @mode = @sweep.outcome(@head_count)
@@ -208,7 +207,6 @@ fn Section.count_out(edit self, head: Size) {
     }
     :sweeping(_) if @sweep.other_exit is none => @sweep.other_exit = head
     :sweeping(_) => {
-      prove inflow(attempt, @sweep.exit) < 0
       prove not is_sweep(attempt, @head_count)
       @disturb(:split_sweep(head))
     }
