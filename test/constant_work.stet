@@ -15,7 +15,7 @@ const allowed_ratio = 5
 // The shortest stages only take a few of the clock's ticks.
 const clock_slack = 20us
 
-type Shape = line | junction
+type Shape = lines | junction
 
 // A layout's life, in order. Each stage is timed by itself, so that a rare path can't hide.
 type Stage =
@@ -34,24 +34,30 @@ type Stage =
   | restarting
   | reading
 
-// Ideal heads, which all have a wheel at the same quarter of its passage, or are all silent.
-data Wheels { quarter: Int? }
+// Ideal heads, which are all silent, or have a wheel at the same quarter of its passage. That's at
+// every `stride`th head from `first`.
+data Wheels { quarter: Int?, first: Size = 0, stride: Size = 1 }
 
 Wheels is Heads {
-  fn sample(self, _number: Size, pulse: Channel?) -> Reading? {
-    quarter = try @quarter
+  fn sample(self, number: Size, pulse: Channel?) -> Reading? {
+    at_wheel = try @quarter
+    quarter = if number % @stride == @first { at_wheel } else { 0 }
     a = 1000 + 1600 * Int(quarter is 1 | 2) + 600 * Int(pulse == :a)
     b = 1000 + 1600 * Int(quarter is 2 | 3) + 600 * Int(pulse == :b)
     Reading { a: u16(a), b: u16(b) }
   }
 }
 
-// In both shapes, an axle that goes forward over every head leaves the sections empty.
-fn wiring(shape: Shape, number: Size, head_count: Size) -> Wiring {
+// In both shapes, an axle that goes over each group of `small` heads in turn leaves the sections
+// empty. Each group is a line of its own, so that sweeping them takes as few polls on any layout.
+fn wiring(shape: Shape, number: Size) -> Wiring {
   match shape {
-    :line => Wiring {
-      behind: Size.of(number - 1),
-      ahead: if number < head_count - 1 { number } else { none },
+    :lines => {
+      (place, section) = (number % small, number - number / small)
+      Wiring {
+        behind: if place > 0 { section - 1 } else { none },
+        ahead: if place < small - 1 { section } else { none },
+      }
     }
     :junction => if number % 2 == 0 { Wiring { ahead: 0 } } else { Wiring { behind: 0 } }
   }
@@ -63,6 +69,15 @@ fn feed(edit driver: Driver, quarters: [Int?]) {
   }
 }
 
+// Rolls an axle over some heads in turn, and over those at each `stride` beyond them.
+fn roll(edit driver: Driver, firsts: [Size], quarters: [Int], stride: Size = small) {
+  for first in firsts {
+    for quarter in quarters {
+      with Heads = Wheels { quarter, first, stride } { driver.poll() }
+    }
+  }
+}
+
 // Every stage does the same for each head, whatever the number of sections.
 fn run(edit driver: Driver, stage: Stage) {
   heads = driver.head_count()
@@ -70,7 +85,9 @@ fn run(edit driver: Driver, stage: Stage) {
   match stage {
     :starting | :testing => feed(edit driver, [0, 0, 0, 0, 0, 0])
     :beginning_resets => for at in 0..heads { driver.begin_reset(at % sections) }
-    :sweeping | :counting => feed(edit driver, [1, 2, 3, 0])
+    // A junction is swept by just one train.
+    :sweeping if sections == 1 => roll(edit driver, [0, 1, 2, 3], [1, 2, 3, 0], stride: heads)
+    :sweeping | :counting => roll(edit driver, [0, 1, 2, 3], [1, 2, 3, 0])
     :finishing_resets => for at in 0..heads {
       driver.finish_reset(at % sections) catch :not_begun {}
     }
@@ -79,7 +96,7 @@ fn run(edit driver: Driver, stage: Stage) {
       if driver.status(at % sections) is not :clear { panic("the reset has cleared each section") }
     }
     :rocking => feed(edit driver, [1, 2, 1, 0])
-    :backing_out => feed(edit driver, [3, 2, 1, 0])
+    :backing_out => roll(edit driver, [3, 2, 1, 0], [3, 2, 1, 0])
     :failing | :faulty => feed(edit driver, [none, none, none])
     :restarting => for at in 0..heads { driver.restart_head(at) }
     :reading => {
@@ -96,7 +113,7 @@ fn run(edit driver: Driver, stage: Stage) {
 
 // Takes `large` heads through each stage, in layouts of one size, and keeps each stage's best time.
 fn time(edit best: Map<Stage, Duration>, shape: Shape, head_count: Size) {
-  layout = List.filled_by(head_count, number => wiring(shape, number, head_count))
+  layout = List.filled_by(head_count, number => wiring(shape, number))
   var drivers = List.filled(
     large / head_count,
     Driver.new(layout, quiet_spell: 2, record_size: head_count, allowance: 2),
@@ -121,7 +138,7 @@ fn main() -> u8 {
     for stage in Stage.all {
       Console.print("{shape.name}, {stage.name}: {on_small[stage]} small, {on_large[stage]} large")
       if on_large[stage] > on_small[stage] * allowed_ratio + clock_slack {
-        Log.line("{stage.name} takes longer on a large {shape.name}")
+        Log.line("{stage.name} takes longer on a large layout, shaped as {shape.name}")
         has_grown = true
       }
     }
