@@ -4,25 +4,25 @@
 import axles { Condition, Driver, Wiring }
 import random
 import ../rig { Head, Mount, Rig, Sensor, Train }
-import ../tests/bench { Bench }
+import ../tests/stretch { Stretch }
 
 fn ends_clear(seed: Int) -> Bool {
-  var bench = Bench.new(seed, allowance: 2)
-  totals = bench.driver.totals(0)
-  _ = bench.count_rolling(:clear, 940)
+  var stretch = Stretch.new(seed, allowance: 2)
+  totals = stretch.driver.totals(0)
+  stretch.roll(940)
   for _ in 0..300 {
-    bench.rig.head(0).a.rest += 1
-    _ = bench.count(:clear, 1024)
+    stretch.rig.head(0).a.rest += 1
+    stretch.wait(1024)
   }
 
-  _ = bench.count_rolling(:clear, -2000)
+  stretch.roll(-2000)
   for done in 0..300 * 1024 {
-    if done % 1024 == 0 { bench.rig.head(0).a.rest -= 1 }
-    bench.poll(is_lost: done % 3 != 0)
+    if done % 1024 == 0 { stretch.rig.head(0).a.rest -= 1 }
+    stretch.poll(is_lost: done % 3 != 0)
   }
 
-  _ = bench.count(:clear, 6000)
-  bench.driver.status(0) is :clear and bench.driver.totals(0) == totals
+  stretch.wait(6000)
+  stretch.driver.status(0) is :clear and stretch.driver.totals(0) == totals
 }
 
 // Draws the sensor, its drift and noise, the quiet spell and the losses, and returns how the head
@@ -61,7 +61,7 @@ fn main() -> u8 {
   var failures = List<Text>()
   for seed in 0..10 {
     if not ends_clear(seed) {
-      failures.push("the bench didn't end clear, with seed {seed}")
+      failures.push("the stretch didn't end clear, with seed {seed}")
     }
   }
 

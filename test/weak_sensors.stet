@@ -2,90 +2,104 @@
 // or more, which is why this is a script.
 
 import ../rig { Sensor }
-import ../tests/bench { Bench }
+import ../tests/stretch { Stretch }
 
 const ten_minutes = 6_000_000
 
 fn stays_clear_at_90_percent(seed: Int) -> Bool {
-  var bench = Bench.new(seed)
-  bench.rig.head(0).a.gain_percent = 90
-  bench.rig.head(0).a.noise = 100
-  bench.count(:clear, ten_minutes) == ten_minutes
+  var stretch = Stretch.new(seed)
+  stretch.rig.head(0).a.gain_percent = 90
+  stretch.rig.head(0).a.noise = 100
+  stretch.watch()
+  stretch.wait(ten_minutes)
+  stretch.polls_with(:clear) == ten_minutes
 }
 
 fn is_never_occupied_at_75_percent(seed: Int) -> Bool {
-  var bench = Bench.new(seed)
-  bench.rig.head(0).a.gain_percent = 75
-  bench.count(:occupied, ten_minutes) == 0
-    and (bench.driver.status(0) is :clear or bench.driver.condition(0) is :faulty(_))
+  var stretch = Stretch.new(seed)
+  stretch.rig.head(0).a.gain_percent = 75
+  stretch.watch()
+  stretch.wait(ten_minutes)
+  stretch.polls_with(:occupied) == 0
+    and (stretch.driver.status(0) is :clear or stretch.driver.condition(0) is :faulty(_))
 }
 
-// Stops a wheel on the middle of a head that has weakened, and lets the head drift down under it.
-// Returns the number of polls after which the section was then clear.
-fn drift_under_wheel(edit bench: Bench, gain_percent: u8) -> Int {
-  bench.weaken(gain_percent)
-  _ = bench.count(:clear, 20_000) + bench.count_rolling(:clear, 1000)
-  bench.count_drifting(:clear, -900) + bench.count(:clear, 20_000)
-}
-
+// A wheel stops on the middle of a head that has weakened, and the head drifts down under it.
 fn keeps_standing_wheel(gain_percent: u8) -> Bool {
-  var bench = Bench.new(sensor: Sensor { rest: 1450 })
-  if drift_under_wheel(edit bench, gain_percent) > 0 { return false }
+  var stretch = Stretch.new(sensor: Sensor { rest: 1450 })
+  stretch.weaken(gain_percent)
+  stretch.wait(20_000)
+  stretch.roll(1000)
+  stretch.watch()
+  stretch.drift(-900)
+  stretch.wait(20_000)
+  if stretch.polls_with(:clear) > 0 { return false }
 
   // Only a weak head may be given up on.
   gain_percent < 100
-    or (bench.driver.condition(0) is :covered
-      and bench.driver.status(0) is :occupied
-      and bench.driver.axles(0) == 0)
+    or (stretch.driver.condition(0) is :covered
+      and stretch.driver.status(0) is :occupied
+      and stretch.driver.axles(0) == 0)
 }
 
 // A sensor of this gain would fail a test with no wheel on it, and has the wheel's help instead.
 fn keeps_wheel_that_it_weakens_under() -> Bool {
-  var bench = Bench.new(sensor: Sensor { rest: 1450 })
-  _ = bench.count_rolling(:clear, 1000)
-  bench.weaken(64)
-  bench.count_drifting(:clear, -900) + bench.count(:clear, 20_000) == 0
+  var stretch = Stretch.new(sensor: Sensor { rest: 1450 })
+  stretch.roll(1000)
+  stretch.weaken(64)
+  stretch.watch()
+  stretch.drift(-900)
+  stretch.wait(20_000)
+  stretch.polls_with(:clear) == 0
 }
 
 // This wheel, on a alone, ends up reading as a working sensor may at rest, and noise lifts some of
 // the pulses to 400. Only the stricter test after a long stand keeps the section from clearing.
 fn fails_under_hidden_wheel(seed: Int) -> Bool {
-  var bench = Bench.new(seed, Sensor { rest: 1250 })
-  _ = bench.count_rolling(:clear, 940) + bench.count_drifting(:clear, -650)
-  bench.rig.head(0).a.gain_percent = 55
-  bench.rig.head(0).a.noise = 100
-  bench.count(:clear, 20_000) == 0
-    and bench.driver.condition(0) is :faulty(:sensor(:a, :no_response))
+  var stretch = Stretch.new(seed, Sensor { rest: 1250 })
+  stretch.roll(940)
+  stretch.drift(-650)
+  stretch.rig.head(0).a.gain_percent = 55
+  stretch.rig.head(0).a.noise = 100
+  stretch.watch()
+  stretch.wait(20_000)
+  stretch.polls_with(:clear) == 0
+    and stretch.driver.condition(0) is :faulty(:sensor(:a, :no_response))
 }
 
 // The wheel comes most of the way onto each sensor as slowly as drift, so the baselines follow it,
 // and ends on the head's middle.
 fn keeps_creeping_wheel(gain_percent: u8) -> Bool {
-  var bench = Bench.new(sensor: Sensor { rest: 530 })
-  bench.weaken(gain_percent)
+  var stretch = Stretch.new(sensor: Sensor { rest: 530 })
+  stretch.weaken(gain_percent)
   for approach in [855, 45] {
-    _ = bench.count_rolling(:clear, approach)
+    stretch.roll(approach)
     for _ in 0..45 {
-      _ = bench.count_rolling(:clear, 1) + bench.count(:clear, 25_000)
+      stretch.roll(1)
+      stretch.wait(25_000)
     }
   }
 
-  _ = bench.count_rolling(:clear, 10)
-  bench.count(:clear, 20_000) == 0
+  stretch.roll(10)
+  stretch.watch()
+  stretch.wait(20_000)
+  stretch.polls_with(:clear) == 0
 }
 
 // A sensor that rests high looks most like a weak one under a wheel.
 fn survives_long_stand(gain_percent: u8, offset: Int) -> Bool {
-  var bench = Bench.new(sensor: Sensor { rest: 1450, gain_percent })
-  _ = bench.count_rolling(:clear, 1000 + offset) + bench.count(:clear, 1_000_000)
-  _ = bench.count_rolling(:clear, -1000 - offset) + bench.count(:clear, 6000)
+  var stretch = Stretch.new(sensor: Sensor { rest: 1450, gain_percent })
+  stretch.roll(1000 + offset)
+  stretch.wait(1_000_000)
+  stretch.roll(-1000 - offset)
+  stretch.wait(6000)
 
   // Here the wheel adds just 133 to the far sensor, whose baseline follows that out of its range.
   if offset.abs() == 50 {
-    return bench.driver.condition(0) is :faulty(:sensor(_, :rest_out_of_range))
+    return stretch.driver.condition(0) is :faulty(:sensor(_, :rest_out_of_range))
   }
 
-  bench.driver.status(0) is :clear
+  stretch.driver.status(0) is :clear
 }
 
 fn main() -> u8 {

@@ -1,7 +1,7 @@
 // Checks what a bench sees when its heads lose answers.
 
 import axles { Allowance, Channel, Driver, Heads, Reading, Wiring }
-import ./bench { Bench }
+import ./stretch { Stretch }
 import ../rig { Head, Rig, Sensor }
 
 // Each head has a word for where its wheel is, or "lost". With "shorted", its a reads 4095.
@@ -189,19 +189,19 @@ test "a wheel that may have passed during two lost answers isn't taken to have r
 }
 
 test "nor is one on the rig that really has rolled back" {
-  var bench = Bench.new(allowance: 2)
-  _ = bench.count_rolling(:clear, 940)
-  for poll in 1..=3 { bench.poll(-70, is_lost: poll < 3) }
-  expect bench.driver.condition(0) == :faulty(:skipped_step)
-  expect bench.driver.status(0) == :disturbed
+  var stretch = Stretch.new(allowance: 2)
+  stretch.roll(940)
+  for poll in 1..=3 { stretch.poll(-70, is_lost: poll < 3) }
+  expect stretch.driver.condition(0) == :faulty(:skipped_step)
+  expect stretch.driver.status(0) == :disturbed
 }
 
 test "a wheel's step over two lost answers is a fault, however slowly it crosses a sensor's edge" {
   (start, direction) = each((850, 1), (880, -1))
-  var bench = Bench.new(allowance: 2)
-  _ = bench.count_rolling(:clear, start)
-  for poll in 1..=30 { bench.poll(direction, is_lost: poll % 3 != 0) }
-  expect bench.driver.condition(0) == :faulty(:skipped_step)
+  var stretch = Stretch.new(allowance: 2)
+  stretch.roll(start)
+  for poll in 1..=30 { stretch.poll(direction, is_lost: poll % 3 != 0) }
+  expect stretch.driver.condition(0) == :faulty(:skipped_step)
 }
 
 // A rig whose link loses two answers before each that it lets through, or just before pulsed ones.
