@@ -1,17 +1,5 @@
-// Ideal heads. Each has a pattern such as "ab" or "-" for its covered sensors, or "x" for silence.
-shared type Scripted { patterns: List<Text> = List.filled(4, "-") }
-
-Scripted is Heads {
-  fn sample(self, number: Size, pulse: Channel?) -> Reading? {
-    pattern = @patterns[number]
-    if pattern == "x" { return none }
-    a = 1000 + 1600 * Int(pattern.has('a')) + 600 * Int(pulse == :a)
-    b = 1000 + 1600 * Int(pattern.has('b')) + 600 * Int(pulse == :b)
-    Reading { a: u16(a), b: u16(b) }
-  }
-}
-
-with Heads = Scripted {}
+import ./tests/helpers { feed }
+import ./tests/ideal { IdealHeads }
 
 // Section 0 leads to section 1, a junction. Head 3 is mounted to face into the junction.
 const junction: List<Wiring> = [
@@ -25,20 +13,13 @@ const forward = "a ab b -"
 const backward = "b ab a -"
 const quiet = "- - - - - - - -"
 
-fn Driver.feed(edit self, number: Size, patterns: Str) {
-  for pattern in patterns.words() {
-    Heads.patterns[number] = pattern
-    @poll()
-  }
-}
-
 fn Driver.statuses(self) -> List<Status> { List.filled_by(@section_count(), at => @status(at)) }
 
 fn clear_junction() -> Driver {
   var driver = Driver.new(junction, quiet_spell: 4)
-  driver.feed(0, quiet)
+  feed(edit driver, 0, quiet)
   for number in 0..2 { driver.begin_reset(number) }
-  for number in 0..3 { driver.feed(number, "{forward} {quiet}") }
+  for number in 0..3 { feed(edit driver, number, "{forward} {quiet}") }
   for number in 0..2 { driver.finish_reset(number) }
   driver
 }
@@ -50,39 +31,39 @@ test "sections are disturbed at power-up, and one train can sweep several" {
 
 test "an axle is handed from section to section, and may leave by either leg" {
   var driver = clear_junction()
-  driver.feed(0, forward)
+  feed(edit driver, 0, forward)
   expect driver.statuses() == [:occupied, :clear]
-  driver.feed(1, "a ab")
+  feed(edit driver, 1, "a ab")
   expect driver.statuses() == [:occupied, :occupied]
-  driver.feed(1, "b - {quiet}")
+  feed(edit driver, 1, "b - {quiet}")
   expect driver.statuses() == [:clear, :occupied]
   expect (driver.axles(0), driver.axles(1)) == (0, 1)
-  (leg, patterns) = each((2, forward), (3, backward))
-  driver.feed(leg, patterns)
+  (leg, passage) = each((2, forward), (3, backward))
+  feed(edit driver, leg, passage)
   expect driver.statuses() == [:clear, :occupied]
-  driver.feed(leg, quiet)
+  feed(edit driver, leg, quiet)
   expect driver.statuses() == [:clear, :clear]
   expect driver.totals(leg) == if leg == 2 { Totals { forward: 2 } } else { Totals { backward: 1 } }
 }
 
 test "a rocking wheel counts nothing, and both sides are clear once its head is tested" {
   var driver = clear_junction()
-  driver.feed(1, "a ab b ab a -")
+  feed(edit driver, 1, "a ab b ab a -")
   expect driver.statuses() == [:occupied, :occupied]
   expect driver.condition(1) == :untested
-  driver.feed(1, quiet)
+  feed(edit driver, 1, quiet)
   expect driver.statuses() == [:clear, :clear]
 }
 
 test "a faulty head disturbs both sides, and each needs its own reset" {
   var driver = clear_junction()
-  driver.feed(1, "x {quiet}")
+  feed(edit driver, 1, "x {quiet}")
   expect driver.condition(1) == :faulty(:no_answer)
   expect driver.begin_reset(0) fails :head_not_ready
   driver.restart_head(1)
-  driver.feed(1, quiet)
+  feed(edit driver, 1, quiet)
   driver.begin_reset(0)
-  for number in 0..3 { driver.feed(number, "{forward} {quiet}") }
+  for number in 0..3 { feed(edit driver, number, "{forward} {quiet}") }
   expect driver.statuses() == [:disturbed, :disturbed]
   driver.finish_reset(0)
   expect driver.finish_reset(1) fails :not_begun
@@ -93,12 +74,12 @@ test "a faulty head disturbs both sides, and each needs its own reset" {
 test "a sweep that only noses past the far head and backs out can't finish a reset" {
   var driver = clear_junction()
   driver.begin_reset(0)
-  driver.feed(0, "{forward} {forward}")
-  driver.feed(1, "{forward} {backward}")
-  driver.feed(0, "{backward} {backward} {quiet}")
+  feed(edit driver, 0, "{forward} {forward}")
+  feed(edit driver, 1, "{forward} {backward}")
+  feed(edit driver, 0, "{backward} {backward} {quiet}")
   expect driver.finish_reset(0) fails :not_swept
 
-  for number in 0..2 { driver.feed(number, "{forward} {quiet}") }
+  for number in 0..2 { feed(edit driver, number, "{forward} {quiet}") }
   driver.finish_reset(0)
   expect driver.status(0) == :clear
 }
@@ -110,7 +91,8 @@ test "restarting a head disturbs only the sections beside it" {
   expect driver.mode(1) == :disturbed(:head_restarted(3))
 }
 
-test "by default a head is tested after 5,000 quiet polls, and at that rate from then on" {
+test "by default a head is tested after 5,000 quiet polls, and at that rate from then on"
+    with Heads = IdealHeads { patterns: [:bare] } {
   var driver = Driver.new([Wiring {}])
   for _ in 0..10_006 { driver.poll() }
 
@@ -131,6 +113,6 @@ test "a layout that can't be counted is refused" {
 test "a layout may be empty, or have a head that only keeps totals" {
   expect Driver.new([]).section_count() == 0
   var driver = Driver.new([Wiring {}])
-  driver.feed(0, "- {backward}")
+  feed(edit driver, 0, "- {backward}")
   expect driver.totals(0) == Totals { backward: 1 }
 }

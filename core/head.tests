@@ -1,18 +1,16 @@
+import ../tests/ideal { Pattern, patterns }
+
 const spell = 4
 
-// Steps the head with the levels that a working one gives for a pattern such as "ab" or "-". With
-// "x", its answer is lost.
-fn Head.sample(edit self, pattern: Str, allowance: Allowance = 0) -> Event {
-  if pattern == "x" { return @step(none, spell, allowance) }
-  a = 1000 + 1600 * Int(pattern.has('a')) + 600 * Int(@pulse == :a)
-  b = 1000 + 1600 * Int(pattern.has('b')) + 600 * Int(@pulse == :b)
-  @step(Reading { a: u16(a), b: u16(b) }, spell, allowance)
+// Steps the head with an ideal one's reading.
+fn Head.sample(edit self, pattern: Pattern, allowance: Allowance = 0) -> Event {
+  @step(pattern.reading(@pulse), spell, allowance)
 }
 
-// Feeds the head patterns such as "a ab b -", and returns everything that happened.
-fn Head.feed(edit self, patterns: Str, allowance: Allowance = 0) -> List<Event> {
+// Takes the head through words such as "a ab b -", and returns everything that happened.
+fn Head.run(edit self, words: Str, allowance: Allowance = 0) -> List<Event> {
   var events = List<Event>()
-  for pattern in patterns.words() {
+  for pattern in patterns(words) {
     event = @sample(pattern, allowance)
     if event is not :nothing { events.push(event) }
   }
@@ -22,22 +20,22 @@ fn Head.feed(edit self, patterns: Str, allowance: Allowance = 0) -> List<Event> 
 
 fn ready_head() -> Head {
   var head = Head.new()
-  while head.condition() is :untested { _ = head.sample("-") }
+  while head.condition() is :untested { _ = head.sample(:bare) }
   head
 }
 
 fn Head.wait_for_pulse(edit self, channel: Channel) {
-  while @pulse != channel { expect @sample("-") == :nothing }
+  while @pulse != channel { expect @sample(:bare) == :nothing }
 }
 
 test "a head counts axles in both directions" {
   var head = ready_head()
-  expect head.feed("a ab b - b ab a - a ab a ab b -") == [:forward, :backward, :forward]
+  expect head.run("a ab b - b ab a - a ab a ab b -") == [:forward, :backward, :forward]
 }
 
 test "a head isn't ready while a wheel is over either sensor" {
   var head = ready_head()
-  expect head.feed(each("a", "a ab", "a ab b", "b")) == []
+  expect head.run(each("a", "a ab", "a ab b", "b")) == []
   expect head.condition() == :covered
 }
 
@@ -52,7 +50,7 @@ test "each sensor is calibrated by its first level" {
 
 test "a head that starts under a wheel is faulty" {
   var head = Head.new()
-  expect head.feed("b") == [:failed]
+  expect head.run("b") == [:failed]
   expect head.condition() == :faulty(:sensor(:b, :rest_out_of_range))
 }
 
@@ -67,7 +65,7 @@ test "a fault is named, reported once and kept" {
   for (reading, fault) in cases {
     var head = ready_head()
     expect head.step(reading, spell) == :failed
-    expect head.feed("- a ab b -") == []
+    expect head.run("- a ab b -") == []
     expect head.condition() == :faulty(fault)
   }
 }
@@ -76,7 +74,7 @@ test "a new head is ready after a quiet spell, a pulse on each sensor and the en
   var head = Head.new(), pulses = List<Channel?>()
   while head.condition() is :untested {
     pulses.push(head.pulse)
-    expect head.sample("-") == :nothing
+    expect head.sample(:bare) == :nothing
   }
 
   expect pulses == [none, none, none, none, none, :a, :b, none]
@@ -87,7 +85,7 @@ test "a quiet head is tested again and again, and stays ready" {
   var head = ready_head(), pulses = 0
   for _ in 0..10 * (spell + 3) {
     pulses += Int(head.pulse is not none)
-    expect head.sample("-") == :nothing
+    expect head.sample(:bare) == :nothing
     expect head.condition() == :ready
   }
 
@@ -96,9 +94,9 @@ test "a quiet head is tested again and again, and stays ready" {
 
 test "a wheel starts the quiet spell again" {
   var head = ready_head()
-  expect head.feed("- - - a ab b - - -") == [:forward]
+  expect head.run("- - - a ab b - - -") == [:forward]
   expect head.pulse is none
-  expect head.feed("-") == []
+  expect head.run("-") == []
   expect head.pulse == :a
 }
 
@@ -152,31 +150,31 @@ test "a sensor only passes once its pulse has ended" {
   fall: u16 = each(399, 400)
   var head = Head.new()
   head.wait_for_pulse(:b)
-  _ = head.sample("-")
+  _ = head.sample(:bare)
   expect head.condition() == :untested
   _ = head.step(Reading { a: 1000, b: 1600 - fall }, spell)
   expect head.condition() == if fall == 400 { :ready } else { :untested }
-  expect head.feed("- - - -") == []
+  expect head.run("- - - -") == []
   expect head.condition() == :ready
 }
 
 test "wheels that arrive during pulses are counted, however often it happens" {
   channel = each(Channel.all)
-  (patterns, event) = each(("a ab b -", Event.forward), ("b ab a -", Event.backward))
+  (words, event) = each(("a ab b -", Event.forward), ("b ab a -", Event.backward))
   var head = ready_head()
   for _ in 0..5 {
     head.wait_for_pulse(channel)
-    expect head.feed(patterns) == [event]
+    expect head.run(words) == [event]
   }
 }
 
 test "any wheel leaves the head to be tested, and one that turns back counts nothing" {
   var head = ready_head()
-  patterns = each("a -", "b ab a ab b -", "a ab b -")
-  expect head.feed(patterns) == if patterns == "a ab b -" { [:forward] } else { [] }
-  expect head.feed("- - - - -") == []
+  words = each("a -", "b ab a ab b -", "a ab b -")
+  expect head.run(words) == if words == "a ab b -" { [:forward] } else { [] }
+  expect head.run("- - - - -") == []
   expect head.condition() == :untested
-  expect head.feed("-") == []
+  expect head.run("-") == []
   expect head.condition() == :ready
 }
 
@@ -194,7 +192,7 @@ test "tests that are spoiled now and then aren't a fault" {
   var head = ready_head()
   for _ in 0..5 {
     head.wait_for_pulse(:a)
-    expect head.feed("b - - - - - - -") == []
+    expect head.run("b - - - - - - -") == []
     expect head.condition() == :ready
   }
 }
@@ -203,23 +201,23 @@ test "a head may lose its allowance again and again, but not one answer more" {
   allowance = each(0..=2)
   var head = each(Head.new(), ready_head())
   run = "x ".repeat(allowance)
-  expect head.feed("{run}- ".repeat(20) + run, allowance) == []
-  expect head.feed("x -", allowance) == [:failed]
+  expect head.run("{run}- ".repeat(20) + run, allowance) == []
+  expect head.run("x -", allowance) == [:failed]
   expect head.condition() == :faulty(:no_answer)
 }
 
 test "a ready head is untested from a lost answer until the next" {
   var head = ready_head()
-  expect head.feed(each("x", "x x"), 2) == [] and head.condition() == :untested
-  expect head.feed("-", 2) == [] and head.condition() == :ready
+  expect head.run(each("x", "x x"), 2) == [] and head.condition() == :untested
+  expect head.run("-", 2) == [] and head.condition() == :ready
 }
 
 test "a pulse whose answer is lost is sent again" {
   channel = each(Channel.all)
   var head = Head.new()
   head.wait_for_pulse(channel)
-  expect head.feed("x x", 2) == [] and head.pulse == channel
-  expect head.feed("- x x - x x - - - - - -", 2) == [] and head.condition() == :ready
+  expect head.run("x x", 2) == [] and head.pulse == channel
+  expect head.run("- x x - x x - - - - - -", 2) == [] and head.condition() == :ready
 }
 
 test "a test that loses any answer has a second round, and the next test doesn't" {
@@ -227,14 +225,14 @@ test "a test that loses any answer has a second round, and the next test doesn't
   var head = Head.new(), pulses = List<Channel?>()
   head.wait_for_pulse(:a)
   while head.condition() is :untested {
-    if pulses.size == lost_at { _ = head.sample("x", 1) }
+    if pulses.size == lost_at { _ = head.sample(:lost, 1) }
     pulses.push(head.pulse)
-    expect head.sample("-", 1) == :nothing
+    expect head.sample(:bare, 1) == :nothing
   }
 
   expect pulses == [:a, :b, none, :b, :a, :b, :a, none]
   head.wait_for_pulse(:a)
-  expect head.feed("- - -") == [] and head.turn == 0
+  expect head.run("- - -") == [] and head.turn == 0
 }
 
 // Runs a test that loses its first answer, while a wheel's edge adds 250 to both sensors. Sensor
@@ -242,7 +240,7 @@ test "a test that loses any answer has a second round, and the next test doesn't
 fn Head.lossy_test(edit self, heights: [u16]) -> Int {
   var answers = 0, pulses = 0
   while @turn == 0 { _ = @step(Reading { a: 1250, b: 1250 }, spell) }
-  _ = @sample("x", 1)
+  _ = @sample(:lost, 1)
   while @turn > 0 and @condition() is not :faulty(_) {
     height = if @pulse == :b { heights[min(pulses, heights.size - 1)] } else { 0 }
     pulses += Int(@pulse == :b)
@@ -276,15 +274,15 @@ test "such a test takes three good pulses with no faint one between, in up to 20
 
 test "a wheel may take one step over one lost answer, or stand still over two" {
   var head = ready_head()
-  expect head.feed("x a x ab x b x -", 2) == [:forward]
-  expect head.feed("b x x b ab x x ab a x x a -", 2) == [:backward]
-  expect head.feed("a x -", 2) == []
+  expect head.run("x a x ab x b x -", 2) == [:forward]
+  expect head.run("b x x b ab x x ab a x x a -", 2) == [:backward]
+  expect head.run("a x -", 2) == []
 }
 
 test "a wheel that may have gone either way while answers were lost is never guessed at" {
   var head = ready_head()
-  patterns = each("x ab", "a x b", "a x x -", "x x a", "x x b", "a x x ab", "a ab b x x -")
-  expect head.feed(patterns, 2) == [:failed]
+  words = each("x ab", "a x b", "a x x -", "x x a", "x x b", "a x x ab", "a ab b x x -")
+  expect head.run(words, 2) == [:failed]
   expect head.condition() == :faulty(:skipped_step)
 }
 
@@ -303,7 +301,7 @@ test "drift and lost answers together can't hide which side a wheel came from" {
   // The wheel comes backward, and has reached both or a by the next answer.
   (losses, b) = each(("x", 2600), ("x x", 1000))
   var head = masked_head()
-  expect head.feed(losses, 2) == []
+  expect head.run(losses, 2) == []
   expect head.step(Reading { a: 3050, b: u16(b) }, spell, 2) == :failed
   expect head.condition() == :faulty(:masked_by_drift)
 }
@@ -324,7 +322,7 @@ test "nor can they if a pulse made the drift look like a wheel" {
   }
 
   expect head.step(Reading { a: 2000, b: 1000 }, spell) == :nothing
-  expect head.feed("x", 2) == []
+  expect head.run("x", 2) == []
   expect head.step(Reading { a: 3000, b: 2600 }, spell, 2) == :failed
   expect head.condition() == :faulty(:masked_by_drift)
 }
@@ -332,7 +330,7 @@ test "nor can they if a pulse made the drift look like a wheel" {
 test "a sensor that drift keeps covered rides out lost answers while only noise moves its level" {
   var head = masked_head()
   for a in [1350, 1550, 1350] {
-    expect head.feed("x x", 2) == []
+    expect head.run("x x", 2) == []
     expect head.step(Reading { a: u16(a), b: 1000 }, spell, 2) == :nothing
   }
 }
@@ -340,7 +338,7 @@ test "a sensor that drift keeps covered rides out lost answers while only noise 
 test "it's released over two lost answers by a step that noise could make, but not by a larger one" {
   a: u16 = each(1249, 1248)
   var head = masked_head()
-  expect head.feed("x x", 2) == []
+  expect head.run("x x", 2) == []
   _ = head.step(Reading { a, b: 1000 }, spell, 2)
   expect head.condition() == if a == 1249 { :untested } else { :faulty(:skipped_step) }
 }

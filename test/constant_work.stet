@@ -6,6 +6,7 @@
 // Only the best of many short tries counts, which keeps a busy machine from failing it.
 
 import axles { Channel, Driver, Heads, Reading, Wiring }
+import ../tests/ideal { Pattern }
 
 const small = 4
 const large = 2000
@@ -34,17 +35,16 @@ type Stage =
   | restarting
   | reading
 
-// Ideal heads, which are all silent, or have a wheel at the same quarter of its passage. That's at
-// every `stride`th head from `first`.
-data Wheels { quarter: Int?, first: Size = 0, stride: Size = 1 }
+const forward: List<Pattern> = [:on_a, :on_both, :on_b, :bare]
+const backward: List<Pattern> = [:on_b, :on_both, :on_a, :bare]
+
+// Every `stride`th head from `first` shows the pattern, and the others have no wheel.
+data Wheels { pattern: Pattern, first: Size = 0, stride: Size = 1 }
 
 Wheels is Heads {
   fn sample(self, number: Size, pulse: Channel?) -> Reading? {
-    at_wheel = try @quarter
-    quarter = if number % @stride == @first { at_wheel } else { 0 }
-    a = 1000 + 1600 * Int(quarter is 1 | 2) + 600 * Int(pulse == :a)
-    b = 1000 + 1600 * Int(quarter is 2 | 3) + 600 * Int(pulse == :b)
-    Reading { a: u16(a), b: u16(b) }
+    pattern = if number % @stride == @first { @pattern } else { :bare }
+    pattern.reading(pulse)
   }
 }
 
@@ -63,17 +63,18 @@ fn wiring(shape: Shape, number: Size) -> Wiring {
   }
 }
 
-fn feed(edit driver: Driver, quarters: [Int?]) {
-  for quarter in quarters {
-    with Heads = Wheels { quarter } { driver.poll() }
+// Takes every head through some patterns together.
+fn show_all(edit driver: Driver, patterns: [Pattern]) {
+  for pattern in patterns {
+    with Heads = Wheels { pattern } { driver.poll() }
   }
 }
 
 // Rolls an axle over some heads in turn, and over those at each `stride` beyond them.
-fn roll(edit driver: Driver, firsts: [Size], quarters: [Int], stride: Size = small) {
+fn roll(edit driver: Driver, firsts: [Size], patterns: [Pattern], stride: Size = small) {
   for first in firsts {
-    for quarter in quarters {
-      with Heads = Wheels { quarter, first, stride } { driver.poll() }
+    for pattern in patterns {
+      with Heads = Wheels { pattern, first, stride } { driver.poll() }
     }
   }
 }
@@ -83,21 +84,21 @@ fn run(edit driver: Driver, stage: Stage) {
   heads = driver.head_count()
   sections = driver.section_count()
   match stage {
-    :starting | :testing => feed(edit driver, [0, 0, 0, 0, 0, 0])
+    :starting | :testing => show_all(edit driver, [Pattern.bare; 6])
     :beginning_resets => for at in 0..heads { driver.begin_reset(at % sections) }
     // A junction is swept by just one train.
-    :sweeping if sections == 1 => roll(edit driver, [0, 1, 2, 3], [1, 2, 3, 0], stride: heads)
-    :sweeping | :counting => roll(edit driver, [0, 1, 2, 3], [1, 2, 3, 0])
+    :sweeping if sections == 1 => roll(edit driver, [0, 1, 2, 3], forward, stride: heads)
+    :sweeping | :counting => roll(edit driver, [0, 1, 2, 3], forward)
     :finishing_resets => for at in 0..heads {
       driver.finish_reset(at % sections) catch :not_begun {}
     }
-    :losing_answers => feed(edit driver, [none, none, 0])
+    :losing_answers => show_all(edit driver, [:lost, :lost, :bare])
     :asking => for at in 0..heads {
       if driver.status(at % sections) is not :clear { panic("the reset has cleared each section") }
     }
-    :rocking => feed(edit driver, [1, 2, 1, 0])
-    :backing_out => roll(edit driver, [3, 2, 1, 0], [3, 2, 1, 0])
-    :failing | :faulty => feed(edit driver, [none, none, none])
+    :rocking => show_all(edit driver, [:on_a, :on_both, :on_a, :bare])
+    :backing_out => roll(edit driver, [3, 2, 1, 0], backward)
+    :failing | :faulty => show_all(edit driver, [:lost, :lost, :lost])
     :restarting => for at in 0..heads { driver.restart_head(at) }
     :reading => {
       newest = driver.entries_after(0).dropped + heads

@@ -1,54 +1,12 @@
 // Checks what a bench sees when its heads lose answers.
 
 import axles { Allowance, Channel, Driver, Heads, Reading, Wiring }
+import ./helpers { cleared, feed, hold, lines_after, one_section, wait }
 import ./stretch { Stretch }
 import ../rig { Head, Rig, Sensor }
 
-// Each head has a word for where its wheel is, or "lost". With "shorted", its a reads 4095.
-data Scripted { words: List<Text> }
-
-Scripted is Heads {
-  fn sample(self, number: Size, pulse: Channel?) -> Reading? {
-    word = @words[number]
-    if word == "lost" { return none }
-    if word == "shorted" { return Reading { a: 4095, b: 1000 } }
-    a = 1000 + 1600 * Int(word is "a" | "both") + 600 * Int(pulse == :a)
-    b = 1000 + 1600 * Int(word is "b" | "both") + 600 * Int(pulse == :b)
-    Reading { a: u16(a), b: u16(b) }
-  }
-}
-
-fn Driver.feed(edit self, words: List<Text>) {
-  with Heads = Scripted { words } { @poll() }
-}
-
-// Takes one head through some words, a poll for each, while the other has no wheel.
-fn Driver.give(edit self, number: Size, script: Str) {
-  var words: List<Text> = ["gone", "gone"]
-  for word in script.words() {
-    words[number] = word
-    @feed(words)
-  }
-}
-
-fn Driver.wait(edit self, polls: Size) { @give(0, "gone ".repeat(polls)) }
-
-fn Driver.lines_after(self, seen: Int) -> List<Text> {
-  @entries_after(seen).entries.map(entry => "{entry}")
-}
-
-const layout: List<Wiring> = [Wiring { ahead: 0 }, Wiring { behind: 0 }]
-
-fn at_power_up(allowance: Allowance = 2) -> Driver { Driver.new(layout, 10, allowance: allowance) }
-
-fn cleared(take driver: Driver) -> Driver {
-  driver.wait(14)
-  driver.begin_reset(0)
-  for number in 0..2 { driver.give(number, "a both b gone") }
-  driver.wait(12)
-  driver.finish_reset(0)
-  expect (driver.poll_count(), driver.lines_after(0).size) == (34, 16)
-  driver
+fn at_power_up(allowance: Allowance = 2) -> Driver {
+  Driver.new(one_section, 10, allowance: allowance)
 }
 
 const arrival: List<Text> = [
@@ -58,8 +16,8 @@ const arrival: List<Text> = [
 
 test "a wheel that pauses on the middle of a head is counted" {
   var driver = cleared(at_power_up())
-  driver.give(0, "a both lost lost both b gone")
-  expect driver.lines_after(16)
+  feed(edit driver, 0, "a ab x x ab b -")
+  expect lines_after(driver, 16)
     == arrival + [
       "19 poll 41 head 0 axle forward",
       "20 poll 41 head 0 untested",
@@ -72,12 +30,12 @@ test "one lost answer more than the allowance, which is 0 by default, is a fault
     (at_power_up(2), 38),
     (at_power_up(1), 37),
     (at_power_up(0), 36),
-    (Driver.new(layout, 10), 36),
+    (Driver.new(one_section, 10), 36),
   ]
   for (start, poll) in cases {
     var driver = cleared(start)
-    driver.give(0, "a lost lost lost a")
-    expect driver.lines_after(16)
+    feed(edit driver, 0, "a x x x a")
+    expect lines_after(driver, 16)
       == arrival + [
         "19 poll {poll} head 0 faulty(no_answer)",
         "20 poll {poll} section 0 disturbed 0 disturbed(head_failed(0))",
@@ -89,9 +47,9 @@ test "no other allowance is accepted" { expect Allowance.of(each(-1, 3, 256)) is
 
 test "a wheel may stand through any number of runs, and then roll back" {
   var driver = cleared(at_power_up())
-  driver.give(0, "a " + "lost lost a ".repeat(100))
-  driver.wait(13)
-  expect driver.lines_after(16)
+  feed(edit driver, 0, "a " + "x x a ".repeat(100))
+  wait(edit driver, 13)
+  expect lines_after(driver, 16)
     == arrival + [
       "19 poll 336 head 0 untested",
       "20 poll 348 head 0 ready",
@@ -101,8 +59,8 @@ test "a wheel may stand through any number of runs, and then roll back" {
 
 test "the other faults remain" {
   var driver = cleared(at_power_up())
-  driver.give(0, "a lost shorted")
-  expect driver.lines_after(16)
+  feed(edit driver, 0, "a x saturated_a")
+  expect lines_after(driver, 16)
     == arrival + [
       "19 poll 37 head 0 faulty(sensor(a, saturated)) read 4095 1000",
       "20 poll 37 section 0 disturbed 0 disturbed(head_failed(0))",
@@ -111,13 +69,13 @@ test "the other faults remain" {
 
 test "lost answers don't end a reset" {
   var driver = at_power_up(each(1, 2))
-  driver.wait(14)
+  wait(edit driver, 14)
   driver.begin_reset(0)
-  driver.give(0, "a lost both b gone")
-  driver.give(1, "a both b lost gone")
-  driver.wait(12)
+  feed(edit driver, 0, "a x ab b -")
+  feed(edit driver, 1, "a ab b x -")
+  wait(edit driver, 12)
   driver.finish_reset(0)
-  expect driver.lines_after(4) == [
+  expect lines_after(driver, 4) == [
     "5 poll 15 head 0 covered",
     "6 poll 19 head 0 axle forward",
     "7 poll 19 head 0 untested",
@@ -136,28 +94,27 @@ test "lost answers don't end a reset" {
 test "each head has its own runs, which count as polls but not toward its quiet spell" {
   var driver = at_power_up()
   for poll in 1..=17 {
-    driver.feed([
-      if poll is 1 | 2 | 7 { "lost" } else { "gone" },
-      if poll is 2 | 3 { "lost" } else { "gone" },
-    ])
+    first = if poll is 1 | 2 | 7 { "x" } else { "-" }
+    second = if poll is 2 | 3 { "x" } else { "-" }
+    hold(edit driver, "{first} {second}")
   }
 
   expect driver.poll_count() == 17
-  expect driver.lines_after(0) == ["1 poll 16 head 1 ready", "2 poll 17 head 0 ready"]
+  expect lines_after(driver, 0) == ["1 poll 16 head 1 ready", "2 poll 17 head 0 ready"]
 }
 
 test "a restart ends a run" {
   var driver = at_power_up()
-  driver.give(0, "lost lost")
+  feed(edit driver, 0, "x x")
   driver.restart_head(0)
-  driver.give(0, "lost lost lost")
-  expect driver.lines_after(0) == ["1 poll 2 restart 0 done", "2 poll 5 head 0 faulty(no_answer)"]
+  feed(edit driver, 0, "x x x")
+  expect lines_after(driver, 0) == ["1 poll 2 restart 0 done", "2 poll 5 head 0 faulty(no_answer)"]
 }
 
 test "a section isn't clear while a wheel could have arrived unseen" {
   var driver = cleared(at_power_up())
-  driver.give(0, "lost lost gone")
-  expect driver.lines_after(16) == [
+  feed(edit driver, 0, "x x -")
+  expect lines_after(driver, 16) == [
     "17 poll 35 head 0 untested",
     "18 poll 35 section 0 occupied 0 counting",
     "19 poll 37 head 0 ready",
@@ -168,20 +125,20 @@ test "a section isn't clear while a wheel could have arrived unseen" {
 test "a reset waits for a lost answer, and can then be finished" {
   var driver = cleared(at_power_up())
   driver.begin_reset(0)
-  for number in 0..2 { driver.give(number, "a both b gone") }
-  driver.wait(12)
-  driver.give(0, "lost")
+  for number in 0..2 { feed(edit driver, number, "a ab b -") }
+  wait(edit driver, 12)
+  feed(edit driver, 0, "x")
   expect driver.finish_reset(0) fails :head_not_ready
-  driver.wait(1)
+  wait(edit driver, 1)
   driver.finish_reset(0)
   expect driver.status(0) == :clear
 }
 
 test "a wheel that may have passed during two lost answers isn't taken to have rolled back" {
   var driver = cleared(at_power_up())
-  driver.give(0, "a lost lost gone")
-  driver.wait(13)
-  expect driver.lines_after(16)
+  feed(edit driver, 0, "a x x -")
+  wait(edit driver, 13)
+  expect lines_after(driver, 16)
     == arrival + [
       "19 poll 38 head 0 faulty(skipped_step) read 1000 1000",
       "20 poll 38 section 0 disturbed 0 disturbed(head_failed(0))",

@@ -2,6 +2,7 @@
 // section's heads whenever it's asked.
 
 import axles { Allowance, Channel, Driver, Heads, Reading, Status, Wiring }
+import ./ideal { Pattern }
 import ./plain_record { PlainRecord }
 
 const spell = 3
@@ -56,14 +57,12 @@ fn World.new(allowance: Allowance = 0) -> World {
   World { driver: Driver.new(layout, spell, record_size, allowance), allowance }
 }
 
-data Levels { quarters: List<Int>, silent: Int?, given: List<Reading?> = [] }
+// Ideal heads that keep the readings which they gave, for the plain record.
+data Tap { patterns: List<Pattern>, given: List<Reading?> = [] }
 
-Levels is Heads {
+Tap is Heads {
   fn sample(edit self, number: Size, pulse: Channel?) -> Reading? {
-    quarter = @quarters[number].floor_mod(4)
-    a = 1000 + 1600 * Int(quarter is 1 | 2) + 600 * Int(pulse == :a)
-    b = 1000 + 1600 * Int(quarter is 2 | 3) + 600 * Int(pulse == :b)
-    reading: Reading? = if @silent == number { none } else { Reading { a: u16(a), b: u16(b) } }
+    reading = @patterns[number].reading(pulse)
     @given.push(reading)
     reading
   }
@@ -185,9 +184,10 @@ fn World.poll(edit self, head: Int = 0, moved: Int = 0, silent: Int? = none) {
 // Moves the wheels at each head by some quarters, and takes a sample in both versions.
 fn World.poll_all(edit self, moves: [Int], silent: Int? = none) {
   for number, moved in moves { @heads[number].quarter += moved }
-  var levels = Levels { quarters: @heads.map(plain => plain.quarter), silent }
-  with Heads = edit levels { @driver.poll() }
-  @record.after_poll(@driver, levels.given)
+  var tap = Tap { patterns: @heads.map(plain => Pattern.at(plain.quarter)) }
+  if silent is some(number) { tap.patterns[number] = :lost }
+  with Heads = edit tap { @driver.poll() }
+  @record.after_poll(@driver, tap.given)
 
   var directions = List.filled(layout.size, 0)
   for number in 0..layout.size {

@@ -1,12 +1,14 @@
 // Checks what a section makes of axles that its heads count in the same poll.
 
-import axles { Channel, Driver, Heads, Mode, Reading, Wiring }
+import arrays
+import axles { Driver, Heads, Mode, Wiring }
+import ./helpers { one_section }
+import ./ideal { IdealHeads, Pattern }
 import ../rig { Head, Mount, Rig, Sensor, Train }
 
 // One section, which is awaiting its sweep, and is entered by head `entry`.
 fn resetting(entry: Size) -> (Rig, Driver) {
-  layout = [Wiring { ahead: 0 }, Wiring { behind: 0 }]
-  var rig = Rig.new(2), driver = Driver.new([layout[entry], layout[1 - entry]])
+  var rig = Rig.new(2), driver = Driver.new([one_section[entry], one_section[1 - entry]])
   for number in 0..2 {
     rig.head(number) = Head { a: Sensor { noise: 0 }, b: Sensor { noise: 0 } }
   }
@@ -56,31 +58,23 @@ test "an axle can't leave an empty section, even as another comes in" {
 // What happens at one of a junction's legs, in the same four polls as at the others.
 type Traffic = nothing | axle_in | axle_out | fault
 
-// A driver for the junction, whose head `number` is on leg `legs[number]`.
-data Numbered { legs: [Size; 3], driver: Driver }
-
-// Ideal heads, in one of those polls.
-data Junction { traffic: List<Traffic>, poll: Int }
-
-Junction is Heads {
-  fn sample(self, number: Size, pulse: Channel?) -> Reading? {
-    quarter = match @traffic[number] {
-      :nothing => 0
-      :axle_in => @poll
-      :axle_out => 4 - @poll
-      :fault => if @poll == 4 { return none } else { 0 }
-    }
-
-    a = 1000 + 1600 * Int(quarter is 1 | 2) + 600 * Int(pulse == :a)
-    b = 1000 + 1600 * Int(quarter is 2 | 3) + 600 * Int(pulse == :b)
-    Reading { a: u16(a), b: u16(b) }
+// What the leg's head shows in one of those polls, from 1 to 4.
+fn Traffic.pattern(self, poll: Int) -> Pattern {
+  match self {
+    :nothing => :bare
+    :axle_in => Pattern.at(poll)
+    :axle_out => Pattern.at(-poll)
+    :fault => if poll == 4 { :lost } else { :bare }
   }
 }
 
+// A driver for the junction, whose head `number` is on leg `legs[number]`.
+data Numbered { legs: [Size; 3], driver: Driver }
+
 fn Numbered.carry(edit self, by_leg: [Traffic]) {
-  traffic = @legs.map(leg => by_leg[leg])
   for poll in 1..=4 {
-    with Heads = Junction { traffic, poll } { @driver.poll() }
+    patterns = arrays.map(@legs, leg => by_leg[leg].pattern(poll))
+    with Heads = IdealHeads { patterns } { @driver.poll() }
   }
 }
 
