@@ -116,3 +116,14 @@ test "a layout may be empty, or have a head that only keeps totals" {
   feed(edit driver, 0, "- {backward}")
   expect driver.totals(0) == Totals { backward: 1 }
 }
+
+fn error_text(layout: [Wiring]) -> Text? {
+  _ = Driver.new(layout) catch error { return "{error}" }
+  none
+}
+
+test "a layout's error is shown in words" {
+  expect error_text([Wiring { ahead: 0 }, Wiring { behind: 0, ahead: 0 }])
+    == "head 1 has the same section on both sides"
+  expect error_text([Wiring { behind: 0, ahead: 2 }]) == "section 1 has no head"
+}

@@ -177,3 +177,11 @@ test "a second train, a fault or a restart ends a reset" {
   expect section.mode == :disturbed(cause)
   expect section.finish_reset() fails :not_begun
 }
+
+test "a refusal is shown in words" {
+  expect "{ResetRefusal.not_begun}" == "no reset is under way"
+  expect "{ResetRefusal.not_swept}" == "no train has swept the section yet"
+  expect "{ResetRefusal.axles_remain}" == "there are still axles in the section"
+  expect "{ResetRefusal.head_not_ready}"
+    == "one of the section's heads is faulty, covered or untested"
+}

@@ -208,3 +208,14 @@ test "a noisy head that loses answers in every test is soon ready, and stays so"
     if has_been_ready and done % period == 0 { expect driver.condition(0) == :ready }
   }
 }
+
+test "a loss in the last poll of a quiet spell only delays a test, and one in the test extends it" {
+  (lost_in, ready_in) = each((5001, 5005), (5002, 5010), (5003, 5010), (5004, 5010))
+  var driver = Driver.new([Wiring {}], allowance: 1), rig = Rig.new(1)
+  for poll in 1..=6000 {
+    rig.head(0).is_connected = poll != lost_in
+    rig.wait(edit driver, 1)
+  }
+
+  expect lines_after(driver, 0) == ["1 poll {ready_in} head 0 ready"]
+}

@@ -2,6 +2,7 @@
 
 import axles { Driver, Entry, RecordSize, Wiring }
 import ./helpers { cleared, feed, hold, lines_after, one_section, wait }
+import ./stretch { Stretch }
 
 fn at_power_up(record_size: RecordSize = 100) -> Driver { Driver.new(one_section, 10, record_size) }
 
@@ -189,5 +190,24 @@ test "a restart is followed by its head, and then by its sections in order" {
     "7 poll 14 head 0 untested",
     "8 poll 14 section 0 disturbed 0 disturbed(head_restarted(0))",
     "9 poll 14 section 1 disturbed 0 disturbed(head_restarted(0))",
+  ]
+}
+
+test "a status that one call changes, and the next changes back, dates from the latest poll" {
+  var stretch = Stretch.new()
+  stretch.wait(100)
+  stretch.driver.begin_reset(0)
+  expect stretch.driver.status_since(0) == 12_309
+
+  stretch.roll(30_000)
+  stretch.wait(6000)
+  stretch.driver.finish_reset(0)
+  stretch.driver.begin_reset(0)
+  expect stretch.driver.status_since(0) == 33_309
+  expect lines_after(stretch.driver, 44) == [
+    "45 poll 33309 finish 0 done",
+    "46 poll 33309 section 0 clear 0 counting",
+    "47 poll 33309 begin 0 done",
+    "48 poll 33309 section 0 disturbed 0 awaiting_sweep",
   ]
 }

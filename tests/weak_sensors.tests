@@ -1,5 +1,6 @@
 // Checks what a section reports when a sensor of one of its heads is too weak to pass its test.
 
+import axles { Condition, Status }
 import ./stretch { Stretch }
 import ../rig { Head, Sensor }
 
@@ -65,4 +66,20 @@ test "a wagon that rolls through a test doesn't pass it for nearly dead sensors,
   for poll in 1..=53 { stretch.poll(70, is_lost: poll == 3) }
   expect stretch.driver.condition(0) is :faulty(:sensor(_, :no_response))
   expect stretch.driver.mode(0) == :disturbed(:head_failed(0))
+}
+
+test "a stuck sensor disturbs its section, unless it sticks at a wheel's level" {
+  cases: List<(i16, Condition, Status, Int)> = [
+    (1000, :faulty(:sensor(:a, :no_response)), :disturbed, 17_210),
+    (2600, :covered, :occupied, 12_210),
+    (4095, :faulty(:sensor(:a, :saturated)), :disturbed, 12_210),
+  ]
+
+  (rest, condition, status, since) = each(cases)
+  var stretch = Stretch.new()
+  stretch.rig.head(0).a = Sensor { rest, gain_percent: 0, noise: 0 }
+  stretch.wait(100_000)
+  driver = stretch.driver
+  expect driver.condition(0) == condition
+  expect (driver.status(0), driver.axles(0), driver.status_since(0)) == (status, 0, since)
 }
