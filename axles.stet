@@ -364,29 +364,36 @@ pub fn Driver.restart_head(edit self, number: Size) {
   require number < @head_count()
 
   claim @keeps_balances_of(old self)
-  claim @posts.size == old @posts.size and every at, post in @posts {
-    before = old @posts[at]
-    post == if at == number { Post { ..before, head: Head.new() } } else { before }
-  }
+  claim @has_restarted(number, old self)
 
-  claim every at, section in @sections {
-    if @posts[number].borders(at) {
-      section.mode is :disturbed(_)
-    } else {
-      section == old @sections[at]
-    }
-  }
+  @record.note_call(:restart(number))
+  @replace_head(number)
+  (first, second) = @posts[number].wiring.sides_in_order()
+  if first is some(side) { @note_section(side) }
+  if second is some(side) { @note_section(side) }
+}
+
+// Like `take_sample`, this leaves the head's sections for its caller to note.
+fn Driver.replace_head(edit self, number: Size) {
+  require number < @posts.size
+
+  claim @keeps_balances_of(old self)
+  claim @has_restarted(number, old self)
+  claim if (old self).are_sections_settled() { @are_sections_settled() }
+  claim @record.extends(old @record) and @record.polls == old @record.polls
+  claim @record.sections == old @record.sections
 
   edit post = @posts[number]
   before = post.head.condition()
   post.head = Head.new()
-  post.report(edit @sections, number, (:restarted, :restarted), before is :ready)
-
-  @record.note_call(:restart(number))
   @record.note_head(number, :nothing, before, post.head.condition(), none)
-  (first, second) = post.wiring.sides_in_order()
-  if first is some(side) { @record.note_section(side, @sections[side]) }
-  if second is some(side) { @record.note_section(side, @sections[side]) }
+  post.report(edit @sections, number, (:restarted, :restarted), before is :ready)
+}
+
+fn Driver.note_section(edit self, number: Size) {
+  require number < @sections.size
+
+  @record.note_section(number, @sections[number])
 }
 
 // Declares that a section is empty, and sets its count to zero. It's then disturbed until a train
@@ -406,7 +413,7 @@ pub fn Driver.begin_reset(edit self, number: Size) fails ResetRefusal {
   }
 
   @record.note_call(:begin(number, none))
-  @record.note_section(number, @sections[number])
+  @note_section(number)
 }
 
 // Confirms that the whole of the sweep train has left a section, which makes it clear.
@@ -428,7 +435,7 @@ pub fn Driver.finish_reset(edit self, number: Size) fails ResetRefusal {
   }
 
   @record.note_call(:finish(number, none))
-  @record.note_section(number, @sections[number])
+  @note_section(number)
 }
 
 pub fn Driver.section_count(self) -> Size { @sections.size }
@@ -528,6 +535,29 @@ spec fn Driver.are_heads_ready(self, section: Int) -> Bool {
   every at, post in @posts {
     if post.borders(section) { @condition(at) is :ready }
   }
+}
+
+// A head is as new but for its totals, the sections beside it are disturbed, and no other head or
+// section has changed.
+spec fn Driver.has_restarted(self, number: Int, before: Driver) -> Bool {
+  0 <= number < @posts.size
+    and @posts.size == before.posts.size
+    and @sections.size == before.sections.size
+    and (every at, post in @posts {
+      post
+        == if at == number {
+          Post { ..before.posts[at], head: Head.new() }
+        } else {
+          before.posts[at]
+        }
+    })
+    and every at, section in @sections {
+      if @posts[number].borders(at) {
+        section.mode is :disturbed(_)
+      } else {
+        section == before.sections[at]
+      }
+    }
 }
 
 spec fn Driver.are_sections_recorded(self) -> Bool {

@@ -1,6 +1,6 @@
 // The record of what changed, and in which poll.
 
-import ./entry { Happening, SectionState }
+import ./entry { Direction, Happening, SectionState }
 import ./head { Condition, Event, Reading }
 import ./replay
 import ./ring { Capacity, Ring }
@@ -30,6 +30,8 @@ pub fn Record.begin_poll(edit self) { @polls += 1 }
 pub fn Record.note_call(edit self, call: Happening) {
   proved require call is :restart(_) | :begin(_, _) | :finish(_, _)
 
+  claim @extends(old self) and @keeps_heads_of(old self)
+
   @ring.add(@polls, call)
 }
 
@@ -42,6 +44,14 @@ pub fn Record.note_head(
   after: Condition,
   reading: Reading?,
 ) {
+  proved require replay.condition(@ring.history, number) == before
+
+  claim @extends(old self)
+  claim every other: Int { other == number or @keeps_head_of(old self, other) }
+  claim replay.condition(@ring.history, number) == after
+  claim @axles_since(old self, number, :forward) == Int(event is :forward)
+  claim @axles_since(old self, number, :backward) == Int(event is :backward)
+
   if event is :forward { @ring.add(@polls, :axle(number, :forward)) }
   if event is :backward { @ring.add(@polls, :axle(number, :backward)) }
   if after != before {
@@ -52,6 +62,10 @@ pub fn Record.note_head(
 // Notes a section, if it differs from when it was last noted.
 pub fn Record.note_section(edit self, number: Size, now: Section) {
   require number < @sections.size
+
+  claim @extends(old self) and @keeps_heads_of(old self)
+  claim @sections.size == old @sections.size and @sections[number].state == state_of(now)
+  claim every other, noted in @sections { other == number or noted == old @sections[other] }
 
   state = state_of(now)
   edit noted = @sections[number]
@@ -74,4 +88,20 @@ pub spec fn Record.extends(self, before: Record) -> Bool {
     and every at in before.ring.history.size..@ring.history.size {
       @ring.history[at].poll == @polls
     }
+}
+
+spec fn Record.axles_since(self, before: Record, number: Int, direction: Direction) -> Int {
+  replay.total(@ring.history, number, direction)
+    - replay.total(before.ring.history, number, direction)
+}
+
+// The record says just what it said before about a head.
+spec fn Record.keeps_head_of(self, before: Record, number: Int) -> Bool {
+  replay.condition(@ring.history, number) == replay.condition(before.ring.history, number)
+    and @axles_since(before, number, :forward) == 0
+    and @axles_since(before, number, :backward) == 0
+}
+
+pub spec fn Record.keeps_heads_of(self, before: Record) -> Bool {
+  every number: Int { @keeps_head_of(before, number) }
 }
