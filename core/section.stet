@@ -4,6 +4,8 @@
 // a question takes longer at a junction. The changes of one poll are simultaneous, so whatever a
 // later head's count could overturn waits for `end_poll`.
 
+import ./sweep { Count, Sweep, is_sweep }
+
 pub type Status = clear | occupied | disturbed
 
 // Why a section's count can't be trusted. Each number is a head's.
@@ -39,27 +41,14 @@ ResetRefusal is Shown {
 // What happened at one of the section's heads.
 pub type Change = nothing | axle_in | axle_out | failed | restarted
 
-// The axles of a sweep that have left the section, and haven't come back in: `backed_out` by the
-// head that it entered by, and `crossed` by `exit`.
-data Sweep {
-  backed_out: Size = 0,
-  crossed: Size = 0,
-  exit: Size = 0,
-
-  // A third head that one has left by in this poll. That splits the sweep, unless the last of those
-  // that had crossed comes back in at the same time.
-  other_exit: Size? = none,
-
-  // The head that counted its latest axle, in or out.
-  last_head: Size = 0,
-}
-
 pub type Section {
   pub readonly mode: Mode = :disturbed(:power_up),
   pub readonly axles: Int = 0,
   pub readonly unready_heads: Int = 0,
   pub readonly head_count: Size = 0,
-  sweep: Sweep = Sweep {},
+
+  // This only means anything while the mode is `sweeping`.
+  sweep: Sweep = Sweep.entering_by(0),
 
   // The axles that have come in during this poll, and so can't leave in it.
   arrivals: Size = 0,
@@ -69,7 +58,7 @@ pub type Section {
 }
   claim if @mode is :swept { is_sweep(@attempt, @head_count) }
   claim if @mode is :awaiting_sweep { @axles == 0 }
-  claim if @mode is :sweeping(entry) { @sweep.sums_up(@attempt, entry, @axles) }
+  claim if @mode is :sweeping(entry) { @sweep.entry == entry and @sweep.sums_up(@attempt, @axles) }
 
   // A count below zero is never trusted.
   claim if @axles < 0 { @mode is :disturbed(_) }
@@ -140,13 +129,7 @@ pub fn Section.end_poll(edit self) {
   claim if old @mode is :sweeping(_) { (@mode is :swept) == is_sweep(@attempt, @head_count) }
 
   @arrivals = 0
-  if @mode is not :sweeping(_) { return }
-
-  if @sweep.other_exit is some(head) {
-    @disturb(:split_sweep(head))
-  } else if @axles == 0 {
-    @mode = @sweep.outcome(@head_count)
-  }
+  if @mode is :sweeping(_) { @mode = @sweep.verdict(:end_of_poll, @axles, @head_count) }
 }
 
 pub fn Section.begin_reset(edit self) fails ResetRefusal {
@@ -166,7 +149,7 @@ pub fn Section.finish_reset(edit self) fails ResetRefusal {
 
   match @mode {
     :counting | :disturbed(_) => fail :not_begun
-    :sweeping(_) if @sweep.crossed > 0 => fail :axles_remain
+    :sweeping(_) if @sweep.has_begun_to_leave() => fail :axles_remain
     :awaiting_sweep | :sweeping(_) => fail :not_swept
     :swept => {}
   }
@@ -177,19 +160,15 @@ pub fn Section.finish_reset(edit self) fails ResetRefusal {
 }
 
 fn Section.count_in(edit self, head: Size) {
-  spec attempt = @attempt_after(head, 1)
-  match @mode {
-    :awaiting_sweep => (@mode, @sweep) = (:sweeping(head), Sweep {})
-    :sweeping(entry) if head == entry => if @sweep.backed_out > 0 { @sweep.backed_out -= 1 }
-    :sweeping(_) if head == @sweep.exit and @sweep.crossed > 0 => @sweep.come_back()
-    :sweeping(_) => @disturb(:second_train(head))
-    :swept | :counting | :disturbed(_) => {}
-  }
-
+  @attempt = proof_only(@attempt_after(head, 1))
   @axles += 1
   @arrivals += 1
-  @sweep.last_head = head
-  @attempt = proof_only(attempt)
+  if @mode is :awaiting_sweep {
+    (@mode, @sweep) = (:sweeping(head), Sweep.entering_by(head))
+  } else if @mode is :sweeping(_) {
+    @sweep.count(head, :inward)
+    @mode = @sweep.verdict(:mid_poll, @axles, @head_count)
+  }
 }
 
 fn Section.count_out(edit self, head: Size) {
@@ -199,42 +178,12 @@ fn Section.count_out(edit self, head: Size) {
 
   spec attempt = @attempt_after(head, -1)
   if @axles <= @arrivals { @disturb(:negative_count(head)) }
-  match @mode {
-    :sweeping(entry) if head == entry => @sweep.backed_out += 1
-    :sweeping(_) if head == @sweep.exit or @sweep.crossed == 0 => {
-      @sweep.exit = head
-      @sweep.crossed += 1
-    }
-    :sweeping(_) if @sweep.other_exit is none => @sweep.other_exit = head
-    :sweeping(_) => {
-      prove not is_sweep(attempt, @head_count)
-      @disturb(:split_sweep(head))
-    }
-    :awaiting_sweep | :swept | :counting | :disturbed(_) => {}
-  }
-
-  @axles -= 1
-  @sweep.last_head = head
   @attempt = proof_only(attempt)
-}
-
-// An axle that had crossed comes back in by the exit.
-fn Sweep.come_back(edit self) {
-  require @crossed > 0
-
-  @crossed -= 1
-  if @crossed == 0 and @other_exit is some(head) {
-    (@exit, @crossed, @other_exit) = (head, 1, none)
+  @axles -= 1
+  if @mode is :sweeping(_) {
+    @sweep.count(head, :outward)
+    @mode = @sweep.verdict(:mid_poll, @axles, @head_count)
   }
-}
-
-// Judges a sweep whose last axle has left. At a dead end it can only back out.
-fn Sweep.outcome(self, head_count: Size) -> Mode {
-  if @crossed == 0 {
-    return if head_count == 1 { :swept } else { :awaiting_sweep }
-  }
-
-  if @backed_out == 0 { :swept } else { :disturbed(:split_sweep(@last_head)) }
 }
 
 // The first cause is kept, since later ones often follow from it.
@@ -247,63 +196,10 @@ pub spec fn Section.stayers(self) -> Int { @axles - @arrivals }
 
 // Nothing is waiting for the end of a poll.
 pub spec fn Section.is_settled(self) -> Bool {
-  @arrivals == 0 and (@mode is not :sweeping(_) or @axles > 0 and @sweep.other_exit is none)
+  @arrivals == 0 and (@mode is not :sweeping(_) or @axles > 0 and @sweep.is_settled())
 }
-
-// An axle that a head counted into the section, as 1, or out of it, as -1.
-pub spec data Count { head: Int, inward: Int }
 
 pub spec fn Section.attempt_after(self, head: Int, inward: Int) -> [Count] {
   if @mode is :awaiting_sweep and inward == 1 { return [Count { head, inward }] }
   if @mode is :sweeping(_) and inward != 0 { @attempt + [Count { head, inward }] } else { @attempt }
-}
-
-// A train came in by one head and left wholly by another, or at a dead end, by the same one.
-spec fn is_sweep(counts: [Count], head_count: Int) -> Bool {
-  first = counts.first() else return false
-  last = counts.last() else return false
-  length = peak_inflow(counts, first.head)
-  has_left = if last.head == first.head {
-    head_count == 1 and inflow(counts, first.head) == 0
-  } else {
-    inflow(counts, first.head) == length and inflow(counts, last.head) == -length
-  }
-
-  first.inward == 1 and length > 0 and has_left and every head: Int {
-    head == first.head or head == last.head or inflow(counts, head) == 0
-  }
-}
-
-// The axles that have come in by a head, less those that have left by it.
-spec fn inflow(counts: [Count], head: Int) -> Int {
-  counts.sum(count => if count.head == head { count.inward } else { 0 })
-}
-
-// The most that a head's inflow has been, which is as much of a train as has come in by it.
-spec fn peak_inflow(counts: [Count], head: Int) -> Int {
-  if counts.size == 0 { return 0 }
-  max(peak_inflow(counts[..counts.size - 1], head), inflow(counts, head))
-}
-
-// What a sweep that's under way keeps in place of its counts.
-spec fn Sweep.sums_up(self, counts: [Count], entry: Int, axles: Int) -> Bool {
-  beyond = @crossed + Int(@other_exit is not none)
-  has_just_left = if @last_head == entry {
-    @backed_out > 0
-  } else {
-    @crossed > 0 and (@last_head == @exit or @other_exit == @last_head)
-  }
-
-  counts.size > 0
-    and counts[0] == Count { head: entry, inward: 1 }
-    and counts[counts.size - 1].head == @last_head
-    and (axles > 0 or axles == 0 and has_just_left)
-    and inflow(counts, entry) == axles + beyond
-    and peak_inflow(counts, entry) == axles + beyond + @backed_out
-    and (@crossed == 0 or @exit != entry)
-    and (if @other_exit is some(other) { @crossed > 0 and other != entry and other != @exit })
-    and every head: Int {
-      head == entry
-        or inflow(counts, head) == if head == @exit { -@crossed } else { -Int(@other_exit == head) }
-    }
 }

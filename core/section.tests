@@ -148,6 +148,12 @@ test "a sweep isn't split if its only axle past one leg comes back as another le
     == :disturbed(:split_sweep(2))
 }
 
+test "a split is named after the head that puts it beyond doubt" {
+  expect mode_after(5, "+0 +0 +0 +0 -1,-2") == :disturbed(:split_sweep(2))
+  expect mode_after(5, "+0 +0 +0 +0 -1,-2,-3,-4") == :disturbed(:split_sweep(3))
+  expect mode_after(5, "+0 +0 +0 +0 -4 -1,-2,+4") == :disturbed(:split_sweep(2))
+}
+
 test "a swept section stays swept while other trains pass, but has to be empty to finish" {
   expect mode_after(3, "+0 -1 +1 +2 -0 -1") == :swept
   var section = resetting_section(2)
