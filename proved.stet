@@ -143,7 +143,8 @@ pub fn walk(
     }
 
     invariant if unit.condition() is not :faulty(_) {
-      is_passing(unit, :a, rest_a, strain) and is_passing(unit, :b, rest_b, strain)
+      (strain.may_hide_strength(rest_a) or is_passing(unit, :a, rest_a, strain.loudest_noise))
+        and (strain.may_hide_strength(rest_b) or is_passing(unit, :b, rest_b, strain.loudest_noise))
     }
 
     invariant if unit.condition() is :faulty(fault) {
@@ -152,9 +153,11 @@ pub fn walk(
 
     position += sample.move.quarters
     quarter = position.floor_mod(4)
+    wheel_a = sample.a.wheel * Int(quarter is 1 | 2)
+    wheel_b = sample.b.wheel * Int(quarter is 2 | 3)
     reading = Reading {
-      a: level(rest_a, sample.a, quarter is 1 | 2, unit.pulse == :a),
-      b: level(rest_b, sample.b, quarter is 2 | 3, unit.pulse == :b),
+      a: level(rest_a + sample.a.noise, unit.pulse == :a, wheel_a),
+      b: level(rest_b + sample.b.noise, unit.pulse == :b, wheel_b),
     }
 
     if unit.is_ready() and unit.turn == 0 { wait = 0 }
@@ -189,7 +192,8 @@ pub fn walk(
 }
 
 // A working head is only given up on if wheels come and go with its pulses, as crosstalk does, if
-// one is weak enough and stays long enough to be drift, or if noise hides a sensor's strength.
+// one is weak enough and stays long enough to be drift, if noise hides a sensor's strength, or if a
+// wheel has moved while answers were lost, and could have got there by going either way.
 spec fn Strain.excuses(self, fault: Fault, rest_a: Int, rest_b: Int) -> Bool {
   match fault {
     :crosstalk => @interruptions >= 3 and @brief_touches >= 2
@@ -215,10 +219,10 @@ spec fn shows_real_wheel(sensor: Sensor, rest: Int, stay: Int, strain: Strain) -
 }
 
 // In a test, every pulse of a working sensor is good. A second round takes two more.
-spec fn is_passing(unit: Head, channel: Channel, rest: Int, strain: Strain) -> Bool {
-  if unit.turn == 0 or strain.may_hide_strength(rest) { return true }
+spec fn is_passing(unit: Head, channel: Channel, rest: Int, noise: Int) -> Bool {
+  if unit.turn == 0 { return true }
 
-  sensor = if channel is :a { unit.a } else { unit.b }
+  sensor = unit.sensor(channel)
   (needed, turns_done) = if unit.turn <= 21 {
     (1, unit.turn - 1 - Int(channel is :b))
   } else {
@@ -234,14 +238,15 @@ spec fn is_passing(unit: Head, channel: Channel, rest: Int, strain: Strain) -> B
   sensor.good_pulses == (turns_done + Int(is_first_turn)) / 2
     and (unit.pulse == channel) == (turns_done % 2 == 0)
     and if turns_done % 2 == 0 or is_first_turn {
-      sensor.trial is :due and sensor.last_level <= rest + strain.loudest_noise
+      sensor.trial is :due and sensor.last_level <= rest + noise
     } else {
-      sensor.trial is :risen and sensor.last_level >= rest + 600 - strain.loudest_noise
+      sensor.trial is :risen and sensor.last_level >= rest + 600 - noise
     }
 }
 
-fn level(rest: Rest, response: Response, is_covered: Bool, is_pulsed: Bool) -> u16 {
-  u16(rest + response.noise + response.wheel * Int(is_covered) + 600 * Int(is_pulsed))
+// What a sensor reads, from its resting level with noise, and what any wheel and pulse add to that.
+fn level(resting: Int, is_pulsed: Bool, wheel: Int = 0, pulse: Int = 600) -> u16 {
+  u16(resting + wheel + pulse * Int(is_pulsed))
 }
 
 // What a pulse adds to a sensor of any gain, from dead to full.
@@ -284,8 +289,8 @@ pub fn idle(
     invariant if samples[..done].all(seen => seen.has_full_pulses())
         and link.longest_run <= allowance {
       unit.condition() is not :faulty(_)
-        and is_passing(unit, :a, rest_a, Strain { loudest_noise: 100 })
-        and is_passing(unit, :b, rest_b, Strain { loudest_noise: 100 })
+        and is_passing(unit, :a, rest_a, noise: 100)
+        and is_passing(unit, :b, rest_b, noise: 100)
         and if link.answers > 0 {
           unit.a.floor >= (rest_a - 300) * 1024 - 3 * unit.turn
             and unit.b.floor >= (rest_b - 300) * 1024 - 3 * unit.turn
@@ -305,8 +310,8 @@ pub fn idle(
     }
 
     reading = Reading {
-      a: idle_level(rest_a, sample.a, unit.pulse == :a),
-      b: idle_level(rest_b, sample.b, unit.pulse == :b),
+      a: level(rest_a + sample.a.noise, unit.pulse == :a, pulse: sample.a.pulse),
+      b: level(rest_b + sample.b.noise, unit.pulse == :b, pulse: sample.b.pulse),
     }
 
     _ = unit.step(link.carry(reading, sample.is_lost), quiet_spell, allowance)
@@ -317,10 +322,6 @@ pub fn idle(
 }
 
 spec fn IdleSample.has_full_pulses(self) -> Bool { @a.pulse == 600 and @b.pulse == 600 }
-
-fn idle_level(rest: Rest, response: IdleResponse, is_pulsed: Bool) -> u16 {
-  u16(rest + response.noise + response.pulse * Int(is_pulsed))
-}
 
 // A drifting sensor's resting level, and how far that moves in a sample, in 1,024ths of a count.
 pub type FineRest = Int where 500 * 1024 <= it <= 1500 * 1024
@@ -394,9 +395,11 @@ pub fn walk_with_drift(
     rest_a = drifted(rest_a, sample.a.drift)
     rest_b = drifted(rest_b, sample.b.drift)
     quarter = position.floor_mod(4)
+    wheel_a = sample.a.wheel * Int(quarter is 1 | 2)
+    wheel_b = sample.b.wheel * Int(quarter is 2 | 3)
     reading = Reading {
-      a: drifting_level(rest_a, sample.a, quarter is 1 | 2, unit.pulse == :a),
-      b: drifting_level(rest_b, sample.b, quarter is 2 | 3, unit.pulse == :b),
+      a: level(rest_a / 1024 + sample.a.noise, unit.pulse == :a, wheel_a, sample.a.pulse),
+      b: level(rest_b / 1024 + sample.b.noise, unit.pulse == :b, wheel_b, sample.b.pulse),
     }
 
     match unit.step(link.carry(reading, sample.is_lost), quiet_spell, allowance) {
@@ -441,16 +444,6 @@ spec fn covered(position: Int) -> Int { 2 - (position.floor_mod(4) - 2).abs() }
 // The drift stops at the ends of the range.
 fn drifted(rest: FineRest, drift: Drift) -> FineRest { FineRest.of(rest + drift) else rest }
 
-fn drifting_level(
-  rest: FineRest,
-  response: DriftingResponse,
-  is_covered: Bool,
-  is_pulsed: Bool,
-) -> u16 {
-  signal = response.wheel * Int(is_covered) + response.pulse * Int(is_pulsed)
-  u16(rest / 1024 + response.noise + signal)
-}
-
 // The most noise with which README.md promises the full rate of drift.
 pub type QuietNoise = Int where -70 <= it <= 70
 
@@ -491,8 +484,8 @@ pub fn idle_with_drift(
     rest_a = drifted(rest_a, sample.a.drift)
     rest_b = drifted(rest_b, sample.b.drift)
     reading = Reading {
-      a: resting_level(rest_a, sample.a.noise, unit.pulse == :a),
-      b: resting_level(rest_b, sample.b.noise, unit.pulse == :b),
+      a: level(with_noise(rest_a, sample.a.noise), unit.pulse == :a),
+      b: level(with_noise(rest_b, sample.b.noise), unit.pulse == :b),
     }
 
     _ = unit.step(link.carry(reading, sample.is_lost), quiet_spell, allowance)
@@ -508,18 +501,16 @@ pub fn idle_with_drift(
 
 // A baseline only lags by the noise, since beyond that every level moves it the right way.
 spec fn keeps_up(unit: Head, channel: Channel, rest: Int) -> Bool {
-  sensor = if channel is :a { unit.a } else { unit.b }
+  sensor = unit.sensor(channel)
   not sensor.is_covered
     and (sensor.baseline - rest).abs() <= 71 * 1024 + sensor.owed_steps
     and (unit.pulse != channel or sensor.owed_steps == 0 and sensor.last_level <= 1500)
     and sensor.floor >= rest - 273 * 1024 - 6 * unit.turn
-    and is_passing(unit, channel, rest / 1024, Strain { loudest_noise: 70 })
+    and is_passing(unit, channel, rest / 1024, noise: 70)
 }
 
 // README.md's range for a resting level includes its noise.
-fn resting_level(rest: FineRest, noise: Noise, is_pulsed: Bool) -> u16 {
-  u16((rest / 1024 + noise).clamp(500, 1500) + 600 * Int(is_pulsed))
-}
+fn with_noise(rest: FineRest, noise: Noise) -> Int { (rest / 1024 + noise).clamp(500, 1500) }
 
 // What a wheel adds to a sensor, anywhere from far off to squarely over it.
 pub type Field = u16 where it <= 1900
@@ -563,7 +554,7 @@ pub fn drift_after_wheel(
     }
 
     invariant if link.answers > 0 and unit.condition() is not :faulty(_) {
-      (sensor, resting) = if channel is :a { (unit.a, unit.b) } else { (unit.b, unit.a) }
+      (sensor, resting) = (unit.sensor(channel), unit.sensor(other_than(channel)))
       unpulsed = sensor.last_level - 600 * Int(sensor.was_pulsed)
       unit.is_in_step()
         and unit.spoiled_tests < 3
@@ -575,18 +566,9 @@ pub fn drift_after_wheel(
 
     rest = drifted(rest, sample.drift)
     wheel = if done < departure { sample.wheel } else { 0 }
-    drifting = resting_level(rest, sample.noise, unit.pulse == channel) + wheel
-    other = resting_level(
-      other_rest * 1024,
-      sample.other_noise,
-      unit.pulse is some(pulsed) and pulsed != channel,
-    )
-    reading = if channel is :a {
-      Reading { a: drifting, b: other }
-    } else {
-      Reading { a: other, b: drifting }
-    }
-
+    drifting = level(with_noise(rest, sample.noise), unit.pulse == channel, wheel)
+    other = level(other_rest + sample.other_noise, unit.pulse == other_than(channel))
+    reading = reading_with(channel, drifting, other)
     _ = unit.step(link.carry(reading, sample.is_lost), quiet_spell, allowance)
     if not sample.is_lost {
       spec last_rest = rest
@@ -631,7 +613,7 @@ pub fn stand(
 
     // A pulse that's under 199 never passes, even with the help of noise and drift.
     invariant if unit.is_calibrated() and unit.condition() is not :faulty(_) {
-      sensor = if channel is :a { unit.a } else { unit.b }
+      sensor = unit.sensor(channel)
       last_rest = rest + unit.lost  // This is the most that it can have been at the last answer.
       (if done <= arrival or was_seen and pulse >= 199 { has_true_floor(sensor, last_rest) })
         and if was_seen {
@@ -644,18 +626,13 @@ pub fn stand(
 
     // README.md's range for a resting level includes its noise.
     resting = max(rest / 1024 + sample.noise, 500)
-    is_pulsed = Int(unit.pulse == channel)
-    signal = if done < arrival {
-      sample.earlier_pulse * is_pulsed
+    own = if done < arrival {
+      level(resting, unit.pulse == channel, pulse: sample.earlier_pulse)
     } else {
-      wheel + pulse * is_pulsed
+      level(resting, unit.pulse == channel, wheel, pulse)
     }
 
-    _ = unit.step(
-      reading_with(channel, u16(resting + signal), sample.other),
-      quiet_spell,
-      allowance,
-    )
+    _ = unit.step(answer_with(channel, own, sample.other), quiet_spell, allowance)
     if done == arrival and sample.other is not none and unit.condition() is :covered {
       was_seen = true
     }
@@ -684,7 +661,7 @@ pub fn stick(
 
     // A low level fails the sensor's next pulse, and a high one looks like a wheel without a pulse.
     invariant if answers > 0 and unit.condition() is not :faulty(_) {
-      sensor = if channel is :a { unit.a } else { unit.b }
+      sensor = unit.sensor(channel)
       left = unit.samples_to_round_end(quiet_spell)
       unit.is_calibrated()
         and sensor.last_level == stuck
@@ -705,7 +682,7 @@ pub fn stick(
         }
     }
 
-    _ = unit.step(reading_with(channel, stuck, other), quiet_spell, allowance)
+    _ = unit.step(answer_with(channel, stuck, other), quiet_spell, allowance)
     spec answers += Int(other is not none)
   }
 
@@ -714,16 +691,18 @@ pub fn stick(
 
 // How far a nearly dead sensor's level can move. It takes 400 to see a wheel.
 pub type Swing = u16 where it < 400
-pub type Floor = u16 where it <= 4095
 
-// A wheel moves the sensor's floor by `shift`, up if it's arriving and down if it's leaving.
+// The lowest level of that swing, which may be anywhere in the converter's range.
+pub type Base = u16 where it <= 4095
+
+// A wheel moves the sensor's base by `shift`, up if it's arriving and down if it's leaving.
 pub data FeebleSample { swing: Swing, shift: u16, other: u16? }
 
 // Does what `stick` does, to a sensor that still responds a little to wheels, pulses and noise.
 pub fn enfeeble(
   start: Head,
   channel: Channel,
-  first_floor: Floor,
+  first_base: Base,
   is_arriving: Bool,
   samples: [FeebleSample],
   quiet_spell: QuietSpell,
@@ -734,19 +713,19 @@ pub fn enfeeble(
     result is not :ready
   }
 
-  var unit = start, floor = first_floor
+  var unit = start, base = first_base
   spec var answers = 0
   for done, sample in samples {
-    invariant floor <= 4095
+    invariant base <= 4095
     invariant answers == samples[..done].count(seen => seen.other is not none)
 
     // It can only pass a test that was under way when it failed.
     invariant if answers > 0 and unit.condition() is not :faulty(_) {
-      sensor = if channel is :a { unit.a } else { unit.b }
+      sensor = unit.sensor(channel)
       left = unit.samples_to_round_end(quiet_spell)
       may_pass = sensor.trial is :passed or sensor.trial is :risen and not is_arriving
       unit.is_calibrated()
-        and (if is_arriving { sensor.last_level < floor + 400 } else { sensor.last_level >= floor })
+        and (if is_arriving { sensor.last_level < base + 400 } else { sensor.last_level >= base })
         and if unit.turn > 0 and may_pass {
           answers + left <= 21
         } else {
@@ -755,27 +734,29 @@ pub fn enfeeble(
     }
 
     shift = if is_arriving { Int(sample.shift) } else { -Int(sample.shift) }
-    floor = u16((floor + shift).clamp(0, 4095))
-    _ = unit.step(reading_with(channel, floor + sample.swing, sample.other), quiet_spell, allowance)
+    base = u16((base + shift).clamp(0, 4095))
+    _ = unit.step(answer_with(channel, base + sample.swing, sample.other), quiet_spell, allowance)
     spec answers += Int(sample.other is not none)
   }
 
   unit.condition()
 }
 
-// `field` is all that the wheels add to the sensor.
-pub data TrafficSample { swing: Swing, field: Floor, other: u16? }
+// All that any number of wheels add to a sensor.
+pub type TotalField = u16 where it <= 4095
+
+pub data TrafficSample { swing: Swing, field: TotalField, other: u16? }
 
 // The wheels at one sensor, in the polls that had an answer. Each raises the field and lowers it.
 pub data Traffic {
-  field: Floor = 0,
+  field: TotalField = 0,
   is_arriving: Bool = false,
   wheels: Size = 0,          // Those that have begun to leave.
   since_wheel: Size = 7,     // The polls since the last of those was at its nearest.
   is_crowded: Bool = false,  // One came within six polls of that.
 }
 
-fn Traffic.observe(edit self, field: Floor, polls: Size) {
+fn Traffic.observe(edit self, field: TotalField, polls: Size) {
   @since_wheel += polls
   if field > @field {
     @is_arriving = true
@@ -788,17 +769,17 @@ fn Traffic.observe(edit self, field: Floor, polls: Size) {
   @field = field
 }
 
-pub data Trial { has_passed: Bool, has_lost: Bool, traffic: Traffic }
+pub data TrafficOutcome { has_passed: Bool, has_lost: Bool, traffic: Traffic }
 
 // Runs a head to the end of its next test, while any wheels come and go at a nearly dead sensor.
 pub fn test_under_traffic(
   start: Head,
   channel: Channel,
-  rest: Floor,
+  rest: Base,
   samples: [TrafficSample],
   quiet_spell: QuietSpell,
   allowance: Allowance,
-) -> Trial {
+) -> TrafficOutcome {
   require start.turn == 0
 
   // If the test loses an answer, no wheel can pass it for the sensor, and nor can two.
@@ -812,7 +793,7 @@ pub fn test_under_traffic(
   var unit = start, traffic = Traffic {}, has_lost = false, polls: Size = 0
   for done, sample in samples {
     invariant if unit.turn > 0 and unit.condition() is not :faulty(_) {
-      sensor = if channel is :a { unit.a } else { unit.b }
+      sensor = unit.sensor(channel)
       is_its_turn = unit.turn is not 21 | 41 and (unit.turn % 2 == 1) == (channel is :a)
       (unit.pulse == channel) == (is_its_turn and sensor.trial is not :passed)
         and (sensor.trial is not :risen or not is_its_turn)
@@ -820,7 +801,7 @@ pub fn test_under_traffic(
     }
 
     invariant if unit.turn > 0 and unit.condition() is not :faulty(_) {
-      sensor = if channel is :a { unit.a } else { unit.b }
+      sensor = unit.sensor(channel)
       has_faint_pulses = samples[..done].all(seen => seen.swing < 300)
       polls == unit.lost
         and (if has_lost { unit.has_gap or unit.lost > 0 })
@@ -843,7 +824,7 @@ pub fn test_under_traffic(
     }
 
     is_testing = unit.turn > 0
-    reading = reading_with(channel, rest + sample.field + sample.swing, sample.other)
+    reading = answer_with(channel, rest + sample.field + sample.swing, sample.other)
     polls += 1
     if reading is none {
       has_lost = true
@@ -855,15 +836,23 @@ pub fn test_under_traffic(
 
     _ = unit.step(reading, quiet_spell, allowance)
     if is_testing and unit.turn == 0 and unit.is_ready() {
-      return Trial { has_passed: true, has_lost, traffic }
+      return TrafficOutcome { has_passed: true, has_lost, traffic }
     }
   }
 
-  Trial { has_passed: false, has_lost, traffic }
+  TrafficOutcome { has_passed: false, has_lost, traffic }
+}
+
+fn other_than(channel: Channel) -> Channel {
+  if channel is :a { :b } else { :a }
+}
+
+// A reading in which one channel has the level `own`.
+fn reading_with(channel: Channel, own: u16, other: u16) -> Reading {
+  if channel is :a { Reading { a: own, b: other } } else { Reading { a: other, b: own } }
 }
 
 // The other sensor has no level if the answer is lost.
-fn reading_with(channel: Channel, broken: u16, other_level: u16?) -> Reading? {
-  other = try other_level
-  if channel is :a { Reading { a: broken, b: other } } else { Reading { a: other, b: broken } }
+fn answer_with(channel: Channel, own: u16, other: u16?) -> Reading? {
+  reading_with(channel, own, try other)
 }

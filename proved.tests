@@ -86,7 +86,7 @@ test "a working head that fails after a long stand reads just like a weak one th
   for done in 0..870 * 1024 {
     a = u16(1400 - done / 1024 + 1600)
     twin = Response { noise: 0, wheel: 1600 - done / 1024 }
-    expect a == level(1400, twin, is_covered: true, is_pulsed: false)
+    expect a == level(1400 + twin.noise, is_pulsed: false, wheel: twin.wheel)
     working.push(Sample { move: if done == 0 { :on } else { :stay }, a: twin, b })
     _ = weak.step(Reading { a, b: 1000 }, 2)
   }
@@ -97,9 +97,9 @@ test "a working head that fails after a long stand reads just like a weak one th
     noise = if is_pulsed { 6 } else { -22 }
     a = u16(530 + (1600 + 600 * Int(is_pulsed)) * 62 / 100 + noise)
     twin = Response { noise: if is_pulsed { -100 } else { 100 }, wheel: 1600 }
-    expect a == level(1400, twin, is_covered: false, is_pulsed: is_pulsed)
+    expect a == level(1400 + twin.noise, is_pulsed)
     working.push(Sample { move: if done == 0 { :back } else { :stay }, a: twin, b })
-    _ = weak.step(Reading { a, b: level(1000, b, false, weak.pulse == :b) }, 2)
+    _ = weak.step(Reading { a, b: level(1000 + b.noise, weak.pulse == :b) }, 2)
     expect not weak.is_ready()
   }
 
@@ -148,9 +148,9 @@ test "wheels that keep time with a lossy test's pulses give the levels of a work
     )
   }
 
-  trial = test_under_traffic(Head.new(), :a, 1000, samples, 1, 1)
-  expect trial.has_passed and trial.has_lost
-  expect trial.traffic.wheels == 3 and trial.traffic.is_crowded
+  outcome = test_under_traffic(Head.new(), :a, 1000, samples, 1, 1)
+  expect outcome.has_passed and outcome.has_lost
+  expect outcome.traffic.wheels == 3 and outcome.traffic.is_crowded
 }
 
 test "noise can cover and release a sensor that has drifted under a wheel, in pulses or losses" {

@@ -311,6 +311,10 @@ fn Head.abandon_test(edit self, pulsed: Channel?) fails Fault {
   if @spoiled_tests >= spoiled_test_limit { fail :crosstalk }
 }
 
+pub spec fn Head.sensor(self, channel: Channel) -> Sensor {
+  if channel is :a { @a } else { @b }
+}
+
 // It has yet to answer.
 pub spec fn Head.is_new(self) -> Bool { self == Head { lost: @lost } }
 
