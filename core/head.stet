@@ -1,23 +1,9 @@
 // Turns the readings of one counting head into axles and faults, and tests it between trains.
-//
-// After each quiet spell, a test gives the sensors turns of one sample each, a first. A sensor is
-// pulsed in each of its turns until it has passed. All of that waits while answers are being lost,
-// and a test that has lost one is extended by a second round, b first, which asks for more pulses.
+
+part self_test
 
 import ./passage { Passage, advance, is_real_step }
 import ./sensor { Lost, Problem, Sensor }
-
-// A wheel may come and go with one pulse by chance, but hardly with this many in a row.
-const spoiled_test_limit = 3
-
-// Noise, or a wheel at a sensor's edge, can spoil a pulse, so each sensor gets ten turns to pass.
-// One more, with no pulse, sees the last pulse end.
-const last_turn = 21
-
-// A second round's turns are numbered on from `last_turn`, however soon the first round ended.
-const last_extra_turn = last_turn + 20
-
-type Turn = Int where 0 <= it <= last_extra_turn
 
 // The number of samples for which a head has to be uncovered before each test.
 pub type QuietSpell = Int where it >= 1
@@ -54,7 +40,9 @@ pub type Head {
   health: Health = :uncalibrated,
   quiet_samples: Size = 0,
 
-  // The next sample's place in its test, from 1. It's 0 between tests.
+  // The round that's under way or comes next, and the next sample's place in it, from 1. The turn
+  // is 0 between tests.
+  pub readonly round: Round = :first,
   pub readonly turn: Turn = 0,
   pub readonly spoiled_tests: Size = 0,
 
@@ -68,12 +56,21 @@ pub type Head {
   pub readonly lost: Lost = 0,
 }
   // While a wheel is over the head, it sends no pulse and isn't ready.
-  claim if @passage is not :idle { @turn == 0 and @health is not :sound }
+  claim if @passage is not :idle { not @is_testing() and @health is not :sound }
 
   // Only a calibrated head is tested, and a sensor is only pulsed in its own turn.
-  claim if @health is :uncalibrated { @turn == 0 }
-  claim if @pulse is some(channel) { @turn > 0 and (channel is :a) == (@turn % 2 == 1) }
-  claim if @turn == 1 { @b.trial is :due }
+  claim if @health is :uncalibrated { not @is_testing() }
+  claim if @pulse is some(channel) { @is_due_to_pulse(channel) }
+
+  // Nothing is carried over from one test to the next.
+  claim @is_testing() or @round is :first and not @has_gap
+  claim if @is_beginning(:first) { @b.hopeful_pulses() == 0 }
+
+  // No round has more turns or good pulses than it needs.
+  claim @turn <= most_turns(@round)
+  claim if @is_testing() {
+    max(@a.hopeful_pulses(), @b.hopeful_pulses()) <= pulses_to_pass(@round)
+  }
 
 pub fn Head.new() -> Head { Head {} }
 
@@ -97,6 +94,7 @@ pub fn Head.step(
   allowance: Allowance = 0,
 ) -> Event {
   spec is_decoded = (old self).is_calibrated() and reading is not none
+  spec passes_round = (old self).is_testing() and (old self).is_passed_by(reading)
 
   // A lost answer within the allowance is counted, and changes nothing else. One more is a fault.
   claim if reading is none and (old self).condition() is not :faulty(_) {
@@ -146,18 +144,18 @@ pub fn Head.step(
   // Only a test that both sensors pass makes a head ready, and only a wheel or a fault undoes it.
   // A test has a second round just if its first has lost an answer.
   claim if is_decoded and @condition() is not :faulty(_) {
-    left = @samples_to_round_end(quiet_spell)
-    has_gap = old @turn > 0 and (old @has_gap or old @lost > 0)
+    has_gap = (old self).is_testing() and (old @has_gap or old @lost > 0)
     if @condition() is :covered {
-      left == quiet_spell + 21
-    } else if old @turn > 0 and (old self).is_passed_by(reading) {
-      if has_gap and old @turn <= 21 {
-        @turn == 22 and @is_ready() == (old self).is_tested()
+      @is_beginning_quiet_spell()
+    } else if passes_round {
+      if has_gap and old @round is :first {
+        @is_beginning(:second) and @is_ready() == (old self).is_tested()
       } else {
-        left == quiet_spell + 21 and @is_ready()
+        @is_beginning_quiet_spell() and @is_ready()
       }
     } else {
-      left == (old self).samples_to_round_end(quiet_spell) - 1
+      @samples_to_round_end(quiet_spell) == (old self).samples_to_round_end(quiet_spell) - 1
+        and @round == old @round
         and @is_ready() == (old self).is_tested()
         and @has_gap == has_gap
     }
@@ -165,11 +163,21 @@ pub fn Head.step(
 
   // Each sensor has to pass each test afresh, on its own levels, and is pulsed until it has.
   claim if is_decoded and @condition() is not :faulty(_) {
-    (@pulse == :a) == (@turn is not 21 | 41 and @turn % 2 == 1 and @a.trial is not :passed)
-      and (@pulse == :b) == (@turn > 0 and @turn % 2 == 0 and @b.trial is not :passed)
+    (@pulse == :a) == @is_due_to_pulse(:a)
+      and (@pulse == :b) == @is_due_to_pulse(:b)
       and reading is some(levels)
-      and @a.is_tried_in(@turn, old @a, levels.a, old @pulse == :a)
-      and @b.is_tried_in(@turn, old @b, levels.b, old @pulse == :b)
+      and if @is_beginning(:first) {
+        @a.hopeful_pulses() == 0 and @b.hopeful_pulses() == 0
+      } else {
+        @a.has_judged(old @a, levels.a, old @pulse == :a)
+          and @b.has_judged(old @b, levels.b, old @pulse == :b)
+      }
+  }
+
+  // Only a round that's passed can lift a floor while its sensor's level may have a wheel in it.
+  claim if is_decoded and @condition() is not :faulty(_) and not passes_round {
+    @a.has_lowered_floor_in_doubt(old @a, old @lost)
+      and @b.has_lowered_floor_in_doubt(old @b, old @lost)
   }
 
   if @health is :faulty(_) { return :nothing }
@@ -188,8 +196,7 @@ pub fn Head.step(
 
 fn Head.decode(edit self, reading: Reading?, pulsed: Channel?, quiet_spell: QuietSpell) -> Event
     fails Fault {
-  require @pulse is none
-  proved require pulsed != :b or @turn % 2 == 0
+  proved require @has_sent(pulsed)
 
   levels = reading else fail :no_answer
   lost = replace(edit @lost, 0)
@@ -202,14 +209,15 @@ fn Head.decode(edit self, reading: Reading?, pulsed: Channel?, quiet_spell: Quie
   (next, outcome) = advance(@passage, @a.is_covered, @b.is_covered)
   if outcome is :skipped { fail :skipped_step }
 
-  if next is not :idle {
+  if next is :idle {
+    @passage = :idle
+    if @turn == 0 { @wait_for_test(quiet_spell) } else { @end_turn(lost) }
+  } else {
     (surely_a, surely_b) = (@a.is_surely_covered(), @b.is_surely_covered())
     if not is_real_step(@passage, next, surely_a, surely_b) { fail :masked_by_drift }
-    (@health, @turn) = (:untested, 0)
+    @abandon_test(pulsed)
+    @passage = next
   }
-
-  @passage = next
-  if next is :idle { @continue_test(quiet_spell, lost) } else { @abandon_test(pulsed) }
 
   match outcome {
     :forward => :forward
@@ -220,7 +228,7 @@ fn Head.decode(edit self, reading: Reading?, pulsed: Channel?, quiet_spell: Quie
 
 // This is inlined, so that a head which has lost nothing doesn't pay for the sums on `lost`.
 inline fn Head.read_sensors(edit self, levels: Reading, pulsed: Channel?, lost: Lost) fails Fault {
-  proved require pulsed != :b or @turn % 2 == 0
+  proved require @has_sent(pulsed)
 
   read_channel(edit @a, :a, levels.a, pulsed, lost)
   read_channel(edit @b, :b, levels.b, pulsed, lost)
@@ -228,7 +236,7 @@ inline fn Head.read_sensors(edit self, levels: Reading, pulsed: Channel?, lost: 
 
 // Fails if there's any doubt about where the wheel went meanwhile.
 fn Head.read_after_loss(edit self, levels: Reading, pulsed: Channel?, lost: Lost) fails Fault {
-  proved require pulsed != :b or @turn % 2 == 0
+  proved require @has_sent(pulsed)
 
   (a, b) = (@a, @b)
   @read_sensors(levels, pulsed, lost)
@@ -265,52 +273,6 @@ inline fn read_channel(
   }
 }
 
-// Moves the test on after a sample that had no wheel.
-fn Head.continue_test(edit self, quiet_spell: QuietSpell, lost: Lost) fails Fault {
-  require @passage is :idle, @pulse is none
-  proved require @is_calibrated()
-
-  @has_gap = @turn > 0 and (@has_gap or lost > 0)
-  if @turn == 0 {
-    @quiet_samples += 1
-    if @quiet_samples < quiet_spell { return }
-    @a.begin_test()
-    @b.begin_test()
-  } else if @a.trial is :passed and @b.trial is :passed {
-    @a.end_test()
-    @b.end_test()
-    if not @has_gap or @turn > last_turn {
-      (@health, @turn, @quiet_samples, @spoiled_tests) = (:sound, 0, 0, 0)
-      return
-    }
-
-    @a.extend_test()
-    @b.extend_test()
-    @turn = last_turn
-  } else if @is_last_turn() {
-    fail :sensor(if @a.trial is :passed { :b } else { :a }, :no_response)
-  }
-
-  @turn += 1
-  (channel, trial) = if @turn % 2 == 1 { (Channel.a, @a.trial) } else { (Channel.b, @b.trial) }
-  if trial is not :passed and not @is_last_turn() { @pulse = channel }
-}
-
-fn Head.is_last_turn(self) -> Bool { @turn == last_turn or @turn == last_extra_turn }
-
-// Crosstalk ends with its pulse, so a wheel that's there with no pulse is a real one. Nor is it
-// crosstalk if noise has covered a sensor that had drifted to its threshold.
-fn Head.abandon_test(edit self, pulsed: Channel?) fails Fault {
-  @quiet_samples = 0
-  if pulsed is none {
-    @spoiled_tests = 0
-  } else if not (@a.may_be_bare() and @b.may_be_bare()) {
-    @spoiled_tests += 1
-  }
-
-  if @spoiled_tests >= spoiled_test_limit { fail :crosstalk }
-}
-
 pub spec fn Head.sensor(self, channel: Channel) -> Sensor {
   if channel is :a { @a } else { @b }
 }
@@ -323,17 +285,9 @@ pub spec fn Head.is_calibrated(self) -> Bool { @health is not :uncalibrated }
 // It has passed a test since its last wheel, so it's ready unless its latest answer was lost.
 pub spec fn Head.is_tested(self) -> Bool { @health is :sound }
 
-// The most answers with no wheel that it can take to finish the next round of a test.
-pub spec fn Head.samples_to_round_end(self, quiet_spell: Int) -> Int {
-  if @turn == 0 { return max(quiet_spell - @quiet_samples, 1) + 21 }
-  if @turn <= 21 { 22 - @turn } else { 42 - @turn }
-}
-
-// Whether both sensors have passed their round, once they've taken a reading.
-spec fn Head.is_passed_by(self, reading: Reading?) -> Bool {
-  levels = reading else return false
-  @a.trial_after(levels.a, @pulse == :a) is :passed
-    and @b.trial_after(levels.b, @pulse == :b) is :passed
+// Any pulse that was due has been taken for the sample that's being decoded.
+spec fn Head.has_sent(self, pulsed: Channel?) -> Bool {
+  @pulse is none and if pulsed is some(channel) { @is_due_to_pulse(channel) }
 }
 
 // The wheel is where the covered sensors show it.

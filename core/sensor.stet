@@ -58,10 +58,6 @@ pub type Problem =
   | rest_out_of_range  // The sensor has drifted too far, or was started with a wheel over it.
   | no_response        // The test pulses were too weak.
 
-// How far a sensor has got in its head's latest test. It has `risen` between a pulse that raised
-// its level and the next sample, which has to show the pulse's end.
-pub type Trial = due | risen | passed
-
 pub type Sensor {
   pub readonly baseline: Baseline,
 
@@ -75,10 +71,11 @@ pub type Sensor {
   pub readonly last_level: u16 = 1000,
   pub readonly was_pulsed: Bool = false,
   pub readonly is_covered: Bool = false,
-  pub readonly trial: Trial = :due,
 
-  // The good pulses that it takes to pass, and those that this test has had since a faint one.
-  pub readonly needed_pulses: Size = 1,
+  // Whether the last level was a pulse that rose far enough. It's good if it also falls as far.
+  pub readonly has_risen: Bool = false,
+
+  // The good pulses of its head's latest test, since any faint one.
   pub readonly good_pulses: Size = 0,
 
   // If the last level had a pulse, its poll and those lost just before it. The baseline holds still
@@ -110,41 +107,21 @@ spec fn Sensor.least_step(self, level: Int) -> Int {
 
 // A pulse is good if it's far enough above the levels before and after it.
 spec fn Sensor.ends_good_pulse(self, level: Int) -> Bool {
-  @trial is :risen and @last_level - level >= @least_step(level)
+  @has_risen and @last_level - level >= @least_step(level)
 }
 
-spec fn Sensor.good_pulses_after(self, level: Int, is_pulsed: Bool) -> Int {
+pub spec fn Sensor.good_pulses_after(self, level: Int, is_pulsed: Bool) -> Int {
   if not is_pulsed { return @good_pulses + Int(@ends_good_pulse(level)) }
   if level - @last_level < 300 { 0 } else { @good_pulses }
 }
 
-// A sensor passes by the last of the good pulses that it needs.
-pub spec fn Sensor.trial_after(self, level: Int, is_pulsed: Bool) -> Trial {
-  if is_pulsed {
-    return if level - @last_level >= @least_step(@last_level) { :risen } else { :due }
-  }
+// The good pulses, and any that has risen and may yet be good.
+pub spec fn Sensor.hopeful_pulses(self) -> Int { @good_pulses + Int(@has_risen) }
 
-  if @trial is not :risen { return @trial }
-  if @ends_good_pulse(level) and @good_pulses + 1 >= @needed_pulses { :passed } else { :due }
-}
-
-// The sensor's test has moved on by one level, to a turn. Turns 1 and 22 begin its two rounds.
-pub spec fn Sensor.is_tried_in(
-  self,
-  turn: Int,
-  before: Sensor,
-  level: Int,
-  is_pulsed: Bool,
-) -> Bool {
-  (@trial, @needed_pulses, @good_pulses) == match turn {
-    1 => (Trial.due, 1, 0)
-    22 => (Trial.due, 3, before.good_pulses_after(level, is_pulsed))
-    else => (
-      before.trial_after(level, is_pulsed),
-      before.needed_pulses,
-      before.good_pulses_after(level, is_pulsed),
-    )
-  }
+// The sensor has judged one level as the rise or the fall of a pulse.
+pub spec fn Sensor.has_judged(self, before: Sensor, level: Int, is_pulsed: Bool) -> Bool {
+  @has_risen == (is_pulsed and level - before.last_level >= before.least_step(before.last_level))
+    and @good_pulses == before.good_pulses_after(level, is_pulsed)
 }
 
 // The sensor has accepted one level, and its baseline has taken at most the one move for that.
@@ -157,6 +134,13 @@ pub spec fn Sensor.follows(self, before: Sensor, level: Int, is_pulsed: Bool, lo
     } else {
       level > before.rest() - 400 and @baseline == before.baseline_after(level, lost)
     }
+}
+
+// If the last level is high enough to have a wheel in it, the floor has fallen as fast as drift
+// may, unless even the largest wheel leaves no room for that.
+pub spec fn Sensor.has_lowered_floor_in_doubt(self, before: Sensor, lost: Int) -> Bool {
+  @last_level <= before.floor / 1024 + 500
+    or @floor <= max(before.floor - 1 - lost, max(@last_level - 1900 - 200, 500) * 1024)
 }
 
 // An ideal sensor, which stands in until the real one has been measured.
@@ -197,12 +181,8 @@ pub inline fn Sensor.read(edit self, level: u16, lost: Lost = 0) fails Problem {
   signal = @signal(level)
   if signal <= loss_threshold { fail :signal_lost }
 
-  if @trial is :risen {
-    is_good = @is_proved_by(@last_level, level)
-    if is_good { @good_pulses += 1 }
-    @trial = if is_good and @good_pulses >= @needed_pulses { :passed } else { :due }
-  }
-
+  if @has_risen and @is_proved_by(@last_level, level) { @good_pulses += 1 }
+  @has_risen = false
   @detect(level)
   @remember(level, lost)
   @move_floor(lost)
@@ -225,7 +205,7 @@ pub fn Sensor.read_pulsed(edit self, level: u16, lost: Lost = 0) fails Problem {
   signal = @signal(level)
   if signal < cover_threshold { fail :no_response }
 
-  @trial = if @is_proved_by(level, @last_level) { :risen } else { :due }
+  @has_risen = @is_proved_by(level, @last_level)
   if Int(level) - @last_level < faint_pulse { @good_pulses = 0 }
   @detect(Int(level) - pulse_height)
   @remember(level, lost)
@@ -233,14 +213,10 @@ pub fn Sensor.read_pulsed(edit self, level: u16, lost: Lost = 0) fails Problem {
   (@was_pulsed, @owed_steps) = (true, 1 + lost)
 }
 
-pub fn Sensor.begin_test(edit self) { (@trial, @needed_pulses, @good_pulses) = (:due, 1, 0) }
+pub fn Sensor.forget_pulses(edit self) { (@has_risen, @good_pulses) = (false, 0) }
 
-// A wheel that came and went during lost answers looks just like a pulse. But each good pulse takes
-// another wheel, and one that has no wheel is faint, so a train would have to keep time with them.
-pub fn Sensor.extend_test(edit self) { (@trial, @needed_pulses) = (:due, 3) }
-
-// A head that passes its test has no wheel on it.
-pub fn Sensor.end_test(edit self) { @floor = @floor_at_rest() }
+// Brings the floor back, once a round of pulses has shown that the head has no wheel on it.
+pub fn Sensor.restore_floor(edit self) { @floor = @floor_at_rest() }
 
 // Whether the last level is a wheel's, and is more than drift could account for.
 pub fn Sensor.is_surely_covered(self) -> Bool { @is_covered and not @may_rest_at(@last_level) }

@@ -84,7 +84,7 @@ test "a long stand lowers the thresholds, but never into the range of rest" {
   expect sensor.sees(1651)
 
   _ = sensor.sees(1450)
-  sensor.end_test()
+  sensor.restore_floor()
   expect not sensor.sees(1849)
 }
 

@@ -1,6 +1,6 @@
 // Runs of a head that has a stuck or nearly dead sensor.
 
-import ../core/head { Allowance, Channel, Condition, Head, QuietSpell }
+import ../core/head { Allowance, Channel, Condition, Head, QuietSpell, most_turns }
 import ./hardware { answer_with }
 
 // Has one sensor of a head stick at a level, at any point in the head's life, while the other gives
@@ -13,8 +13,11 @@ pub fn stick(
   quiet_spell: QuietSpell,
   allowance: Allowance = 0,
 ) -> Condition {
+  // It may have just passed a round, of up to 21 answers. Its pulse in the next test finds it out.
+  spec deadline = quiet_spell + 22
+
   // No section can be clear on such a head's word for longer than one round of tests.
-  claim if others.count(other => other is not none) >= quiet_spell + 22 { result is not :ready }
+  claim if others.count(other => other is not none) >= deadline { result is not :ready }
 
   var unit = start
   spec var answers = 0
@@ -29,18 +32,17 @@ pub fn stick(
         and sensor.last_level == stuck
         and if stuck >= sensor.rest() + 400 {
           unit.pulse != channel and (not unit.is_tested() or answers == 1)
-        } else if unit.turn > 0 and sensor.trial is :passed {
-          answers + left <= 21 - Int(channel is :b)
+        } else if unit.is_testing() and unit.has_passed(channel) {
+          answers + left <= most_turns(:first) - Int(channel is :b)
         } else {
-          to_pulse = if unit.turn == 0 {
-            left - 20 + Int(channel is :b)
+          to_pulse = if unit.is_testing() {
+            2 - Int(unit.pulse == channel or unit.is_in_last_turn())
           } else {
-            2 - Int(unit.pulse == channel or unit.turn is 21 | 41)
+            unit.samples_to_test(quiet_spell) + 1 + Int(channel is :b)
           }
 
-          is_its_turn = unit.turn is not 0 | 21 | 41 and (unit.turn % 2 == 1) == (channel is :a)
-          (unit.pulse == channel) == is_its_turn
-            and (not unit.is_tested() or answers + to_pulse <= quiet_spell + 22)
+          (unit.pulse == channel) == unit.is_turn_of(channel)
+            and (not unit.is_tested() or answers + to_pulse <= deadline)
         }
     }
 
@@ -70,10 +72,11 @@ pub fn enfeeble(
   quiet_spell: QuietSpell,
   allowance: Allowance = 0,
 ) -> Condition {
+  // It may pass the round that's under way, and then fails the next test's. Each takes up to 21.
+  spec deadline = quiet_spell + 42
+
   // Such a sensor never passes for a working one, whenever and however fast the wheel moves.
-  claim if samples.count(sample => sample.other is not none) >= quiet_spell + 42 {
-    result is not :ready
-  }
+  claim if samples.count(sample => sample.other is not none) >= deadline { result is not :ready }
 
   var unit = start, base = first_base
   spec var answers = 0
@@ -85,13 +88,13 @@ pub fn enfeeble(
     invariant if answers > 0 and unit.condition() is not :faulty(_) {
       sensor = unit.sensor(channel)
       left = unit.samples_to_round_end(quiet_spell)
-      may_pass = sensor.trial is :passed or sensor.trial is :risen and not is_arriving
+      may_pass = unit.has_passed(channel) or sensor.has_risen and not is_arriving
       unit.is_calibrated()
         and (if is_arriving { sensor.last_level < base + 400 } else { sensor.last_level >= base })
-        and if unit.turn > 0 and may_pass {
-          answers + left <= 21
+        and if unit.is_testing() and may_pass {
+          answers + left <= most_turns(:first)
         } else {
-          not unit.is_tested() or answers + left <= quiet_spell + 42
+          not unit.is_tested() or answers + left <= deadline
         }
     }
 
@@ -154,15 +157,12 @@ pub fn test_under_traffic(
 
   var unit = start, traffic = Traffic {}, has_lost = false, polls: Size = 0
   for done, sample in samples {
-    invariant if unit.turn > 0 and unit.condition() is not :faulty(_) {
-      sensor = unit.sensor(channel)
-      is_its_turn = unit.turn is not 21 | 41 and (unit.turn % 2 == 1) == (channel is :a)
-      (unit.pulse == channel) == (is_its_turn and sensor.trial is not :passed)
-        and (sensor.trial is not :risen or not is_its_turn)
-        and (unit.turn > 21 or sensor.needed_pulses == 1)
+    invariant if unit.is_testing() and unit.condition() is not :faulty(_) {
+      (unit.pulse == channel) == unit.is_due_to_pulse(channel)
+        and not (unit.sensor(channel).has_risen and unit.is_turn_of(channel))
     }
 
-    invariant if unit.turn > 0 and unit.condition() is not :faulty(_) {
+    invariant if unit.is_testing() and unit.condition() is not :faulty(_) {
       sensor = unit.sensor(channel)
       has_faint_pulses = samples[..done].all(seen => seen.swing < 300)
       polls == unit.lost
@@ -170,18 +170,15 @@ pub fn test_under_traffic(
         and rest + traffic.field
           <= sensor.last_level
           < rest + traffic.field + if has_faint_pulses { 300 } else { 400 }
-        and (unit.turn <= 21 or sensor.needed_pulses == 3)
-        and (sensor.trial is not :passed or sensor.good_pulses >= sensor.needed_pulses)
-        and (sensor.trial is not :risen or traffic.is_arriving)
+        and (not sensor.has_risen or traffic.is_arriving)
         and sensor.good_pulses <= traffic.wheels
         and if has_faint_pulses and not traffic.is_crowded {
           sensor.good_pulses <= 1
-              and (unit.turn > 21 or sensor.good_pulses == 0 or sensor.trial is :passed)
-            or unit.turn > 21
+            or unit.round is :second
               and sensor.good_pulses == 2
-              and sensor.trial is :due
+              and not sensor.has_risen
               and traffic.since_wheel <= 3
-              and (unit.pulse == channel or unit.turn == 41)
+              and (unit.pulse == channel or unit.is_in_last_turn())
         }
     }
 

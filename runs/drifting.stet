@@ -52,7 +52,7 @@ pub fn walk_with_drift(
     invariant (rest_a - last_a).abs() <= link.run and (rest_b - last_b).abs() <= link.run
     invariant if link.answers > 0 and unit.condition() is not :faulty(_) {
       unit.is_calibrated()
-        and (unit.turn == 0 or not unit.a.is_covered and not unit.b.is_covered)
+        and (not unit.is_testing() or not unit.a.is_covered and not unit.b.is_covered)
         and sees_wheels(unit.a, last_a)
         and sees_wheels(unit.b, last_b)
     }
@@ -297,7 +297,7 @@ pub fn stand(
       (if done <= arrival or was_seen and pulse >= 199 { has_true_floor(sensor, last_rest) })
         and if was_seen {
           sensor.last_level <= last_rest / 1024 + 100 + wheel + pulse
-            and (unit.turn == 0 or sensor.trial is not :passed)
+            and (not unit.is_testing() or not unit.has_passed(channel))
         }
     }
 

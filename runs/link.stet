@@ -26,7 +26,7 @@ pub spec fn Link.excuses(self, fault: Fault, allowance: Int) -> Bool {
   fault is :no_answer and @longest_run > allowance
 }
 
-// The most answers that its losses can have added to a test.
+// The most answers that its losses can have added to a test, by a second round.
 pub spec fn Link.delay(self) -> Int {
   if @longest_run > 0 { 20 } else { 0 }
 }

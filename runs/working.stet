@@ -72,7 +72,7 @@ pub fn walk(
     }
 
     invariant if unit.condition() is not :faulty(_) and strain.longest_wait < 100_000 {
-      slack = if unit.is_tested() and unit.turn == 0 { 0 } else { wait }
+      slack = if unit.is_tested() and not unit.is_testing() { 0 } else { wait }
       unit.a.floor >= (rest_a - 300) * 1024 - slack
         and unit.b.floor >= (rest_b - 300) * 1024 - slack
     }
@@ -146,36 +146,36 @@ spec fn Strain.may_hide_strength(self, rest: Int) -> Bool {
   @longest_wait >= 100_000 and rest + 6 * @loudest_noise > 1500
 }
 
-// A working sensor that's covered has read a wheel, and only a wheel's first answer has a pulse.
+// A working sensor is covered just if it has read a wheel. Only a wheel's first answer has a pulse.
 spec fn shows_real_wheel(sensor: Sensor, rest: Int, stay: Int, strain: Strain) -> Bool {
-  if not sensor.is_covered { return true }
+  if not sensor.is_covered {
+    return sensor.last_level <= rest + 100 + 600 * Int(sensor.was_pulsed)
+  }
+
   if sensor.was_pulsed { return sensor.last_level >= rest + 1100 and stay <= 3 }
   sensor.last_level >= rest + 500 and (sensor.last_level > 1600 or strain.has_weak_wheel)
 }
 
 // In a test, every pulse of a working sensor is good. A second round takes two more.
 pub spec fn is_passing(unit: Head, channel: Channel, rest: Int, noise: Int) -> Bool {
-  if unit.turn == 0 { return true }
+  if not unit.is_testing() { return true }
 
   sensor = unit.sensor(channel)
-  (needed, turns_done) = if unit.turn <= 21 {
-    (1, unit.turn - 1 - Int(channel is :b))
-  } else {
-    (3, unit.turn - 20 - Int(channel is :a))
+  needed = head.pulses_to_pass(unit.round)
+
+  // The samples since its first pulse of the round was due, which is -1 while the other goes first.
+  done = unit.turn - if head.goes_first(channel, unit.round) { 1 } else { 2 }
+  good_pulses = Int(unit.round is :second) + max(done, 0) / 2
+  if good_pulses >= needed {
+    return sensor.good_pulses == needed and unit.pulse != channel
   }
 
-  if sensor.needed_pulses != needed { return false }
-  if turns_done >= 2 * needed {
-    return sensor.trial is :passed and sensor.good_pulses == needed and unit.pulse != channel
-  }
-
-  is_first_turn = unit.turn is 1 | 22
-  sensor.good_pulses == (turns_done + Int(is_first_turn)) / 2
-    and (unit.pulse == channel) == (turns_done % 2 == 0)
-    and if turns_done % 2 == 0 or is_first_turn {
-      sensor.trial is :due and sensor.last_level <= rest + noise
+  sensor.good_pulses == good_pulses
+    and (unit.pulse == channel) == unit.is_turn_of(channel)
+    and if unit.is_turn_of(channel) or done < 0 {
+      not sensor.has_risen and sensor.last_level <= rest + noise
     } else {
-      sensor.trial is :risen and sensor.last_level >= rest + 600 - noise
+      sensor.has_risen and sensor.last_level >= rest + 600 - noise
     }
 }
 
@@ -202,7 +202,8 @@ pub fn idle(
     result.condition is :ready | :faulty(_)
   }
 
-  // Every test ends in a verdict, so no section is left occupied without a reason.
+  // Every test ends in a verdict, so no section is left occupied without a reason. That takes one
+  // answer to calibrate, the quiet spell, and a first round of up to 21.
   claim if samples.count(sample => not sample.is_lost) >= quiet_spell + 22 + result.link.delay()
       and result.link.run == 0 {
     result.condition is :ready | :faulty(_)
@@ -230,10 +231,10 @@ pub fn idle(
         and unit.is_in_step()
         and (unit.a.rest() - rest_a).abs() <= 100
         and (unit.b.rest() - rest_b).abs() <= 100
-        and (link.longest_run > 0 or not unit.has_gap and unit.turn <= 21)
+        and (link.longest_run > 0 or not unit.has_gap and unit.round is :first)
         and (unit.is_tested()
           or link.answers + unit.samples_to_round_end(quiet_spell)
-            <= quiet_spell + 22 + 20 * Int(unit.turn > 21))
+            <= quiet_spell + 22 + link.delay() * Int(unit.round is :second))
     }
 
     reading = Reading {
