@@ -131,6 +131,7 @@ pub fn Head.step(
     (old self).shows_wheel_at(reading, position)
       and (position - (old @passage).quarters()).abs() <= 1
       and (result is :nothing or @passage is :idle)
+      and @is_in_step()
   }
 
   // Each sensor takes its own level once, and a level that no working sensor gives is a fault.
@@ -138,6 +139,29 @@ pub fn Head.step(
     reading is some(levels)
       and @a.follows(old @a, levels.a, old @pulse == :a, old @lost)
       and @b.follows(old @b, levels.b, old @pulse == :b, old @lost)
+  }
+
+  // Unless there may have been no wheel, it has surely taken at most one step over one lost answer,
+  // and none over two.
+  claim if is_decoded and @condition() is not :faulty(_) {
+    @a.could_have_stayed_bare(old @a) and @b.could_have_stayed_bare(old @b)
+      or Int(@a.could_have_stepped(old @a)) + Int(@b.could_have_stepped(old @b)) + old @lost <= 2
+  }
+
+  // A step that begins or ends on both sensors needs a sure wheel on one that stays covered.
+  claim if is_decoded and @condition() is not :faulty(_) and (old self).is_in_step() {
+    if @a.is_covered and @b.is_covered or old @a.is_covered and old @b.is_covered {
+      @a.surely_keeps_wheel(old @a) or @b.surely_keeps_wheel(old @b)
+    }
+  }
+
+  // Only a pulse that meets a wheel spoils a test, and a wheel with no pulse clears the suspicion.
+  claim if is_decoded and @condition() is not :faulty(_) {
+    if @passage is :idle {
+      @spoiled_tests <= old @spoiled_tests
+    } else {
+      @spoiled_tests <= if old @pulse is none { 0 } else { old @spoiled_tests + 1 }
+    }
   }
 
   // A wheel starts the wait for a test again, and every other sample brings a round's end nearer.

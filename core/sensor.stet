@@ -128,12 +128,40 @@ pub spec fn Sensor.has_judged(self, before: Sensor, level: Int, is_pulsed: Bool)
 pub spec fn Sensor.follows(self, before: Sensor, level: Int, is_pulsed: Bool, lost: Int) -> Bool {
   level < 4095
     and @last_level == level
+    and @was_pulsed == is_pulsed
+    and @ceiling == min(before.ceiling + 1 + lost, min(level + 101, 1500) * 1024)
     and @owed_steps == (if is_pulsed { 1 + lost } else { 0 })
     and if is_pulsed {
       level >= before.rest() + 400 and @baseline == before.baseline
     } else {
       level > before.rest() - 400 and @baseline == before.baseline_after(level, lost)
     }
+}
+
+spec fn Sensor.level_less_pulse(self) -> Int { @last_level - 600 * Int(@was_pulsed) }
+
+// It's uncovered, or drift and noise could account for its level.
+spec fn Sensor.could_be_bare(self) -> Bool {
+  not @is_covered or @level_less_pulse() <= @ceiling / 1024 + 100
+}
+
+spec fn Sensor.is_steady_since(self, before: Sensor) -> Bool {
+  (@level_less_pulse() - before.level_less_pulse()).abs() <= 201
+}
+
+pub spec fn Sensor.could_have_stayed_bare(self, before: Sensor) -> Bool {
+  not (@is_covered or before.is_covered)
+    or @is_steady_since(before) and @could_be_bare() and before.could_be_bare()
+}
+
+// A wheel has come or gone, or drift could be hiding that.
+pub spec fn Sensor.could_have_stepped(self, before: Sensor) -> Bool {
+  @is_covered != before.is_covered
+    or @is_covered and not @is_steady_since(before) and (@could_be_bare() or before.could_be_bare())
+}
+
+pub spec fn Sensor.surely_keeps_wheel(self, before: Sensor) -> Bool {
+  before.is_covered and @is_covered and @last_level > @ceiling / 1024 + 100
 }
 
 // If the last level is high enough to have a wheel in it, the floor has fallen as fast as drift
