@@ -311,6 +311,12 @@ pub fn stand(
       level(resting, unit.pulse == channel, wheel, pulse)
     }
 
+    // With a true floor, no pulse on top of the wheel is good, so no round restores that floor.
+    prove if was_seen and unit.is_testing() and unit.condition() is not :faulty(_) {
+      sensor = unit.sensor(channel)
+      sensor.good_pulses_after(own, unit.pulse == channel) <= sensor.good_pulses
+    }
+
     _ = unit.step(hardware.answer_with(channel, own, sample.other), quiet_spell, allowance)
     if done == arrival and sample.other is not none and unit.condition() is :covered {
       was_seen = true
