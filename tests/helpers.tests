@@ -8,6 +8,8 @@ pub const one_section: List<Wiring> = [Wiring { ahead: 0 }, Wiring { behind: 0 }
 
 // Polls with a word for each head, such as "ab x" for two.
 pub fn hold(edit driver: Driver, words: Str, polls: Size = 1) {
+  require words.words().count() == driver.head_count()
+
   shown = patterns(words)
   with Heads = IdealHeads { patterns: shown } {
     for _ in 0..polls { driver.poll() }

@@ -15,9 +15,11 @@ pub table Pattern | word: Str {
   dead_b          | "dead_b"
 }
 
+pub data UnknownWord { word: Text }
+
 pub fn patterns(words: Str) -> List<Pattern> {
   words.words().map(word => {
-    Pattern.all.first_where(pattern => pattern.word == word) else panic("each word is a pattern")
+    Pattern.all.first_where(pattern => pattern.word == word) else fail UnknownWord { word }
   })
 }
 

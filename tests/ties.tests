@@ -1,6 +1,5 @@
 // Checks what a section makes of axles that its heads count in the same poll.
 
-import arrays
 import axles { Driver, Heads, Mode, Wiring }
 import ./helpers { one_section }
 import ./ideal { IdealHeads, Pattern }
@@ -73,7 +72,7 @@ data Numbered { legs: [Size; 3], driver: Driver }
 
 fn Numbered.carry(edit self, by_leg: [Traffic]) {
   for poll in 1..=4 {
-    patterns = arrays.map(@legs, leg => by_leg[leg].pattern(poll))
+    patterns = @legs.map(leg => by_leg[leg].pattern(poll))
     with Heads = IdealHeads { patterns } { @driver.poll() }
   }
 }
