@@ -43,7 +43,7 @@ For a longer story, with a junction, a rocking wheel and a dead sensor, run `ste
 ## How a head works
 A head has two overlapping sensors, a and b, and *answers* each poll with a 12-bit *level* from each. A wheel raises the level of a sensor that it *covers*. One that goes forward covers a, then both, then b, and is counted as an axle when it leaves.
 
-The level at which a sensor rests may slowly *drift*. So the driver keeps an estimate of that level, the *baseline*, and measures its thresholds from there.
+The level at which a sensor rests may slowly *drift*. So the driver keeps an estimate of that level, the *baseline*, and measures its thresholds from there. A head's first answer *calibrates* it, by setting both baselines.
 
 A dead sensor looks like empty track, so each head tests itself between trains. It first waits for a *quiet spell*, which is `quiet_spell` polls with no wheel, or 5,000 by default. It then gives a and b a *pulse* each, in that order. A pulse raises a level for one poll, and a working sensor shows it as it would a wheel.
 
@@ -130,7 +130,7 @@ A head can also miss a wheel:
 - **A train passes such a test even though it loses an answer.** That takes three wheels or more that keep time with the pulses, and so give the very levels of a working sensor. On the rig, at up to 70 mm a poll, their axles have to be under 620 mm apart. NOTES.md gives the one exception.
 
 ### When a head can be misjudged
-- A sensor that sticks at a wheel's level leaves its sections occupied, with no fault. So may crosstalk between the sensors, if it outlasts its pulse.
+- A sensor that sticks at a wheel's level leaves its sections occupied, with no fault. So may *crosstalk*, in which one sensor shows the other's pulse, if it outlasts that pulse.
 - A wheel that lingers at a sensor's edge can cause a false fault, most of all if the sensor is weak or rests near 1500. At 1499 or 1500, so can one that rolls steadily past.
 - A sensor with well over 70% of its gain can fail, if it's noisy or the stricter test applies. A baseline starts at its sensor's first level, noise and all. With noise of 100 from power-up, 57 of 200 heads at 90% gain, and 7 of 200 at 95%, weren't ready after 150,000 polls.
 - After a long stand, even a sensor with full gain can fail its next test, if it rests high and noise shrinks all ten pulses. One that has drifted down and weakened under a wheel can give exactly the same levels, so passing it would hide that wheel.
@@ -139,7 +139,7 @@ A head can also miss a wheel:
 SPEC.md's three rules are proved, within the assumptions under "Where the proofs stop":
 
 1. **A section is clear only when its counts balance exactly and all its heads are healthy and uncovered.** It's clear just when it isn't disturbed, its count is zero and all its heads are ready. Its count changes by exactly what its heads count in and out.
-2. **A wheel that rolls partway on and back counts nothing.** A head that isn't faulty follows a wheel a step at a time, by which sensors are covered. It counts an axle just when the wheel leaves by the side that it didn't come from, and in that direction.
+2. **A wheel that rolls partway on and back counts nothing.** After its first answer, a head that isn't faulty follows a wheel a step at a time, by which sensors are covered. It counts an axle just when the wheel leaves by the side that it didn't come from, and in that direction.
 3. **A disturbed section stays disturbed until an explicit reset procedure finishes.** Nothing but `finish_reset` ends a disturbance, and only for that section. It's accepted just when the section is swept, its count is zero and its heads are ready.
 
 The rules below are proved too. Those on one head hold whichever answers are lost within the allowance, and their deadlines count only the polls that it answers.

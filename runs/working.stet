@@ -141,7 +141,7 @@ spec fn Strain.excuses(self, fault: Fault, rest_a: Int, rest_b: Int) -> Bool {
 }
 
 // After a long wait, a sensor that rests high has to show that it isn't a weak one under a wheel.
-// proved.tests has the wheel that would hide if it didn't.
+// working.tests has the wheel that would hide if it didn't.
 spec fn Strain.may_hide_strength(self, rest: Int) -> Bool {
   @longest_wait >= 100_000 and rest + 6 * @loudest_noise > 1500
 }
